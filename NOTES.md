@@ -1,0 +1,37 @@
+# Notes
+
+## Open questions
+The brief leaves these open. Each says what the app does until the owner says otherwise.
+
+- **Which step is "the easiest"?** The one that the editor gives the fewest points. Of two deductions with equal points, a finished line comes first, then a small gap, then an overlap. Then rows come before columns, from the top and from the left.
+- **What is one step?** One deduction on one row or column, however many squares it settles. It scores that deduction's points once.
+- **Do a run's extreme positions depend on the squares that are settled?** Yes. They're its first and last positions that fit the whole clue and all that's settled in its line. Otherwise few pictures could be solved.
+- **Is a gap "too small for any run" if only a run that's already placed would fit it?** No. It has to be shorter than every run in the clue.
+- **May an editor accept a puzzle that they drew?** Yes, since a small magazine may have just one editor.
+
+## Rules that always hold
+A **visitor** can only join, sign in or reset a password. A **contributor** draws puzzles, sends them to the desk and reads the house rules, which say what deductions are allowed and what each scores. An **editor** can also see what's been sent, accept it or send it back, set the house rules, and invite or disable contributors. An **admin** is an editor who also gives out roles.
+
+1. A contributor sees only their own puzzles.
+2. Nobody else sees a draft, not even an editor.
+3. Only its author can draw, rename, send, withdraw or delete a puzzle.
+4. Only an editor can accept a puzzle or send it back, and only while it's waiting.
+5. An editor can't accept a puzzle that has changed since they opened it.
+6. A puzzle is accepted only if the deductions allowed at that moment settle every square.
+7. The solver never guesses. So an accepted puzzle's clues have just one answer, which is its picture.
+8. The solver always takes the easiest allowed step, and is stuck only when there's none.
+9. The same picture and house rules always give the same score.
+10. An accepted puzzle never changes and is never deleted.
+11. Only an editor can change the house rules.
+
+## Other rules
+- A picture has 2 to 20 squares a side, and needs a filled square to be saved. A title has up to 60 characters.
+- An empty line has the clue 0, and is a finished line from the start.
+- A deduction scores 1 to 99 points. An editor may turn off any or all of them.
+- A score earns one to five stars. The editor sets how many points each further star takes.
+- A puzzle that gets stuck has no score. It can still be sent, since the editor may change the rules.
+- A waiting puzzle can be edited, and stays in its place in the queue. Saving it as it was isn't a change, but changing it and changing it back is.
+- A decision is also refused if the house rules differ from those that the editor saw, since the score may too.
+- Sending a puzzle back takes a note, of up to 1,000 characters. Editors still see the puzzle, and the note stays on it until the next decision.
+- A withdrawn puzzle is a draft again.
+- New house rules regrade every puzzle but the accepted ones, which keep the rules that they were accepted under.
