@@ -1,0 +1,26 @@
+// A contributor's picture, which is a grid of squares that are filled or blank.
+
+pub const min_side = 2
+pub const max_side = 20
+
+pub type Side = Int where min_side <= it <= max_side, "Choose a size from 2 to 20."
+
+// A square is true if it's filled. The top row comes first.
+pub data Picture { width: Side, height: Side, rows: List<List<Bool>> }
+  where rows.size == height and rows.all(row => row.size == width)
+
+pub fn Picture.drawn_by(width: Side, height: Side, is_filled: fn(Int, Int) -> Bool) -> Picture {
+  rows = List.filled_by(height, y => List.filled_by(width, x => is_filled(x, y)))
+  Picture { width, height, rows }
+}
+
+pub fn Picture.blank(width: Side, height: Side) -> Picture {
+  Picture.drawn_by(width, height, (_, _) => false)
+}
+
+// Everything outside the picture counts as blank.
+pub fn Picture.is_filled(self, x: Int, y: Int) -> Bool {
+  0 <= x < @width and 0 <= y < @height and @rows[y][x]
+}
+
+pub fn Picture.is_blank(self) -> Bool { not @rows.any(row => row.has(true)) }
