@@ -1,0 +1,113 @@
+// How far each of a line's runs can slide, given the squares that are settled.
+import ./clues { Placing }
+import ./line { Square }
+
+// Returns the first square at which each run can begin, or none if the clue can't fit. Every run
+// sets out from the start of the line, and moves on only when it has to.
+pub fn earliest(clue: [Size], line: [Square]) -> List<Size>? {
+  claim if result is some(firsts) {
+    is_inside(clue, firsts, line.size) and none_is_earlier(clue, line, firsts)
+  }
+
+  if clue.any(length => length > line.size) { return none }
+  var starts = List<Size>.filled(clue.size, 0), run = 0
+  while run < clue.size {
+    invariant is_inside(clue, starts, line.size) and none_is_earlier(clue, line, starts)
+
+    if must_move(clue, line, starts, run) {
+      if starts[run] + clue[run] == line.size { return none }
+      starts[run] += 1
+      run = max(run - 1, 0)  // The run before may have to cover a square that this one has left.
+    } else {
+      run += 1
+    }
+  }
+
+  starts
+}
+
+fn must_move(clue: [Size], line: [Square], starts: [Size], run: Int) -> Bool {
+  (start, end) = (starts[run], starts[run] + clue[run])
+  next_start = if run + 1 < clue.size { starts[run + 1] } else { line.size }
+  crowds_previous = run > 0 and start <= starts[run - 1] + clue[run - 1]
+
+  // Later runs never move back, so they can't cover a filled square that comes before them.
+  crowds_previous or has(line, :blank, start, end) or has(line, :filled, end, next_start)
+}
+
+fn has(line: [Square], square: Square, from: Int, to: Int) -> Bool {
+  claim result == any at in from..to { line.get(at) == square }
+
+  from < to and line[from..to].has(square)
+}
+
+// Returns the last square at which each run can begin, by reading the line backward.
+pub fn latest(clue: [Size], line: [Square]) -> List<Size>? {
+  claim if result is some(lasts) {
+    is_inside(clue, lasts, line.size) and none_is_later(clue, line, lasts)
+  }
+
+  margins = try earliest(clue.reversed(), line.reversed())
+  starts =
+    List<Size>.filled_by(clue.size, run => line.size - margins[clue.size - 1 - run] - clue[run])
+  prove every placing: Placing {
+    if fits(clue, placing, line) {
+      every run, start in starts { placing.starts[run] <= start }
+    }
+  } by {
+    prove fits(clue.reversed(), mirrored(clue, placing, line.size), line.reversed())
+  }
+
+  starts
+}
+
+// ## What the proofs go by
+
+// Whether the runs could lie like this, for all that's been settled.
+pub spec fn fits(clue: [Size], placing: Placing, line: [Square]) -> Bool {
+  starts = placing.starts
+  starts.size == clue.size
+    and (every run, length in clue { length > 0 and 0 <= starts[run] <= line.size - length })
+    and (every run, length in clue {
+      every later in run + 1..clue.size { starts[run] + length < starts[later] }
+    })
+    and (every at, square in line {
+      square is :open
+        or (square is :filled)
+          == any run, length in clue { starts[run] <= at < starts[run] + length }
+    })
+}
+
+pub spec fn is_inside(clue: [Size], starts: [Size], size: Int) -> Bool {
+  starts.size == clue.size and every run, start in starts { start + clue[run] <= size }
+}
+
+pub spec fn none_is_earlier(clue: [Size], line: [Square], starts: [Size]) -> Bool {
+  require starts.size == clue.size
+
+  every placing: Placing {
+    if fits(clue, placing, line) {
+      every run, start in starts { start <= placing.starts[run] }
+    }
+  }
+}
+
+pub spec fn none_is_later(clue: [Size], line: [Square], starts: [Size]) -> Bool {
+  require starts.size == clue.size
+
+  every placing: Placing {
+    if fits(clue, placing, line) {
+      every run, start in starts { placing.starts[run] <= start }
+    }
+  }
+}
+
+spec fn mirrored(clue: [Size], placing: Placing, size: Int) -> Placing {
+  require placing.starts.size == clue.size
+
+  last = clue.size - 1
+  Placing {
+    starts: range_list(0, clue.size)
+      .map(run => size - placing.starts[last - run] - clue[last - run]),
+  }
+}
