@@ -71,3 +71,33 @@ pub spec fn column(picture: Picture, x: Int) -> [Bool] {
 
   picture.rows.map(row => row[x])
 }
+
+pub proof fn filled_squares_add_up(squares: [Bool], clue: [Size]) {
+  require has_clue(squares, clue)
+
+  claim adds_up(squares, clue)
+
+  prove every placing: Placing { if spells(clue, placing, squares) { adds_up(squares, clue) } } by {
+    runs_add_up(clue, placing, squares)
+  }
+}
+
+spec fn adds_up(squares: [Bool], clue: [Size]) -> Bool {
+  squares.count(is_filled => is_filled) == clue.sum(length => Int(length))
+}
+
+// This is by induction, which cuts the line where its last run starts.
+proof fn runs_add_up(clue: [Size], placing: Placing, squares: [Bool]) {
+  require spells(clue, placing, squares)
+
+  claim adds_up(squares, clue)
+
+  if clue.size > 0 {
+    last = clue.size - 1
+    (start, end) = (placing.starts[last], placing.starts[last] + clue[last])
+    runs_add_up(clue[..last], Placing { starts: placing.starts[..last] }, squares[..start])
+    prove squares == squares[..start] + squares[start..end] + squares[end..]
+    prove squares[start..end].count(is_filled => is_filled) == clue[last]
+    prove squares[end..].count(is_filled => is_filled) == 0
+  }
+}
