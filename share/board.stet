@@ -1,6 +1,6 @@
 // A puzzle's grid, as far as it has been worked out.
-import ./clues { Clues }
-import ./line { Square, agrees }
+import ./clues { Clues, is_answer }
+import ./line { Square, agrees, are_forced }
 import ./picture { Picture }
 
 // Rows and columns are numbered from 0 here, and from 1 on the page.
@@ -19,6 +19,8 @@ pub fn Board.height(self) -> Size { @clues.rows.size }
 
 // The rows from the top, and then the columns from the left.
 pub fn Board.line_ids(self) -> List<LineId> {
+  claim every id: LineId { result.has(id) == @has(id) }
+
   List.filled_by(@height(), y => LineId.row(y)) + List.filled_by(@width(), x => LineId.column(x))
 }
 
@@ -45,7 +47,18 @@ pub fn LineId.square(self, at: Size) -> (Size, Size) {
 }
 
 pub fn Board.mark(edit self, id: LineId, positions: [Size], mark: Square) {
-  for at in positions {
+  spec is_forced = mark is not :open and (old self).forces(id, positions, mark)
+  claim @clues == old @clues
+  claim if is_forced and (old self).has_no_guess() { @has_no_guess() }
+  claim if is_forced and positions.size > 0 { work_left(@rows) < work_left(old @rows) }
+
+  for done, at in positions {
+    invariant @clues == old @clues
+    invariant if is_forced and (old self).has_no_guess() { @has_no_guess() }
+    invariant if is_forced {
+      if done == 0 { @rows == old @rows } else { work_left(@rows) < work_left(old @rows) }
+    }
+
     (x, y) = id.square(at)
     @rows[y][x] = mark
   }
@@ -55,7 +68,28 @@ pub fn Board.open_count(self) -> Int { @rows.sum(row => Int(row.count(square => 
 
 pub fn Board.is_settled(self) -> Bool { not @rows.any(row => row.has(:open)) }
 
-// Whether every square that's settled is as it is in this picture.
-pub spec fn Board.agrees_with(self, picture: Picture) -> Bool {
-  @rows.size == picture.height and every y, row in @rows { agrees(row, picture.rows[y]) }
+// ## What the proofs go by
+
+// Whether each square that's settled is the same in every picture that meets the clues.
+pub spec fn Board.has_no_guess(self) -> Bool {
+  every answer: Picture {
+    if is_answer(answer, @clues) {
+      every y, row in @rows { agrees(row, answer.rows[y]) }
+    }
+  }
+}
+
+pub spec fn Board.has(self, id: LineId) -> Bool {
+  match id {
+    :row(y) => y < @height()
+    :column(x) => x < @width()
+  }
+}
+
+pub spec fn Board.forces(self, id: LineId, positions: [Size], mark: Square) -> Bool {
+  @has(id) and are_forced(@clue(id), @line(id), positions, mark)
+}
+
+pub spec fn work_left(rows: [List<Square>]) -> Int {
+  rows.sum(row => row.count(square => square is :open))
 }

@@ -77,7 +77,9 @@ pub proof fn filled_squares_add_up(squares: [Bool], clue: [Size]) {
 
   claim adds_up(squares, clue)
 
-  prove every placing: Placing { if spells(clue, placing, squares) { adds_up(squares, clue) } } by {
+  prove every placing: Placing {
+    if spells(clue, placing, squares) { adds_up(squares, clue) }
+  } by {
     runs_add_up(clue, placing, squares)
   }
 }

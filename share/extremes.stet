@@ -13,6 +13,7 @@ pub fn earliest(clue: [Size], line: [Square]) -> List<Size>? {
   var starts = List<Size>.filled(clue.size, 0), run = 0
   while run < clue.size {
     invariant is_inside(clue, starts, line.size) and none_is_earlier(clue, line, starts)
+    decreases (starts.sum(start => line.size - start), clue.size - run)
 
     if must_move(clue, line, starts, run) {
       if starts[run] + clue[run] == line.size { return none }

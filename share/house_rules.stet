@@ -36,6 +36,11 @@ pub fn HouseRules.allows(self, deduction: Deduction) -> Bool { @setting(deductio
 pub fn HouseRules.points(self, deduction: Deduction) -> Points { @setting(deduction).points }
 
 pub fn HouseRules.easiest_first(self) -> List<Deduction> {
+  claim every deduction: Deduction { result.has(deduction) == @allows(deduction) }
+  claim every at, easier in result {
+    every harder in result[at..] { @points(easier) <= @points(harder) }
+  }
+
   Deduction.all.filter(deduction => @allows(deduction)).sorted_by(deduction => @points(deduction))
 }
 

@@ -18,12 +18,11 @@ pub spec fn is_possible(answer: Answer, clue: [Size], line: [Square]) -> Bool {
 
 // Whether these squares are open, and giving them this mark would be no guess.
 pub spec fn are_forced(clue: [Size], line: [Square], positions: [Size], mark: Square) -> Bool {
-  (every at in positions { at < line.size and line[at] is :open })
-    and every answer: Answer {
-      if is_possible(answer, clue, line) {
-        every at in positions { answer.squares[at] == (mark is :filled) }
-      }
+  (every at in positions { at < line.size and line[at] is :open }) and every answer: Answer {
+    if is_possible(answer, clue, line) {
+      every at in positions { answer.squares[at] == (mark is :filled) }
     }
+  }
 }
 
 // A line that has as many filled squares as its answer has the same ones.
@@ -33,7 +32,11 @@ pub proof fn all_are_found(line: [Square], answer: [Bool]) {
   spec found = line.count(square => square is :filled)
   spec wanted = answer.count(is_filled => is_filled)
   claim found <= wanted
-  claim if found == wanted { every at, square in line { answer[at] == (square is :filled) } }
+  claim if found == wanted {
+    every at, square in line { answer[at] == (square is :filled) }
+  }
 
-  if line.size > 0 { all_are_found(line[..line.size - 1], answer[..line.size - 1]) }
+  if line.size > 0 {
+    all_are_found(line[..line.size - 1], answer[..line.size - 1])
+  }
 }

@@ -1,9 +1,8 @@
 // Solves a puzzle as a reader would, from its clues alone. The page and the server both run this.
-import ./board { Board, LineId }
-import ./clues { Clues, is_answer }
+import ./board { Board, LineId, work_left }
+import ./clues { Clues }
 import ./deductions { Deduction }
 import ./house_rules { HouseRules }
-import ./picture { Picture }
 
 // One deduction on one line, with the positions in that line of the squares that it settles.
 pub data Step { deduction: Deduction, line: LineId, positions: List<Size> }
@@ -12,8 +11,18 @@ pub data Step { deduction: Deduction, line: LineId, positions: List<Size> }
 pub data Attempt { steps: List<Step>, board: Board }
 
 pub fn solve(clues: Clues, rules: HouseRules) -> Attempt {
+  claim result.board.clues == clues and result.board.has_no_guess()
+  claim terminates
+  claim every step in result.steps { rules.allows(step.deduction) }
+  claim every deduction: Deduction {
+    if rules.allows(deduction) { is_spent(deduction, result.board) }
+  }
+
   var board = Board(clues), steps = List<Step>()
   while easiest_step(board, rules) is some(step) {
+    invariant board.clues == clues and board.has_no_guess()
+    decreases work_left(board.rows)
+
     step.apply(edit board)
     steps.push(step)
   }
@@ -22,6 +31,16 @@ pub fn solve(clues: Clues, rules: HouseRules) -> Attempt {
 }
 
 fn easiest_step(board: Board, rules: HouseRules) -> Step? {
+  claim if result is some(step) { rules.allows(step.deduction) and step.follows_from(board) }
+
+  // No allowed deduction that scores less, or none at all if it's stuck, could settle a square.
+  claim every other: Deduction {
+    if rules.allows(other) {
+      is_spent(other, board)
+        or (result is some(step) and rules.points(step.deduction) <= rules.points(other))
+    }
+  }
+
   for deduction in rules.easiest_first() {
     if first_step(board, deduction) is some(step) { return step }
   }
@@ -30,6 +49,12 @@ fn easiest_step(board: Board, rules: HouseRules) -> Step? {
 }
 
 fn first_step(board: Board, deduction: Deduction) -> Step? {
+  claim if result is some(step) {
+    step.deduction == deduction and step.follows_from(board)
+  } else {
+    is_spent(deduction, board)
+  }
+
   for line in board.line_ids() {
     positions = deduction.settles(board.clue(line), board.line(line))
     if not positions.is_empty() { return Step { deduction, line, positions } }
@@ -45,4 +70,17 @@ pub fn replay(clues: Clues, steps: [Step]) -> Board {
   var board = Board(clues)
   for step in steps { step.apply(edit board) }
   board
+}
+
+spec fn Step.follows_from(self, board: Board) -> Bool {
+  @positions.size > 0 and board.forces(@line, @positions, @deduction.mark)
+}
+
+// Whether the deduction would settle nothing in any line.
+spec fn is_spent(deduction: Deduction, board: Board) -> Bool {
+  every line: LineId {
+    if board.has(line) {
+      deduction.settles(board.clue(line), board.line(line)).is_empty()
+    }
+  }
 }

@@ -1,7 +1,7 @@
 import random
 import ./house_rules { scoring, usual_rules }
 import ./line { line_of }
-import ./picture { Side, sketch }
+import ./picture { Picture, Side, sketch }
 
 fn attempt(text: Str, rules: HouseRules) -> Attempt { solve(Clues.of(sketch(text)), rules) }
 
