@@ -1,0 +1,98 @@
+import server/scenarios { TestClient, kill, start }
+import ../share/picture { sketch }
+import ./account { joined, signed_in }
+import ./main { play }
+import ./puzzle { Title }
+import ./puzzles
+
+with scenarios
+
+pub const step = "#. ##"      // The usual rules solve this for 7 points.
+pub const diagonal = "#. .#"  // This has two answers.
+
+pub fn design(title: Title, picture: Str) -> Design { Design { title, picture: sketch(picture) } }
+
+// These two return the puzzle's id.
+pub fn drafted(author: TestClient, title: Title, picture: Str = step) -> Text {
+  author.send(Server.authoring.create(design(title, picture)))
+}
+
+pub fn sent(author: TestClient, title: Title, picture: Str = step) -> Text {
+  id = drafted(author, title, picture)
+  author.send(Server.authoring.send(id, Seen.of(1)))
+  id
+}
+
+pub fn redraw(author: TestClient, id: Str, picture: Str) {
+  was = author.send(Server.puzzles.one(id)).design
+  _ = author.send(Server.authoring.revise(id, Edit.of(was, design(was.title, picture))))
+}
+
+test "a puzzle is saved once, even if it's sent again after the server is killed" {
+  play(() => {
+    ann = joined("ann")
+    same_call = ann.with_header("idempotency-key", "k1")
+    id = drafted(same_call, "階段")
+    kill()
+    start([])
+    expect drafted(same_call, "階段") == id
+    expect ann.send(Server.puzzles.mine()).size == 1
+    expect ann.send(Server.puzzles.one(id)).design == design("階段", step)
+  })
+}
+
+test "a blank picture isn't saved" {
+  play(() => {
+    ann = joined("ann")
+    expect drafted(ann, "Snow", ".. ..") fails e and e.message.contains("Fill at least one")
+    expect redraw(ann, drafted(ann, "Step"), ".. ..") fails e
+      and e.message.contains("Fill at least one")
+  })
+}
+
+test "a screen that's out of date can't send, delete or overwrite a newer version" {
+  play(() => {
+    ann = joined("ann")
+    id = drafted(ann, "Step")
+    redraw(ann, id, step)
+    expect ann.send(Server.puzzles.one(id)).revision == 1
+    redraw(ann, id, diagonal)
+    renaming = Server.authoring.revise(id, Edit.of(design("Step", step), design("Stair", step)))
+    expect ann.send(renaming) fails e and e.code == "changed_elsewhere"
+    expect ann.send(Server.authoring.send(id, Seen.of(1))) fails e and e.code == "changed_elsewhere"
+    expect ann.send(Server.authoring.delete(id, Seen.of(1))) fails e
+      and e.code == "changed_elsewhere"
+    ann.send(Server.authoring.delete(id, Seen.of(2)))
+    expect ann.send(Server.puzzles.mine()).is_empty()
+  })
+}
+
+test "an editor sees a puzzle only while it's sent, and another contributor never does" {
+  play(() => {
+    (ann, bo, editor) = (joined("ann"), joined("bo"), signed_in("admin"))
+    id = drafted(ann, "Step")
+    expect editor.send(Server.puzzles.one(id)) fails e and e.kind is :not_found
+    ann.send(Server.authoring.send(id, Seen.of(1)))
+    expect editor.send(Server.puzzles.one(id)).author == "ann"
+    expect bo.send(Server.puzzles.one(id)) fails e and e.kind is :not_found
+    expect bo.send(Server.puzzles.mine()).is_empty()
+    ann.send(Server.authoring.withdraw(id))
+    expect editor.send(Server.puzzles.one(id)) fails e and e.kind is :not_found
+  })
+}
+
+test "nobody else can change a puzzle, not even an editor" {
+  play(() => {
+    id = sent(joined("ann"), "Step")
+    change = Edit.of(design("Step", step), design("Mine", step))
+    for (other, reason) in [(joined("bo"), "isn't here"), (signed_in("admin"), "Only its author")] {
+      expect other.send(Server.authoring.design_to_edit(id)) fails e and e.message.contains(reason)
+      expect other.send(Server.authoring.revise(id, change)) fails e and e.message.contains(reason)
+      expect other.send(Server.authoring.send(id, Seen.of(1))) fails e
+        and e.message.contains(reason)
+      expect other.send(Server.authoring.withdraw(id)) fails e and e.message.contains(reason)
+      expect other.send(Server.authoring.delete(id, Seen.of(1))) fails e
+        and e.message.contains(reason)
+    }
+  })
+}
