@@ -1,4 +1,5 @@
 // The editor's settings, which say what deductions are allowed and what each one scores.
+import json { Json }
 import ./deductions { Deduction }
 
 pub const max_stars = 5
@@ -15,6 +16,9 @@ pub data HouseRules {
   overlap: Setting,
   points_per_star: StarPoints,
 }
+
+// Everyone may read all of the rules, so the page is sent them as they're saved.
+pub HouseRules is Json
 
 // What a new desk starts with.
 pub const usual_rules: HouseRules = HouseRules {

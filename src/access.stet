@@ -22,7 +22,7 @@ pub fn visible(user: User, stored: Private<Puzzle>) -> Puzzle? {
   if stored.owner == user.id or is_on_their_desk { saved } else { none }
 }
 
-fn is_editor(user: User) -> Bool { user.role >= Role.editor.rank() }
+pub fn is_editor(user: User) -> Bool { user.role >= Role.editor.rank() }
 
 fn find(db: State, user: User, id: Str) -> Found? {
   stored = try db.puzzles.get(id)

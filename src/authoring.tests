@@ -55,7 +55,7 @@ test "a screen that's out of date can't send, delete or overwrite a newer versio
     ann = joined("ann")
     id = drafted(ann, "Step")
     redraw(ann, id, step)
-    expect ann.send(Server.puzzles.one(id)).revision == 1
+    expect ann.send(Server.puzzles.one(id)).version.revision == 1
     redraw(ann, id, diagonal)
     renaming = Server.authoring.revise(id, Edit.of(design("Step", step), design("Stair", step)))
     expect ann.send(renaming) fails e and e.code == "changed_elsewhere"

@@ -1,14 +1,25 @@
 // A puzzle as it's saved, and what can happen to it. access.stet says who may do each thing.
 import calls
+import unicode
+import ../share/grading { is_solvable }
+import ../share/house_rules { HouseRules }
 import ../share/picture { Picture }
 
 pub type Title = Text
   where not it.is_blank() and it.char_count() <= 60, "Enter a title of up to 60 characters."
 
+pub type Note = Text where it.char_count() <= 1_000, "Keep the note to 1,000 characters."
+
 // The part of a puzzle that its author makes.
 pub data Design { title: Title, picture: Picture }
 
 pub type Status = draft | waiting | returned | accepted
+
+// An editor's acceptance or return of a puzzle, with the house rules as they were then.
+pub data Decision { editor_id: Text, at: Moment, note: Note, rules: HouseRules }
+
+// Stands for all that an editor saw when they opened a puzzle: its design, its steps and its score.
+pub data Version { revision: Int, rules: HouseRules }
 
 pub data Puzzle {
   design: Design,
@@ -16,6 +27,7 @@ pub data Puzzle {
   status: Status = :draft,
   edited_at: Moment,
   sent_at: Moment? = none,
+  decision: Decision? = none,  // Only the latest is kept.
 }
 
 pub fn Puzzle.new(design: Design, now: Moment) -> Puzzle {
@@ -46,4 +58,55 @@ pub fn Puzzle.send(edit self, now: Moment) {
 pub fn Puzzle.withdraw(edit self) {
   @status = :draft
   @sent_at = none
+}
+
+pub fn Puzzle.accept(edit self, opened: Version, decision: Decision) {
+  claim succeeds
+    == (old @status is :waiting
+      and opened.revision == old @revision
+      and opened.rules == decision.rules
+      and is_solvable(old @design.picture, decision.rules))
+  claim if succeeds { self == Puzzle { ..old self, status: :accepted, decision } }
+
+  @check_can_decide(opened, decision.rules)
+  if not is_solvable(@design.picture, decision.rules) {
+    fail calls.invalid(
+      "This can't be accepted, since the allowed deductions don't settle every square."
+    )
+  }
+
+  @decision = decision
+  @status = :accepted
+}
+
+pub fn Puzzle.send_back(edit self, opened: Version, decision: Decision) {
+  @check_can_decide(opened, decision.rules)
+  if unicode.trim(decision.note).is_empty() {
+    fail calls.invalid("Tell its author why you're sending it back.", field: "note")
+  }
+
+  @decision = decision
+  @status = :returned
+}
+
+fn Puzzle.check_can_decide(self, opened: Version, rules: HouseRules) {
+  match @status {
+    :waiting => {}
+    :draft => fail calls.invalid("This puzzle hasn't been sent to the desk.")
+    :returned => fail calls.invalid("This puzzle has already been sent back.")
+    :accepted => fail calls.invalid("This puzzle has already been accepted.")
+  }
+
+  if opened.revision != @revision {
+    fail calls.invalid("Its author has changed this puzzle since you opened it.")
+  }
+
+  if opened.rules != rules {
+    fail calls.invalid("The house rules have changed since you opened this puzzle.")
+  }
+}
+
+// An accepted puzzle keeps the grade that it was accepted with.
+pub fn Puzzle.rules_that_apply(self, current: HouseRules) -> HouseRules {
+  if @status is :accepted and @decision is some(decision) { decision.rules } else { current }
 }

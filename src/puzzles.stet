@@ -1,19 +1,46 @@
 // Puzzles as the page is shown them.
 import server/backend { User }
-import ./access
+import ../share/grading { Grade }
+import ./access { Found }
 import ./account
-import ./puzzle { Design, Status }
+import ./puzzle { Design, Status, Version }
 import ./state { State }
 
+// A puzzle in a list.
+pub data Summary { key id: Text, design: Design, status: Status, grade: Grade, edited_at: Moment }
+
+fn Summary.of(db: State, found: Found) -> Summary {
+  saved = found.puzzle
+  Summary {
+    id: found.id,
+    design: saved.design,
+    status: saved.status,
+    grade: grading.grade(saved.design.picture, saved.rules_that_apply(db.house_rules)),
+    edited_at: saved.edited_at,
+  }
+}
+
+// The one that was edited last comes first.
+export query mine(user: User, db: State) -> List<Summary> {
+  summaries = access.own_puzzles(db, user).map(found => Summary.of(db, found))
+  summaries.sorted_by(summary => summary.edited_at).reversed()
+}
+
+// The page works out the steps for itself, from the picture and the version's rules.
 pub data Details {
   id: Text,
   design: Design,
-  revision: Int,
+  version: Version,
   status: Status,
   author: Text,
   edited_at: Moment,
+  reply: Reply?,
   may_change: Bool,
+  may_decide: Bool,
 }
+
+// The latest decision on a puzzle.
+pub data Reply { editor: Text, at: Moment, note: Text }
 
 export query one(user: User, db: State, id: Text) -> Details {
   found = access.to_read(db, user, id)
@@ -21,14 +48,16 @@ export query one(user: User, db: State, id: Text) -> Details {
   Details {
     id,
     design: saved.design,
-    revision: saved.revision,
+    version: Version { revision: saved.revision, rules: saved.rules_that_apply(db.house_rules) },
     status: saved.status,
     author: account.name_of(db, found.author_id),
     edited_at: saved.edited_at,
+    reply: saved.decision.map(decision => Reply {
+      editor: account.name_of(db, decision.editor_id),
+      at: decision.at,
+      note: decision.note,
+    }),
     may_change: access.change_refusal(user, found) is none,
+    may_decide: access.is_editor(user) and saved.status is :waiting,
   }
-}
-
-export query mine(user: User, db: State) -> List<Text> {
-  access.own_puzzles(db, user).map(found => found.puzzle.design.title)
 }

@@ -4,6 +4,8 @@ import server/http
 import ./account
 import ./account_mail
 import ./authoring
+import ./desk
+import ./house
 import ./people
 import ./puzzles
 import ./reset
@@ -20,6 +22,8 @@ pub fn config() -> http.Config {
 pub fn add(edit router: backend.Router) {
   account.add_routes(edit router)
   authoring.add_routes(edit router)
+  desk.add_routes(edit router)
+  house.add_routes(edit router)
   people.add_routes(edit router)
   puzzles.add_routes(edit router)
   reset.add_routes(edit router)

@@ -4,6 +4,7 @@ import server/members
 import server/private_rows { Private }
 import server/saved_state
 import server/store
+import ../share/house_rules { HouseRules, usual_rules }
 import ./puzzle { Puzzle }
 import ./roles { Role }
 
@@ -17,6 +18,7 @@ pub type State {
 
   // By id. A row's owner is the puzzle's author.
   pub puzzles: store.Table<Text, Private<Puzzle>, store.InMemory, PuzzleIndexes> = store.Table(),
+  pub house_rules: HouseRules = usual_rules,
 }
 
 pub data PuzzleIndexes { author: store.Index<Text> }
@@ -48,7 +50,7 @@ pub State is saved_state.Stored {
   // This runs after every change, whichever mutation, job or sign-up made it. If a rule is broken,
   // nothing is saved.
   fn rules(before: State, after: State, edit tx: saved_state.Tx) {
-    State { names, puzzles } = after
+    State { names, puzzles, house_rules: _ } = after
 
     only_own_name = names.all_changes(before.names, (member_id, _, _) => member_id == tx.user_id)
     tx.guard_rule(

@@ -1,0 +1,121 @@
+import calls { Edit, ExportCall }
+import tasks
+import server/scenarios { TestClient, anonymous, wait }
+import ../share/house_rules { scoring }
+import ./account { joined, signed_in }
+import ./authoring { design, diagonal, redraw, sent, step }
+import ./house { change_rules }
+import ./main { play }
+import ./people { invited }
+import ./puzzles
+
+with scenarios
+
+// These two open the puzzle now, and return a call that can be sent later.
+pub fn acceptance(editor: TestClient, id: Str, note: Note = "") -> ExportCall<()> {
+  Server.desk.accept(id, Seen.of(editor.send(Server.puzzles.one(id)).version), note)
+}
+
+pub fn sending_back(editor: TestClient, id: Str, note: Note) -> ExportCall<()> {
+  Server.desk.send_back(id, Seen.of(editor.send(Server.puzzles.one(id)).version), note)
+}
+
+test "an accepted puzzle is locked, and keeps its grade when the others are regraded" {
+  play(() => {
+    (ann, editor) = (joined("ann"), signed_in("admin"))
+    id = sent(ann, "First")
+    editor.send(acceptance(editor, id))
+    expect redraw(ann, id, diagonal) fails e and e.message.contains("has been accepted")
+    expect ann.send(Server.authoring.withdraw(id)) fails e and e.kind is :forbidden
+    expect ann.send(Server.authoring.send(id, Seen.of(1))) fails e and e.kind is :forbidden
+    expect ann.send(Server.authoring.delete(id, Seen.of(1))) fails e and e.kind is :forbidden
+    expect editor.send(sending_back(editor, id, "No")) fails e
+      and e.message.contains("already been accepted")
+
+    wait(1m)
+    _ = sent(ann, "Second")
+    change_rules(editor, scoring(10, 20, 55))
+    expect ann.send(Server.puzzles.mine()).map(it => it.grade) == [:solved(120, 3), :solved(7, 1)]
+  })
+}
+
+test "a puzzle that needs a guess, or a deduction that isn't allowed, can't be accepted" {
+  play(() => {
+    (ann, editor) = (joined("ann"), signed_in("admin"))
+    expect editor.send(acceptance(editor, sent(ann, "Slope", diagonal))) fails e
+      and e.message.contains("don't settle every square")
+    change_rules(editor, scoring(none, 2, 3))
+    expect editor.send(acceptance(editor, sent(ann, "Step"))) fails e
+      and e.message.contains("don't settle every square")
+  })
+}
+
+test "no decision is taken on a puzzle that changed after it was opened, even if it changed back" {
+  play(() => {
+    (ann, editor) = (joined("ann"), signed_in("admin"))
+    id = sent(ann, "Step")
+    decisions = [acceptance(editor, id), sending_back(editor, id, "Too small")]
+    for picture in ["## ##", step] {
+      redraw(ann, id, picture)
+      for decision in decisions {
+        expect editor.send(decision) fails e and e.message.contains("author has changed this")
+      }
+    }
+
+    editor.send(acceptance(editor, id))
+  })
+}
+
+test "a puzzle isn't accepted with a score that the editor didn't see" {
+  play(() => {
+    (editor, (colleague, _)) = (signed_in("admin"), invited("eri", :editor))
+    accepting = acceptance(editor, sent(joined("ann"), "Step"))
+    change_rules(colleague, scoring(10, 20, 55))
+    expect editor.send(accepting) fails e and e.message.contains("house rules have changed")
+  })
+}
+
+test "a puzzle is sent back with a note, and has to be sent again to be accepted" {
+  play(() => {
+    (ann, editor) = (joined("ann"), signed_in("admin"))
+    id = sent(ann, "Step")
+    expect editor.send(sending_back(editor, id, " ")) fails e and e.message.contains("why")
+    editor.send(sending_back(editor, id, "Too small"))
+    expect editor.send(acceptance(editor, id)) fails e
+      and e.message.contains("already been sent back")
+    ann.send(Server.authoring.send(id, Seen.of(1)))
+    expect ann.send(Server.puzzles.one(id)).reply?.note == "Too small"
+    editor.send(acceptance(editor, id))
+  })
+}
+
+test "only an editor decides" {
+  play(() => {
+    ann = joined("ann")
+    id = sent(ann, "Step")
+    for decision in [acceptance(ann, id), sending_back(ann, id, "No")] {
+      expect ann.send(decision) fails e and e.kind is :forbidden
+      expect anonymous().send(decision) fails e and e.kind is :signed_out
+    }
+  })
+}
+
+test "when an edit and two acceptances race, exactly one is saved" {
+  play(() => {
+    (ann, editor, (colleague, _)) = (joined("ann"), signed_in("admin"), invited("eri", :editor))
+    id = sent(ann, "Step")
+    accepting = acceptance(editor, id)
+    editing = Server.authoring.revise(id, Edit.of(design("Step", step), design("Block", "## ##")))
+    simulate(only: [], () => {
+      replies = tasks.map_index(3, racer => match racer {
+        0 => editor.post_call(accepting)
+        1 => ann.post_call(editing)
+        else => colleague.post_call(accepting)
+      })
+
+      expect replies.count(reply => reply.status() == 200) == 1
+      saved = ann.send(Server.puzzles.one(id))
+      expect (saved.status is :accepted) == (saved.design.title == "Step")
+    })
+  })
+}
