@@ -2,13 +2,13 @@ import server/access_test { Customer }
 import server/scenarios { anonymous }
 import server/two_worlds
 import ./account { joined, signed_in }
-import ./authoring { drafted, sent }
+import ./authoring { design, diagonal, drafted, redraw, sent, step }
+import ./desk { acceptance }
 import ./main { play }
 import ./people { invited }
 
 // This fails if a user can see or change what's another's, or use what's only for staff. It finds
-// each export by itself, so keep it when you replace the example. If the app is meant to share
-// something, list that here.
+// each export by itself.
 test "each route keeps users apart" with scenarios {
   set_time_limit(5m)
   access_test.run(play, set_up_users, [
@@ -19,8 +19,7 @@ test "each route keeps users apart" with scenarios {
 }
 
 // The test above lets a `:shared` route send anything. This one plays a scene twice, changing only
-// a secret, and fails if any route then sends an outsider something different. Copy it for each
-// thing that your app hides, such as a private title or a bid.
+// a secret, and fails if any route then sends an outsider something different.
 test "only staff can tell what a member's email address is" with scenarios {
   set_time_limit(5m)
   two_worlds.run(play, worlds => {
@@ -31,6 +30,35 @@ test "only staff can tell what a member's email address is" with scenarios {
       () => admin.post_call(Server.people.invite("Ann", "ann@example.com", :contributor)),
       () => admin.post_call(Server.people.invite("Ann", "amy@example.com", :contributor)),
     )
+
+    redraw(bo, drafted(bo, "Step"), diagonal)
+  })
+}
+
+test "nobody else can tell that Ann has a draft" with scenarios {
+  set_time_limit(5m)
+  two_worlds.run(play, worlds => {
+    (ann, bo, (editor, _)) = (joined("ann"), joined("bo"), invited("eri", :editor))
+    _ = worlds.secretly(
+      owner: ann,
+      outsiders: [bo, editor, anonymous()],
+      () => ann.post_call(Server.authoring.create(design("Step", step))),
+    )
+
+    for outsider in [bo, editor] { redraw(outsider, sent(outsider, "Step"), diagonal) }
+  })
+}
+
+test "another contributor can't tell that Ann has had a puzzle accepted" with scenarios {
+  set_time_limit(5m)
+  two_worlds.run(play, worlds => {
+    (ann, bo, editor) = (joined("ann"), joined("bo"), signed_in("admin"))
+    _ = worlds.secretly(owner: ann, outsiders: [bo, anonymous()], () => {
+      _ = sent(ann, "Slope", diagonal)
+      editor.post_call(acceptance(editor, sent(ann, "Step")))
+    })
+
+    redraw(bo, sent(bo, "Step"), diagonal)
   })
 }
 

@@ -1,6 +1,6 @@
 // What editors do with the puzzles that have been sent to them.
 import calls { Seen }
-import server/backend { Now, Staff, User }
+import server/backend { Staff, Tx, User }
 import server/private_rows { Private }
 import ./access
 import ./puzzle { Decision, Note, Version }
@@ -9,39 +9,31 @@ import ./state { State }
 // allow(mass-assignment): The rules in `opened` are only compared.
 export mutation accept(
   editor: Staff,
-  now: Now,
   edit db: State,
+  edit tx: Tx,
   id: Text,
   opened: Seen<Version>,
   note: Note,
 ) {
   var found = access.to_read(db, User.of_staff(editor), id)
-  found.puzzle.accept(opened.value, Decision {
-    editor_id: editor.id,
-    at: now,
-    note,
-    rules: db.house_rules,
-  })
-
+  found.puzzle.accept(opened.value, decision(db, tx, note))
   db.puzzles.put(id, Private(found.author_id, found.puzzle))
 }
 
 // allow(mass-assignment): The rules in `opened` are only compared.
 export mutation send_back(
   editor: Staff,
-  now: Now,
   edit db: State,
+  edit tx: Tx,
   id: Text,
   opened: Seen<Version>,
   note: Note,
 ) {
   var found = access.to_read(db, User.of_staff(editor), id)
-  found.puzzle.send_back(opened.value, Decision {
-    editor_id: editor.id,
-    at: now,
-    note,
-    rules: db.house_rules,
-  })
-
+  found.puzzle.send_back(opened.value, decision(db, tx, note))
   db.puzzles.put(id, Private(found.author_id, found.puzzle))
+}
+
+fn decision(db: State, tx: Tx, note: Note) -> Decision {
+  Decision { editor_id: tx.user_id, at: tx.now, note, rules: db.house_rules }
 }

@@ -7,6 +7,7 @@ import server/store
 import ../share/house_rules { HouseRules, usual_rules }
 import ./puzzle { Puzzle }
 import ./roles { Role }
+import ./changes
 
 // A form shows the message that follows each `where`.
 pub type UserName = Text
@@ -50,15 +51,53 @@ pub State is saved_state.Stored {
   // This runs after every change, whichever mutation, job or sign-up made it. If a rule is broken,
   // nothing is saved.
   fn rules(before: State, after: State, edit tx: saved_state.Tx) {
-    State { names, puzzles, house_rules: _ } = after
+    State { names, puzzles, house_rules: new_rules } = after
+    is_editor = tx.role >= Role.editor.rank()
 
     only_own_name = names.all_changes(before.names, (member_id, _, _) => member_id == tx.user_id)
-    tx.guard_rule(
-      "only an editor can set someone else's name",
-      only_own_name or tx.role >= Role.editor.rank(),
-    )
+    tx.guard_rule("only an editor can set someone else's name", only_own_name or is_editor)
 
-    is_own = puzzles.all_new_values(before.puzzles, row => row.owner, id => id == tx.user_id)
-    tx.guard_rule("nobody can put a puzzle in someone else's name", is_own)
+    kept_house_rules = tx.keeps_rule(
+      "only an editor can change the house rules",
+      is_editor or new_rules == before.house_rules,
+    )
+    proved require kept_house_rules
+
+    is_theirs_to_do = puzzles.all_changes(before.puzzles, (_, old_row, new_row) => {
+      (was, now) = (contents(old_row), contents(new_row))
+      is_author = (old_row?.owner else new_row?.owner) == tx.user_id
+      keeps_author = old_row is none or new_row is none or old_row?.owner == new_row?.owner
+      keeps_author
+        and ((is_author and changes.is_authors_work(was, now))
+          or (is_editor and changes.is_decision(was, now, tx.user_id, before.house_rules)))
+    })
+
+    kept_roles =
+      tx.keeps_rule("only its author changes a puzzle, and only an editor decides", is_theirs_to_do)
+    proved require kept_roles
+
+    are_solvable = puzzles.all_changes(before.puzzles, (_, _, new_row) => {
+      changes.accepts_only_solvable(contents(new_row), before.house_rules)
+    })
+
+    kept_solvable = tx.keeps_rule("a puzzle is accepted only if it can be solved", are_solvable)
+    proved require kept_solvable
+
+    are_counted = puzzles.all_changes(before.puzzles, (_, old_row, new_row) => {
+      changes.counts_revisions(contents(old_row), contents(new_row))
+    })
+
+    kept_revisions = tx.keeps_rule("a new design gets a new revision", are_counted)
+    proved require kept_revisions
+
+    were_open = puzzles.all_old_rows(before.puzzles, row => contents(row)?.status != :accepted)
+    kept_accepted = tx.keeps_rule("an accepted puzzle never changes", were_open)
+    proved require kept_accepted
   }
+}
+
+// The rules have to see everyone's puzzles. A claim in main.stet stops other code from using this.
+fn contents(row: Private<Puzzle>?) -> Puzzle? {
+  stored = try row
+  stored.read(private_rows.read_as(stored.owner))
 }

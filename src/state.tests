@@ -1,25 +1,85 @@
 // These tests break each rule in `State.rules` on purpose. The mutations never do, so nothing else
 // would notice if a rule were weakened or removed.
-import ../share/picture { sketch }
-import ./puzzle { Design }
+import ../share/house_rules { scoring }
+import ./authoring { design, diagonal, step }
+import ./puzzle { Decision, Status }
 
-// Returns whether the rules let `user_id` make this edit to an empty State.
-fn is_allowed(user_id: Str, role: Int = 0, make_edit: fn(edit State)) -> Bool {
-  before = State {}
-  var after = copy before, tx = saved_state.fake_tx(user_id, Moment.epoch(), role)
+// Ann and Bo are contributors, and Eri is an editor.
+fn is_allowed(user_id: Str, before: State, make_edit: fn(edit State)) -> Bool {
+  role = if user_id == "eri" { Role.editor } else { Role.contributor }
+  var after = copy before, tx = saved_state.fake_tx(user_id, Moment.epoch(), role.rank())
   make_edit(edit after)
   saved_state.run_rules(before, after, edit tx)
-  tx.broken_rule is none  // It's an Error, whose text() is the rule's message, or else its name.
+  tx.broken_rule is none
+}
+
+// Returns whether they may make this change to a puzzle of Ann's.
+fn may_change(user_id: Str, was: Puzzle?, now: Puzzle?) -> Bool {
+  var before = State {}
+  if was is some(saved) { before.puzzles.put("1", Private("ann", saved)) }
+  is_allowed(user_id, before, current => {
+    current.puzzles.remove("1")
+    if now is some(saved) { current.puzzles.put("1", Private("ann", saved)) }
+  })
+}
+
+fn waiting(picture: Str = step) -> Puzzle {
+  Puzzle { design: design("Step", picture), status: :waiting, edited_at: Moment.epoch() }
+}
+
+fn decided(
+  was: Puzzle,
+  status: Status,
+  editor_id: Str = "eri",
+  rules: HouseRules = usual_rules,
+) -> Puzzle {
+  Puzzle { ..was, status, decision: Decision { editor_id, at: Moment.epoch(), note: "", rules } }
 }
 
 test "only an editor can set someone else's name" {
-  expect is_allowed("ann", current => current.names.put("ann", "Ann"))
-  expect not is_allowed("bo", current => current.names.put("ann", "Ann"))
-  expect is_allowed("bo", Role.editor.rank(), current => current.names.put("ann", "Ann"))
+  expect is_allowed(each("ann", "eri"), State {}, current => current.names.put("ann", "Ann"))
+  expect not is_allowed("bo", State {}, current => current.names.put("ann", "Ann"))
 }
 
-test "nobody can put a puzzle in someone else's name" {
-  anns = Private("ann", Puzzle(Design { title: "Step", picture: sketch("#. ##") }, Moment.epoch()))
-  expect is_allowed("ann", current => current.puzzles.put("1", anns))
-  expect not is_allowed("bo", current => current.puzzles.put("1", anns))
+test "only an editor can change the house rules" {
+  expect is_allowed("eri", State {}, current => { current.house_rules = scoring(9, 9, 9) })
+  expect not is_allowed("ann", State {}, current => { current.house_rules = scoring(9, 9, 9) })
+}
+
+test "only its author can add, edit, withdraw or delete a puzzle" {
+  user_id = each("ann", "bo", "eri")
+  is_author = user_id == "ann"
+  expect may_change(user_id, none, waiting()) == is_author
+  expect may_change(user_id, waiting(), Puzzle { ..waiting(diagonal), revision: 2 }) == is_author
+  expect may_change(user_id, waiting(), Puzzle { ..waiting(), status: :draft }) == is_author
+  expect may_change(user_id, waiting(), none) == is_author
+}
+
+test "only an editor decides, in their own name, on a waiting puzzle as it is" {
+  status = each(Status.accepted, Status.returned)
+  expect may_change("eri", waiting(), decided(waiting(), status))
+  expect not may_change(each("ann", "eri"), waiting(), decided(waiting(), status, "ann"))
+  expect not may_change("ann", waiting(), Puzzle { ..waiting(), status })
+  expect not may_change("eri", Puzzle { ..waiting(), status: :draft }, decided(waiting(), status))
+  expect not may_change("eri", waiting(), decided(waiting(), status, rules: scoring(9, 9, 9)))
+  expect not may_change(
+    "eri",
+    waiting(),
+    decided(Puzzle { ..waiting("## ##"), revision: 2 }, status),
+  )
+}
+
+test "a puzzle that gets stuck can be sent back, but not accepted" {
+  expect may_change("eri", waiting(diagonal), decided(waiting(diagonal), :returned))
+  expect not may_change("eri", waiting(diagonal), decided(waiting(diagonal), :accepted))
+}
+
+test "a design can't change without its revision" {
+  expect not may_change("ann", waiting(), waiting(diagonal))
+}
+
+test "an accepted puzzle never changes" {
+  accepted = decided(waiting(), :accepted)
+  expect not may_change("ann", accepted, none)
+  expect not may_change("ann", accepted, Puzzle { ..accepted, status: :draft })
 }

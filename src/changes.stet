@@ -1,0 +1,35 @@
+// How a saved puzzle may change, for `State.rules`. `was` is none for a puzzle that's being added,
+// and `now` is none for one that's being deleted.
+import ../share/grading { is_solvable }
+import ../share/house_rules { HouseRules }
+import ./puzzle { Puzzle }
+
+// An author may do anything but decide.
+pub fn is_authors_work(was: Puzzle?, now: Puzzle?) -> Bool {
+  changed = now else return true
+  changed.decision == was?.decision
+    and (changed.status is :draft | :waiting or changed.status == was?.status)
+}
+
+// A decision answers a waiting puzzle, under the rules in force, and leaves the rest of it alone.
+pub fn is_decision(was: Puzzle?, now: Puzzle?, editor_id: Str, rules: HouseRules) -> Bool {
+  (some(waiting), some(decided)) = (was, now) else return false
+  decision = decided.decision else return false
+  waiting.status is :waiting
+    and decided.status is :accepted | :returned
+    and decision.editor_id == editor_id
+    and decision.rules == rules
+    and decided == Puzzle { ..waiting, status: decided.status, decision }
+}
+
+pub fn accepts_only_solvable(now: Puzzle?, rules: HouseRules) -> Bool {
+  changed = now else return true
+  changed.status is not :accepted or is_solvable(changed.design.picture, rules)
+}
+
+// An editor's screen goes by the revision to tell that a design has changed.
+pub fn counts_revisions(was: Puzzle?, now: Puzzle?) -> Bool {
+  (some(earlier), some(later)) = (was, now) else return true
+  later.revision > earlier.revision
+    or (later.revision == earlier.revision and later.design == earlier.design)
+}
