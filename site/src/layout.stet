@@ -1,4 +1,11 @@
 // What the screens share.
+import avatar { Avatar }
+import icons { Icon }
+import router
+import widgets/dialog
+import widgets/toasts
+import widgets/tooltips
+import ../../src/account
 import ./sign_in { SignInAgain }
 
 // Goes around every screen.
@@ -6,13 +13,65 @@ pub view Layout(children: view()) {
   <title>"Masume"</title>
   if Server.session_ended { <SignInAgain/> }
 
-  // Put any header in here too. An invisible screen keeps its typing and its scroll position.
-  <div class.signed-out={Server.session_ended}>
-    <main class="flow narrow">children()</main>
-  </div>
+  // An invisible screen keeps its typing and its scroll position.
+  <div class.signed-out={Server.session_ended}>children()</div>
+  <dialog.ConfirmDialog/>
+  <toasts.ToastList/>
+  <tooltips.Tooltips/>
 
   // The last title wins, and the screen's may be private.
   if Server.session_ended { <title>"Sign in again"</title> }
+}
+
+// Goes around the screens that a visitor may see.
+pub view Lobby(children: view()) in Layout {
+  <main class="flow narrow lobby">
+    <a class="brand" href="/"><Logo/>"Masume"</a>
+    children()
+  </main>
+}
+
+// Goes around the screens that need an account.
+pub view Shell(children: view()) in Layout {
+  live name = await Server.account.my_name()
+  live is_editor = await Server.account.is_editor()
+
+  task live { await Server.follow_changes() }
+
+  <div class="shell">
+    <header>
+      <a class="brand" href="/"><Logo/>"Masume"</a>
+      <nav>
+        <NavLink section=""><Icon name={icons.grid_3x3}/>"My puzzles"</NavLink>
+        if @is_editor {
+          <NavLink section="people"><Icon name={icons.users}/>"People"</NavLink>
+        }
+      </nav>
+      <div class="row">
+        <a class="row account" href="/account" aria-label="Your account">
+          <Avatar name={@name}/>
+          <span class="wide-only">{@name}</span>
+        </a>
+        <button class="ghost small" on.click={Server.sign_out("/")}>"Sign out"</button>
+      </div>
+    </header>
+    <main class="flow">children()</main>
+  </div>
+}
+
+view NavLink(section: Str, children: view()) {
+  live is_current = (router.segments().first() else "") == section
+
+  <a href="/{section}" aria-current={if @is_current { "page" }}>
+    children()
+  </a>
+}
+
+view Logo() {
+  <svg class="logo" viewBox="0 0 14 14" aria-hidden="true">
+    <path d="M0 0h4v4H0zM10 0h4v4h-4zM0 5h4v4H0zM10 5h4v4h-4zM0 10h4v4H0zM10 10h4v4h-4z"/>
+    <rect x="5" y="5" width="4" height="4"/>
+  </svg>
 }
 
 // An input and its label. If what's typed is refused, Stet puts the reason after the label, inside

@@ -1,13 +1,40 @@
 // The first screen, which has the user's own puzzles.
-import ../../src/puzzles
-import ./layout { Layout }
+import widgets/relative_time { RelativeTime }
+import ../../src/puzzles { Summary }
+import ./badges { GradeLine, StatusBadge, Thumbnail }
+import ./layout { Shell }
 
-view MyPuzzlesScreen() at "/" in Layout {
-  live titles = await Server.puzzles.mine()
+view MyPuzzlesScreen() at "/" in Shell {
+  live mine = await Server.puzzles.mine()
 
+  <title>"My puzzles"</title>
   <header>
-    <h1>"My puzzles"</h1>
-    <button on.click={Server.sign_out("/")}>"Sign out"</button>
+    <hgroup>
+      <h1>"My puzzles"</h1>
+      <p>"A draft is yours alone. The editors see a puzzle once you've sent it."</p>
+    </hgroup>
   </header>
-  if @titles.is_empty() { <p class="empty">"You haven't drawn a puzzle yet."</p> }
+  if @mine.is_empty() {
+    <div class="empty">
+      <h2>"You haven't drawn a puzzle yet"</h2>
+      <p>"Tick squares to make a small picture. Its clues and its grade appear as you draw."</p>
+    </div>
+  }
+  <ul class="gallery">
+    for summary in @mine { <PuzzleCard summary={summary}/> }
+  </ul>
+}
+
+view PuzzleCard(summary: Summary) {
+  <li>
+    <a class="card" href="/puzzles/{summary.id}">
+      <div class="mount"><Thumbnail picture={summary.design.picture}/></div>
+      <div class="caption">
+        <h2>{summary.design.title}</h2>
+        <StatusBadge status={summary.status}/>
+        <p><GradeLine grade={summary.grade}/></p>
+        <small class="muted">"Edited " <RelativeTime at={summary.edited_at} is_past={true}/></small>
+      </div>
+    </a>
+  </li>
 }

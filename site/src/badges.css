@@ -1,0 +1,4 @@
+.thumbnail { display: block; width: 100%; height: 100%; fill: var(--ink); shape-rendering: crispEdges }
+.rating { white-space: nowrap }
+.stars { color: var(--gold) }
+.unearned { color: var(--muted-foreground); opacity: 0.6 }
