@@ -33,3 +33,36 @@ h1 { overflow-wrap: anywhere }
 .sign-in-again > .row { order: -1 }
 .sign-in-again::backdrop { background: var(--background) }
 fieldset[name=code] { display: contents }
+
+/* A grid with a panel beside it, or under it on a phone. */
+.workbench { display: grid; grid-template-columns: minmax(0, 1fr) 22rem; align-items: start; gap: 1.5rem }
+.workbench h2 { font-size: 1.1rem }
+@media (width < 56rem) { .workbench { grid-template-columns: minmax(0, 1fr) } }
+
+/* Squares, wherever they're drawn. As in print, every fifth line is heavier. */
+.squares { width: fit-content; outline: 2px solid var(--ink); outline-offset: -1px }
+.squares-row { display: flex }
+
+.square {
+  all: unset;
+  box-sizing: border-box;
+  display: grid;
+  place-items: center;
+  width: var(--square);
+  height: var(--square);
+  border: solid var(--ruling);
+  border-width: 0 1px 1px 0;
+  background: var(--paper);
+  color: var(--heavy-ruling);
+  font-size: calc(var(--square) * 0.55);
+  line-height: 1;
+}
+
+.square:nth-child(5n) { border-right-color: var(--heavy-ruling) }
+.squares-row:nth-child(5n) .square { border-bottom-color: var(--heavy-ruling) }
+.square.in-line, .square.unsettled { background: color-mix(in srgb, var(--vermilion) 18%, var(--paper)) }
+.square.is-filled { background: var(--ink) }
+.square.is-blank::after { content: "×" }
+.square.fresh { color: var(--vermilion); font-weight: 700 }
+.square.is-filled:is(.fresh, .unsettled) { background: var(--vermilion) }
+.square.intended::after { content: ""; width: 36%; height: 36%; border-radius: 50%; background: var(--vermilion) }

@@ -1,8 +1,8 @@
-import test_tabs { css }
-import server/scenarios { anonymous, wait }
+import test_tabs { BrowserTab, css }
+import server/scenarios { anonymous, becomes_true, wait }
 import ./account { joined, signed_in }
 import ./authoring { diagonal, drafted, sent }
-import ./desk { acceptance }
+import ./desk { acceptance, sending_back }
 import ./main { play }
 
 with scenarios
@@ -27,5 +27,61 @@ test "the first screen has just the user's puzzles, with their pictures and grad
     expect tab.texts(css(".gallery .badge")) == ["Draft", "Accepted"]
     expect tab.texts(css(".gallery p")) == ["Stuck, 4 squares open", "★☆☆☆☆ Gentle · 7 pts"]
     expect tab.count(css(".gallery rect")) == 5 and tab.count(css("rect[x='1'][y='0']")) == 1
+  })
+}
+
+// Reads the grid back, with a word for each row. # is filled, x is blank, and a dot is neither.
+pub fn grid_on(tab: BrowserTab) -> Text {
+  (width, height) = (tab.count(css(".column-clues li")), tab.count(css(".row-clues li")))
+  List.filled_by(height, y => List.filled_by(width, x => square_on(tab, x, y)).join("")).join(" ")
+}
+
+fn square_on(tab: BrowserTab, x: Int, y: Int) -> Text {
+  square = css(".puzzle .squares-row:nth-child({y + 1}) .square:nth-child({x + 1})")
+  classes = tab.attribute(square, "class") else panic("every square has a class")
+  if classes.contains("is-filled") { "#" } else if classes.contains("is-blank") { "x" } else { "." }
+}
+
+test "a puzzle's screen has its clues, its solution and what makes up its score" with test_tabs {
+  play(() => {
+    ann = joined("ann")
+    tab = ann.open_tab("/puzzles/{drafted(ann, "Hook", "##.# .###")}")
+    expect tab.texts(css(".row-clues li")) == ["2 1", "3"]
+    expect tab.texts(css(".column-clues li")) == ["1", "2", "1", "2"]
+    expect grid_on(tab) == "##x# x###"
+    expect tab.texts(css(".verdict")) == ["8 points ★☆☆☆☆ Gentle"]
+    expect tab.texts(css(".breakdown li"))
+      == ["Finished line 2 steps × 1 2", "Small gap 0 steps × 2 0", "Overlap 2 steps × 3 6"]
+  })
+}
+
+test "a stuck puzzle shows where, and is sent only after a warning" with test_tabs {
+  play(() => {
+    ann = joined("ann")
+    tab = ann.open_tab("/puzzles/{drafted(ann, "Rain", "#.. ..# ... ###")}")
+    expect grid_on(tab) == ".x. .x. xxx ###"
+    expect tab.count(css(".unsettled")) == 4 and tab.count(css(".intended")) == 2
+    expect tab.is_visible("No allowed deduction settles 4 squares, in rows 1–2 and columns 1, 3.")
+    tab.click("Send to the editor")
+    expect ann.send(Server.puzzles.mine())[0].status is :draft
+    tab.click("Send anyway")
+    expect tab.is_visible("Waiting")
+  })
+}
+
+test "an author sends, withdraws, reads the editor's note and deletes" with test_tabs {
+  play(() => {
+    (ann, editor) = (joined("ann"), signed_in("admin"))
+    id = sent(ann, "Step")
+    tab = ann.open_tab("/puzzles/{id}")
+    tab.click("Withdraw")
+    expect tab.is_visible("Draft")
+    tab.click("Send to the editor")
+    editor.send(sending_back(editor, id, "Too small"))
+    expect becomes_true(15s, () => tab.is_visible("Sent back by Admin"))
+      and tab.is_visible("Too small")
+    tab.click("Delete")
+    tab.click("Delete it")
+    expect tab.address() == "/" and tab.is_visible("You haven't drawn a puzzle yet")
   })
 }

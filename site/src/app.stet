@@ -6,6 +6,7 @@ import ./layout { Lobby }
 import ./account_screen
 import ./my_puzzles_screen
 import ./people_screen
+import ./puzzle_screen
 import ./reset_screens
 import ./sign_in { SignInForm }
 

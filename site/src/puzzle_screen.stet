@@ -1,0 +1,105 @@
+// One puzzle, for its author or for an editor.
+import calls
+import icons { Icon }
+import router
+import widgets/dialog
+import widgets/relative_time { RelativeTime }
+import widgets/toasts
+import ../../share/clues { Clues }
+import ../../share/solver
+import ../../src/authoring
+import ../../src/puzzle { Status }
+import ../../src/puzzles { Details, Reply }
+import ./badges { StatusBadge }
+import ./grade_card { GradeCard }
+import ./grid { BoardGrid }
+import ./layout { Shell }
+
+view PuzzleScreen(id: Text) at "/puzzles/{id}" in Shell {
+  live details = await Server.puzzles.one(id)
+  live picture = @details.design.picture
+  live rules = @details.version.rules
+  live attempt = solver.solve(Clues.of(@picture), @rules)
+
+  <title>{@details.design.title}</title>
+  <header>
+    <hgroup>
+      <h1>{@details.design.title}</h1>
+      <p>
+        <StatusBadge status={@details.status}/>
+        " {@picture.width} × {@picture.height}, by {@details.author}, edited "
+        <RelativeTime at={@details.edited_at} is_past={true}/>
+      </p>
+    </hgroup>
+    if @details.may_change {
+      <AuthorButtons details={@details} is_solved={@attempt.board.is_settled()}/>
+    }
+  </header>
+  <div class="workbench">
+    <BoardGrid board={@attempt.board} intended={@picture} label="The grid as the solver left it"/>
+    <aside class="stack">
+      if @details.reply is some(reply) { <ReplyCard reply={reply} status={@details.status}/> }
+      <GradeCard attempt={@attempt} rules={@rules}>
+        if @details.status is :accepted {
+          <small class="muted">"Graded by the house rules that it was accepted under."</small>
+        }
+      </GradeCard>
+    </aside>
+  </div>
+}
+
+view AuthorButtons(details: Details, is_solved: Bool) {
+  live decision = calls.deciding_on(details.version.revision)
+
+  fn send() {
+    warning = "It can't be accepted unless you change it, or the house rules change."
+    if is_solved
+        or await dialog.confirm("Send a puzzle that gets stuck?", warning, accept: "Send anyway") {
+      await Server.authoring.send(details.id, @decision.seen)
+      toasts.show("Sent to the editor", kind: :success)
+    }
+  }
+
+  fn delete() {
+    question = "Delete “{details.design.title}”?"
+    if await dialog.confirm(
+      question,
+      "This can't be undone.",
+      accept: "Delete it",
+      is_destructive: true,
+    ) {
+      await Server.authoring.delete(details.id, @decision.seen)
+      router.replace("/")
+    }
+  }
+
+  <div class="row">
+    <button class="ghost" on.click={await delete()}><Icon name={icons.trash}/>"Delete"</button>
+    if details.status is :waiting {
+      <button on.click={await Server.authoring.withdraw(details.id)}>"Withdraw"</button>
+    } else {
+      <button class="primary" on.click={await send()}>
+        <Icon name={icons.send}/>"Send to the editor"
+      </button>
+    }
+  </div>
+}
+
+view ReplyCard(reply: Reply, status: Status) {
+  <div class="card stack reply">
+    <div class="signature">
+      <div>
+        <h2>
+          match status {
+            :accepted => "Accepted by {reply.editor}"
+            :returned => "Sent back by {reply.editor}"
+            :draft | :waiting => "An earlier note from {reply.editor}"
+          }
+        </h2>
+        <small class="muted"><RelativeTime at={reply.at} is_past={true}/></small>
+      </div>
+      if status is :accepted { <span class="seal"><Icon name={icons.check}/></span> }
+    </div>
+    if not reply.note.is_blank() { <blockquote>{reply.note}</blockquote> }
+  </div>
+}
