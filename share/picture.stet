@@ -9,6 +9,28 @@ pub type Side = Int where min_side <= it <= max_side, "Choose a size from 2 to 2
 pub data Picture { width: Side, height: Side, rows: List<List<Bool>> }
   where rows.size == height and rows.all(row => row.size == width)
 
+// A picture is sent and saved as text such as "#. ##", in which each word is a row. That also makes
+// it one part of a form, so one device's size is never merged with another's squares.
+pub Picture is Shown {
+  fn text(self) -> Text {
+    words = @rows.map(row => row.map(is_filled => if is_filled { "#" } else { "." }).join(""))
+    words.join(" ")
+  }
+}
+
+pub Picture is FromText {
+  fn read(text: Str) -> Picture? {
+    words = text.words().list()
+    width = try Side.of((try words.first()).size)
+    height = try Side.of(words.size)
+    if words.any(word => word.size != width or word.bytes.any(it => it is not '#' | '.')) {
+      return none
+    }
+
+    Picture { width, height, rows: words.map(word => word.bytes.map(it => it == '#')) }
+  }
+}
+
 pub fn Picture.drawn_by(width: Side, height: Side, is_filled: fn(Int, Int) -> Bool) -> Picture {
   rows = List.filled_by(height, y => List.filled_by(width, x => is_filled(x, y)))
   Picture { width, height, rows }
@@ -24,3 +46,9 @@ pub fn Picture.is_filled(self, x: Int, y: Int) -> Bool {
 }
 
 pub fn Picture.is_blank(self) -> Bool { not @rows.any(row => row.has(true)) }
+
+pub fn Picture.with_square(self, x: Int, y: Int, is_filled: Bool) -> Picture {
+  Picture.drawn_by(@width, @height, (across, down) => {
+    if (across, down) == (x, y) { is_filled } else { @is_filled(across, down) }
+  })
+}

@@ -1,7 +1,14 @@
-// Reads a picture such as "#. ##", in which each word is a row and # is a filled square.
-pub fn sketch(text: Str) -> Picture {
-  rows = text.words().list().map(word => word.bytes.map(square => square == '#'))
-  Picture { width: rows[0].size, height: rows.size, rows }
+pub fn sketch(text: Str) -> Picture { Picture.read(text) else panic("that isn't a picture") }
+
+test "a picture is written as it's read" {
+  text = each("#. ##", "#.. .## ... ###")
+  expect "{sketch(text)}" == text
+}
+
+test "only a rectangle of 2 to 20 squares a side is a picture" {
+  expect Picture.read(each("", "##", "# #", "## #", "#. .x", "## ".repeat(21))) is none
+  expect Picture.read("{"#".repeat(21)} ".repeat(2)) is none
+  expect Picture.read("{"#".repeat(20)} ".repeat(20)) is not none
 }
 
 test "x counts across and y counts down" {

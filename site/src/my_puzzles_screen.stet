@@ -1,4 +1,5 @@
 // The first screen, which has the user's own puzzles.
+import icons { Icon }
 import widgets/relative_time { RelativeTime }
 import ../../src/puzzles { Summary }
 import ./badges { GradeLine, StatusBadge, Thumbnail }
@@ -13,6 +14,7 @@ view MyPuzzlesScreen() at "/" in Shell {
       <h1>"My puzzles"</h1>
       <p>"A draft is yours alone. The editors see a puzzle once you've sent it."</p>
     </hgroup>
+    <a class="button primary" href="/new"><Icon name={icons.plus}/>"New puzzle"</a>
   </header>
   if @mine.is_empty() {
     <div class="empty">

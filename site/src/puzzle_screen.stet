@@ -75,6 +75,7 @@ view AuthorButtons(details: Details, is_solved: Bool) {
 
   <div class="row">
     <button class="ghost" on.click={await delete()}><Icon name={icons.trash}/>"Delete"</button>
+    <a class="button" href="/puzzles/{details.id}/edit"><Icon name={icons.pencil}/>"Edit"</a>
     if details.status is :waiting {
       <button on.click={await Server.authoring.withdraw(details.id)}>"Withdraw"</button>
     } else {

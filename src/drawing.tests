@@ -1,0 +1,117 @@
+// Scenes in which a contributor draws.
+import test_tabs { BrowserTab, css }
+import server/scenarios { TestClient, becomes_true, wait }
+import ../share/picture { Picture, sketch }
+import ./account { joined, signed_in }
+import ./authoring { design, drafted, redraw, sent }
+import ./desk { acceptance }
+import ./main { play }
+import ./puzzles { grid_on }
+
+with scenarios
+
+fn tick(tab: BrowserTab, row: Int, column: Int) { tab.click("Row {row}, column {column}") }
+
+fn saved_picture(author: TestClient) -> Picture {
+  author.send(Server.puzzles.mine())[0].design.picture
+}
+
+fn open_editor(author: TestClient, picture: Str) -> BrowserTab {
+  author.open_tab("/puzzles/{drafted(author, "Sketch", picture)}/edit")
+}
+
+test "a new puzzle is saved once, whatever the network does" with test_tabs {
+  play(() => {
+    ann = joined("ann")
+    tab = ann.open_tab("/")
+    tab.click("New puzzle")
+    tab.type("Title", "Dot")
+    tab.click("Save")
+    expect tab.is_visible("Fill at least one square before you save.")
+    tick(tab, 2, 3)
+    tab.set_network(each(:lost_request(1), :lost_reply(1), :repeat(5s)))
+    tab.click("Save")
+    wait(45s)
+    [saved] = ann.send(Server.puzzles.mine()) else panic("there should be one puzzle")
+    expect saved.design.picture == Picture.drawn_by(10, 10, (x, y) => x == 2 and y == 1)
+    expect tab.address() == "/puzzles/{saved.id}" and tab.is_visible("Dot")
+  })
+}
+
+test "the clues and the grade follow each tick" with test_tabs {
+  play(() => {
+    ann = joined("ann")
+    tab = open_editor(ann, "#. .#")
+    expect tab.texts(css(".verdict")) == ["Stuck after 0 steps"]
+      and tab.count(css(".unsettled")) == 4
+    tick(tab, 2, 1)
+    expect tab.texts(css(".row-clues li")) == ["1", "2"]
+    expect tab.texts(css(".column-clues li")) == ["2", "1"]
+    expect tab.texts(css(".verdict")) == ["7 points ★☆☆☆☆ Gentle"]
+    tab.click("Save")
+    expect saved_picture(ann) == sketch("#. ##")
+  })
+}
+
+test "the keyboard draws too" with test_tabs {
+  play(() => {
+    tab = open_editor(joined("ann"), "#.. ...")
+    tab.focus("Row 1, column 1")
+    for key in ["space", "right", "right", "right", "down", "space"] { tab.press(key) }
+    expect grid_on(tab) == "... ..#"
+  })
+}
+
+test "a drag fills or clears every square that it crosses" with test_tabs {
+  play(() => {
+    tab = open_editor(joined("ann"), "..#.. ..... #####")
+    tab.drag("Row 1, column 1", "Row 1, column 4")
+    tab.drag("Row 3, column 5", "Row 3, column 3")
+    expect grid_on(tab) == "####. ..... ##..."
+  })
+}
+
+test "a drawing that isn't saved outlasts a reload, until it's discarded" with test_tabs {
+  play(() => {
+    tab = joined("ann").open_tab("/new")
+    tick(tab, 2, 3)
+    wait(2s)
+    tab.reload()
+    expect tab.is_checked("Row 2, column 3")
+    tab.click("Discard drawing")
+    tab.click("New puzzle")
+    expect not tab.is_checked("Row 2, column 3")
+  })
+}
+
+test "a drawing doesn't overwrite one from another device until its author says so" with test_tabs {
+  play(() => {
+    ann = joined("ann")
+    id = drafted(ann, "Sketch", "#. ..")
+    tab = ann.open_tab("/puzzles/{id}/edit")
+    tick(tab, 1, 2)
+    redraw(ann, id, "#.. #.. #..")
+    tab.click("Save")
+    expect saved_picture(ann) == sketch("#.. #.. #..")
+    tab.click("Keep mine")
+    tab.click("Save")
+    expect saved_picture(ann) == sketch("## ..")
+  })
+}
+
+test "an author who is editing a puzzle is told when it's accepted" with test_tabs {
+  play(() => {
+    (ann, editor) = (joined("ann"), signed_in("admin"))
+    id = sent(ann, "Step")
+    tab = ann.open_tab("/puzzles/{id}")
+    tab.click("Edit")
+    tick(tab, 1, 2)
+    editor.send(acceptance(editor, id))
+    expect becomes_true(
+      15s,
+      () => tab.is_visible("This puzzle has been accepted, so it can't be changed."),
+    )
+    tab.visit("/puzzles/{id}")
+    expect tab.is_visible("Accepted by Admin") and not tab.is_visible("Edit")
+  })
+}
