@@ -52,3 +52,23 @@ pub fn Picture.with_square(self, x: Int, y: Int, is_filled: Bool) -> Picture {
     if (across, down) == (x, y) { is_filled } else { @is_filled(across, down) }
   })
 }
+
+// The top left corner stays where it is.
+pub fn Picture.resized(self, width: Side, height: Side) -> Picture {
+  Picture.drawn_by(width, height, (x, y) => @is_filled(x, y))
+}
+
+// What goes off one edge comes back at the other, so nothing is lost.
+pub fn Picture.shifted(self, right: Int, down: Int) -> Picture {
+  Picture.drawn_by(@width, @height, (x, y) => {
+    @is_filled((x - right).floor_mod(@width), (y - down).floor_mod(@height))
+  })
+}
+
+pub fn Picture.mirrored(self) -> Picture {
+  Picture.drawn_by(@width, @height, (x, y) => @is_filled(@width - 1 - x, y))
+}
+
+pub fn Picture.inverted(self) -> Picture {
+  Picture.drawn_by(@width, @height, (x, y) => not @is_filled(x, y))
+}

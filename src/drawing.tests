@@ -115,3 +115,37 @@ test "an author who is editing a puzzle is told when it's accepted" with test_ta
     expect tab.is_visible("Accepted by Admin") and not tab.is_visible("Edit")
   })
 }
+
+test "each tool changes the whole picture, and can be undone" with test_tabs {
+  play(() => {
+    tab = open_editor(joined("ann"), "##. #.. ...")
+    for (tool, expected) in [
+      ("Move left", "#.# ..# ..."),
+      ("Move right", ".## .#. ..."),
+      ("Move up", "#.. ... ##."),
+      ("Move down", "... ##. #.."),
+      ("Mirror", ".## ..# ..."),
+      ("Invert", "..# .## ###"),
+      ("Clear", "... ... ..."),
+    ] {
+      tab.click(tool)
+      expect grid_on(tab) == expected
+      tab.click("Undo")
+    }
+
+    expect grid_on(tab) == "##. #.. ..." and tab.is_disabled("Undo")
+  })
+}
+
+test "resizing keeps the top left corner, and the keys undo and redo it" with test_tabs {
+  play(() => {
+    tab = open_editor(joined("ann"), "#.# .##")
+    tab.type("Width", "2")
+    tab.type("Height", "3")
+    expect grid_on(tab) == "#. .# .."
+    for _ in 0..2 { tab.press_in("Row 1, column 1", "ctrl+z") }
+    expect grid_on(tab) == "#.# .##" and tab.value("Width") == "3"
+    tab.press("ctrl+shift+z")
+    expect grid_on(tab) == "#. .#"
+  })
+}

@@ -2,16 +2,12 @@
 import drafts
 import editing { Draft }
 import router
-import ../../share/clues { Clues }
-import ../../share/house_rules { HouseRules }
 import ../../share/picture { Picture }
-import ../../share/solver
 import ../../src/authoring
 import ../../src/house
 import ../../src/puzzle { Design }
-import ./canvas { Canvas }
-import ./grade_card { GradeCard }
-import ./layout { Field, Shell }
+import ./layout { Shell }
+import ./studio { Studio }
 
 const first_picture: Picture = Picture.blank(10, 10)
 
@@ -73,30 +69,4 @@ view EditPuzzleScreen(id: Text) at "/puzzles/{id}/edit" in Shell {
       </button>
     </Studio>
   </form>
-}
-
-// The children go beside the Save button.
-view Studio(edit design: Draft<Design>, rules: HouseRules, children: view()) {
-  live picture = @design.picture.value() else panic("the draft is only given whole pictures")
-  live attempt = solver.solve(Clues.of(@picture), rules)
-
-  <div class="workbench">
-    <div class="stack" tabindex="-1" form-part={edit @design.picture}>
-      <Canvas picture={@picture} board={@attempt.board} on.draw={@design.picture.set(value)}/>
-    </div>
-    <aside class="stack">
-      <Field label="Title" value={edit @design.title} required autocomplete="off"/>
-      <div class="row">
-        <button class="primary">"Save"</button>
-        children()
-      </div>
-      if @picture.is_blank() {
-        <p class="card muted">
-          "Click or drag to fill squares, or use the arrow keys and Space. The clues and the grade follow as you draw."
-        </p>
-      } else {
-        <GradeCard attempt={@attempt} rules={rules}/>
-      }
-    </aside>
-  </div>
 }

@@ -1,0 +1,77 @@
+// The inside of the form in which a puzzle is drawn: its tools, its canvas and its grade.
+import editing { Draft }
+import icons { Icon }
+import extra/undo
+import widgets/shortcuts { Command }
+import ../../share/clues { Clues }
+import ../../share/house_rules { HouseRules }
+import ../../share/picture { Picture }
+import ../../share/solver
+import ../../src/puzzle { Design }
+import ./canvas { Canvas }
+import ./grade_card { GradeCard }
+import ./layout { Field }
+import ./toolbar { Tool, Toolbar }
+
+type Direction = back | forward
+
+const commands: List<Command<Direction>> = [
+  Command { id: Direction.back, label: "Undo", keys: "mod+z" },
+  Command { id: Direction.forward, label: "Redo", keys: "mod+shift+z" },
+]
+
+// The children go beside the Save button.
+pub view Studio(edit design: Draft<Design>, rules: HouseRules, children: view()) {
+  var history = undo.History<Picture>.new()
+  var listener = shortcuts.Listener()
+  live picture = @design.picture.value() else panic("the draft is only given whole pictures")
+  live attempt = solver.solve(Clues.of(@picture), rules)
+
+  fn draw(next: Picture) {
+    if next == @picture { return }
+    @history.record(@picture)
+    @design.picture.set(next)
+  }
+
+  fn travel(direction: Direction) {
+    var reached = copy @picture
+    match direction {
+      :back => @history.undo(edit reached)
+      :forward => @history.redo(edit reached)
+    }
+
+    @design.picture.set(reached)
+  }
+
+  <div
+    class="workbench"
+    on.keydown={if @listener.press(event, commands) is some(direction) { travel(direction) }}
+  >
+    <div class="stack" tabindex="-1" form-part={edit @design.picture}>
+      <Toolbar picture={@picture} on.draw={draw(value)}>
+        <Tool label="Undo" disabled={not @history.can_undo()} on.click={travel(:back)}>
+          <Icon name={icons.undo_2}/>
+        </Tool>
+        <Tool label="Redo" disabled={not @history.can_redo()} on.click={travel(:forward)}>
+          <Icon name={icons.redo_2}/>
+        </Tool>
+      </Toolbar>
+      <Canvas picture={@picture} board={@attempt.board} on.draw={draw(value)}/>
+    </div>
+    <aside class="stack">
+      <Field label="Title" value={edit @design.title} required autocomplete="off"/>
+      <div class="row">
+        <button class="primary">"Save"</button>
+        children()
+      </div>
+      if @picture.is_blank() {
+        <p class="card muted">
+          "Click or drag to fill squares, or use the arrow keys and Space. "
+          "The clues and the grade follow as you draw."
+        </p>
+      } else {
+        <GradeCard attempt={@attempt} rules={rules}/>
+      }
+    </aside>
+  </div>
+}
