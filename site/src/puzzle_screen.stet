@@ -12,8 +12,8 @@ import ../../src/puzzle { Status }
 import ../../src/puzzles { Details, Reply }
 import ./badges { StatusBadge }
 import ./grade_card { GradeCard }
-import ./grid { BoardGrid }
 import ./layout { Shell }
+import ./walkthrough { Walkthrough }
 
 view PuzzleScreen(id: Text) at "/puzzles/{id}" in Shell {
   live details = await Server.puzzles.one(id)
@@ -35,17 +35,19 @@ view PuzzleScreen(id: Text) at "/puzzles/{id}" in Shell {
       <AuthorButtons details={@details} is_solved={@attempt.board.is_settled()}/>
     }
   </header>
-  <div class="workbench">
-    <BoardGrid board={@attempt.board} intended={@picture} label="The grid as the solver left it"/>
-    <aside class="stack">
-      if @details.reply is some(reply) { <ReplyCard reply={reply} status={@details.status}/> }
-      <GradeCard attempt={@attempt} rules={@rules}>
-        if @details.status is :accepted {
-          <small class="muted">"Graded by the house rules that it was accepted under."</small>
-        }
-      </GradeCard>
-    </aside>
-  </div>
+  <Walkthrough
+    key={(@details.version.revision, @attempt.steps.size)}
+    picture={@picture}
+    attempt={@attempt}
+    rules={@rules}
+  >
+    if @details.reply is some(reply) { <ReplyCard reply={reply} status={@details.status}/> }
+    <GradeCard attempt={@attempt} rules={@rules}>
+      if @details.status is :accepted {
+        <small class="muted">"Graded by the house rules that it was accepted under."</small>
+      }
+    </GradeCard>
+  </Walkthrough>
 }
 
 view AuthorButtons(details: Details, is_solved: Bool) {

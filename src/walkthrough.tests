@@ -1,0 +1,57 @@
+// Scenes in which someone follows a solution.
+import test_tabs { css }
+import server/scenarios { wait }
+import ./account { joined }
+import ./authoring { drafted }
+import ./main { play }
+import ./puzzles { grid_on }
+
+with scenarios
+
+test "each step shows its grid, its line and the score so far" with test_tabs {
+  play(() => {
+    ann = joined("ann")
+    tab = ann.open_tab("/puzzles/{drafted(ann, "Hook", "##.# .###")}")
+    expect tab.is_visible("Solved in 4 steps")
+    tab.type("Step to show", "0")
+    expect grid_on(tab) == ".... ...."
+    for (grid, heading, points, clue) in [
+      ("##.# ....", "Row 1: Overlap", "Adds 3 points, for 3 so far", "2 1"),
+      ("##x# ....", "Row 1: Finished line", "Adds 1 point, for 4 so far", "2 1"),
+      ("##x# x...", "Column 1: Finished line", "Adds 1 point, for 5 so far", "1"),
+      ("##x# x###", "Row 2: Overlap", "Adds 3 points, for 8 so far", "3"),
+    ] {
+      tab.click("Next step")
+      expect grid_on(tab) == grid and tab.is_visible(heading) and tab.is_visible(points)
+      expect tab.texts(css("li.active, .clue")) == [clue, clue]
+    }
+
+    expect tab.count(css(".puzzle .squares-row:nth-child(2) .fresh")) == 3
+  })
+}
+
+test "an overlap is explained by its two extremes" with test_tabs {
+  play(() => {
+    ann = joined("ann")
+    tab = ann.open_tab("/puzzles/{drafted(ann, "Ledge", "##. ###")}")
+    tab.type("Step to show", "1")
+    strips = List.filled_by(4, index => tab.name_of(css("dd:nth-child({4 + 2 * index}) .strip")))
+    expect strips
+      == ["open open open", "filled filled open", "open filled filled", "open filled open"]
+  })
+}
+
+test "Play starts from the empty grid, can be paused, and stops at the end" with test_tabs {
+  play(() => {
+    ann = joined("ann")
+    tab = ann.open_tab("/puzzles/{drafted(ann, "Stair")}")
+    tab.click("Play")
+    wait(1300ms)
+    tab.click("Pause")
+    wait(5s)
+    expect tab.is_visible("Step 2 of 3")
+    tab.click("Play")
+    wait(5s)
+    expect tab.is_visible("Solved in 3 steps") and tab.is_visible("Play")
+  })
+}
