@@ -11,6 +11,7 @@ import ../../src/authoring
 import ../../src/puzzle { Status }
 import ../../src/puzzles { Details, Reply }
 import ./badges { StatusBadge }
+import ./decision_form { DecisionForm, remember_opening }
 import ./grade_card { GradeCard }
 import ./layout { Shell }
 import ./walkthrough { Walkthrough }
@@ -20,6 +21,8 @@ view PuzzleScreen(id: Text) at "/puzzles/{id}" in Shell {
   live picture = @details.design.picture
   live rules = @details.version.rules
   live attempt = solver.solve(Clues.of(@picture), @rules)
+
+  task note_version { remember_opening(id, @details.version) }
 
   <title>{@details.design.title}</title>
   <header>
@@ -47,6 +50,9 @@ view PuzzleScreen(id: Text) at "/puzzles/{id}" in Shell {
         <small class="muted">"Graded by the house rules that it was accepted under."</small>
       }
     </GradeCard>
+    if @details.may_decide {
+      <DecisionForm id={id} current={@details.version} is_solved={@attempt.board.is_settled()}/>
+    }
   </Walkthrough>
 }
 

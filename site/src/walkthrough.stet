@@ -25,7 +25,7 @@ pub view Walkthrough(picture: Picture, attempt: Attempt, rules: HouseRules, chil
       <BoardGrid
         board={@board}
         step={@current}
-        intended={if @is_outcome { some(picture) } else { none }}
+        intended={if @is_outcome { some(copy picture) } else { none }}
         label={@caption}
       />
       if @is_outcome and not @board.is_settled() {

@@ -1,0 +1,62 @@
+// Where an editor accepts a puzzle or sends it back.
+import calls { Seen }
+import ../../src/desk
+import ../../src/puzzle { Note, Version }
+
+// The version of each puzzle that was first opened in this tab, by id. A screen follows the
+// author's changes, which an editor may not notice, so their decision is about this one. It's kept
+// outside the screen, which starts afresh if a puzzle is withdrawn and sent again.
+var opened_versions = Map<Text, Version>()
+
+pub fn remember_opening(id: Str, version: Version) {
+  if not @opened_versions.has(id) { @opened_versions[id] = version }
+}
+
+pub view DecisionForm(id: Text, current: Version, is_solved: Bool) {
+  var note = ""
+  live opened = @opened_versions.get(id) else current
+  live has_changed = @opened != current
+
+  // allow(unchecked-edit): A refresh doesn't change the version that was opened.
+  live seen = Seen.of(@opened)
+
+  fn checked_note() -> Note {
+    Note.of(@note) else fail calls.invalid("Keep the note to 1,000 characters.")
+  }
+
+  <div class="card stack">
+    <h2>"Your decision"</h2>
+    if @has_changed {
+      <p class="alert warning" role="alert">
+        if @opened.revision != current.revision {
+          "Its author has changed this puzzle since you opened it. This is the new version."
+        } else {
+          "The house rules have changed since you opened this puzzle. This is its new grade."
+        }
+      </p>
+      <button on.click={@opened_versions[id] = current}>"I've looked at it again"</button>
+    }
+    <label>
+      "Note to its author"
+      <textarea value={edit @note} maxlength="1000"></textarea>
+    </label>
+    <div class="row">
+      <button
+        class="primary"
+        disabled={@has_changed or not is_solved}
+        on.click={await Server.desk.accept(id, @seen, checked_note())}
+      >
+        "Accept"
+      </button>
+      <button
+        disabled={@has_changed}
+        on.click={await Server.desk.send_back(id, @seen, checked_note())}
+      >
+        "Send back"
+      </button>
+    </div>
+    if not is_solved {
+      <small class="muted">"A puzzle that gets stuck can't be accepted."</small>
+    }
+  </div>
+}

@@ -1,0 +1,84 @@
+// Scenes in which an editor decides on a puzzle.
+import calls { Seen }
+import test_tabs { css }
+import server/scenarios { becomes_true, wait }
+import ../share/house_rules { scoring }
+import ./account { joined, signed_in }
+import ./authoring { diagonal, redraw, sent }
+import ./house { change_rules }
+import ./main { play }
+import ./puzzles { grid_on }
+
+with scenarios
+
+test "an editor accepts a puzzle, even if the reply is lost, and its author sees that"
+    with test_tabs {
+  play(() => {
+    ann = joined("ann")
+    address = "/puzzles/{sent(ann, "Stair")}"
+    (authors, editors) = (ann.open_tab(address), signed_in("admin").open_tab(address))
+    expect not authors.is_visible("Accept") and not editors.is_visible("Withdraw")
+    editors.type("Note to its author", "For the May issue")
+    editors.set_network(:lost_reply(1))
+    editors.click("Accept")
+    wait(45s)
+    for tab in [authors, editors] {
+      expect tab.is_visible("Accepted by Admin") and tab.is_visible("For the May issue")
+    }
+  })
+}
+
+test "a stuck puzzle can only be sent back, which takes a note" with test_tabs {
+  play(() => {
+    tab = signed_in("admin").open_tab("/puzzles/{sent(joined("ann"), "Slope", diagonal)}")
+    expect tab.is_disabled("Accept")
+    tab.click("Send back")
+    expect tab.has_text(css("body"), "Tell its author why you're sending it back.")
+    tab.type("Note to its author", "It has two answers")
+    tab.click("Send back")
+    expect tab.is_visible("Sent back by Admin") and not tab.is_visible("Your decision")
+  })
+}
+
+test "a puzzle that changes while it's open has to be looked at again" with test_tabs {
+  play(() => {
+    ann = joined("ann")
+    id = sent(ann, "Stair")
+    tab = signed_in("admin").open_tab("/puzzles/{id}")
+    is_withdrawn_meanwhile = each(false, true)
+    if is_withdrawn_meanwhile { ann.send(Server.authoring.withdraw(id)) }
+    wait(20s)
+    redraw(ann, id, "## #.")
+    ann.send(Server.authoring.send(id, Seen.of(2)))
+    expect becomes_true(15s, () => tab.is_disabled("Accept")) and grid_on(tab) == "## #x"
+    expect tab.has_text(css(".alert"), "Its author has changed this puzzle")
+    tab.click("I've looked at it again")
+    tab.click("Accept")
+    expect tab.is_visible("Accepted by Admin")
+  })
+}
+
+test "a puzzle that's regraded while it's open has to be looked at again" with test_tabs {
+  play(() => {
+    editor = signed_in("admin")
+    tab = editor.open_tab("/puzzles/{sent(joined("ann"), "Stair")}")
+    change_rules(editor, scoring(10, 20, 55))
+    expect becomes_true(15s, () => tab.is_disabled("Accept"))
+    expect tab.has_text(css(".alert"), "The house rules have changed")
+    expect tab.texts(css(".verdict")) == ["120 points ★★★☆☆ Moderate"]
+  })
+}
+
+test "an edit that overtakes an acceptance stops it" with test_tabs {
+  play(() => {
+    ann = joined("ann")
+    id = sent(ann, "Stair")
+    tab = signed_in("admin").open_tab("/puzzles/{id}")
+    tab.set_network(:late_request(2s))
+    tab.click("Accept")
+    redraw(ann, id, "## #.")
+    wait(5s)
+    expect tab.is_visible("Its author has changed this puzzle since you opened it.")
+    expect ann.send(Server.puzzles.one(id)).status is :waiting
+  })
+}
