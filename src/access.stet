@@ -3,7 +3,7 @@
 import calls
 import server/backend { User }
 import server/private_rows { Private }
-import ./puzzle { Puzzle }
+import ./puzzle { Puzzle, Status }
 import ./roles { Role }
 import ./state { State }
 
@@ -37,6 +37,10 @@ pub fn to_read(db: State, user: User, id: Str) -> Found {
 
 pub fn own_puzzles(db: State, user: User) -> List<Found> {
   db.puzzles.all_with_key(it => it.author, user.id).keys().filter_map(id => find(db, user, id))
+}
+
+pub fn with_status(db: State, user: User, status: Status) -> List<Found> {
+  db.puzzles.all_with_key(it => it.status, status.name).keys().filter_map(id => find(db, user, id))
 }
 
 pub fn to_change(db: State, user: User, id: Str) -> Puzzle {

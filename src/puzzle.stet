@@ -1,7 +1,7 @@
 // A puzzle as it's saved, and what can happen to it. access.stet says who may do each thing.
 import calls
 import unicode
-import ../share/grading { is_solvable }
+import ../share/grading { Grade, is_solvable }
 import ../share/house_rules { HouseRules }
 import ../share/picture { Picture }
 
@@ -109,4 +109,8 @@ fn Puzzle.check_can_decide(self, opened: Version, rules: HouseRules) {
 // An accepted puzzle keeps the grade that it was accepted with.
 pub fn Puzzle.rules_that_apply(self, current: HouseRules) -> HouseRules {
   if @status is :accepted and @decision is some(decision) { decision.rules } else { current }
+}
+
+pub fn Puzzle.grade(self, current: HouseRules) -> Grade {
+  grading.grade(@design.picture, @rules_that_apply(current))
 }

@@ -15,7 +15,7 @@ fn Summary.of(db: State, found: Found) -> Summary {
     id: found.id,
     design: saved.design,
     status: saved.status,
-    grade: grading.grade(saved.design.picture, saved.rules_that_apply(db.house_rules)),
+    grade: saved.grade(db.house_rules),
     edited_at: saved.edited_at,
   }
 }

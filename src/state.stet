@@ -22,10 +22,14 @@ pub type State {
   pub house_rules: HouseRules = usual_rules,
 }
 
-pub data PuzzleIndexes { author: store.Index<Text> }
+pub data PuzzleIndexes { author: store.Index<Text>, status: store.Index<Text> }
 
 pub PuzzleIndexes is store.Indexes<Text, Private<Puzzle>> {
-  fn add_keys(edit self, _id: Text, stored: Private<Puzzle>) { @author.add(stored.owner) }
+  fn add_keys(edit self, _id: Text, stored: Private<Puzzle>) {
+    @author.add(stored.owner)
+    status = stored.read_for_index(@status).status
+    @status.add(status.name)
+  }
 }
 
 pub State is store.Tables

@@ -4,6 +4,7 @@ import calls { CallError }
 import site
 import ./layout { Lobby }
 import ./account_screen
+import ./desk_screen
 import ./drawing_screens
 import ./my_puzzles_screen
 import ./people_screen

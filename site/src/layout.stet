@@ -6,6 +6,7 @@ import widgets/dialog
 import widgets/toasts
 import widgets/tooltips
 import ../../src/account
+import ../../src/trays
 import ./sign_in { SignInAgain }
 
 // Goes around every screen.
@@ -42,6 +43,7 @@ pub view Shell(children: view()) in Layout {
     <header>
       <a class="brand" href="/"><Logo/>"Masume"</a>
       <nav>
+        if @is_editor { <DeskLink/> }
         <NavLink section=""><Icon name={icons.grid_3x3}/>"My puzzles"</NavLink>
         if @is_editor {
           <NavLink section="people"><Icon name={icons.users}/>"People"</NavLink>
@@ -65,6 +67,15 @@ view NavLink(section: Str, children: view()) {
   <a href="/{section}" aria-current={if @is_current { "page" }}>
     children()
   </a>
+}
+
+view DeskLink() {
+  live waiting = Server.trays.count(:waiting)
+
+  <NavLink section="desk">
+    <Icon name={icons.inbox}/>
+    if @waiting is some(count) and count > 0 { "Desk ({count})" } else { "Desk" }
+  </NavLink>
 }
 
 view Logo() {

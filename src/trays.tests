@@ -1,0 +1,69 @@
+import calls { Seen }
+import test_tabs { css }
+import server/scenarios { becomes_true, wait }
+import ./account { joined, signed_in }
+import ./authoring { diagonal, drafted, redraw, sent }
+import ./desk { acceptance, sending_back }
+import ./main { play }
+
+with scenarios
+
+test "each tray has its own puzzles, oldest first, and no drafts" with test_tabs {
+  play(() => {
+    (ann, bo, editor) = (joined("ann"), joined("bo"), signed_in("admin"))
+    slope = drafted(ann, "Slope", diagonal)
+    hook = sent(bo, "Hook")
+    wait(2m)
+    ann.send(Server.authoring.send(slope, Seen.of(1)))
+    redraw(bo, hook, "##.# .###")
+    _ = drafted(ann, "Secret")
+    editor.send(acceptance(editor, sent(ann, "Stair")))
+    editor.send(sending_back(editor, sent(bo, "Corner"), "Too small"))
+
+    tab = editor.open_tab("/desk")
+    expect tab.texts(css("[role=tab]")) == ["Waiting 2", "Sent back 1", "Accepted 1"]
+    expect tab.texts(css("tbody tr")) == [
+      "Hook bo 4 × 2 ★☆☆☆☆ Gentle · 8 pts 2 minutes ago",
+      "Slope ann 2 × 2 Stuck, 4 squares open now",
+    ]
+    tab.click("Sent back 1")
+    expect tab.texts(css(".entry")) == ["Corner"]
+    tab.click("Accepted 1")
+    tab.click("Stair")
+    expect tab.is_visible("Accepted by Admin")
+  })
+}
+
+test "a tray follows new puzzles, and can be sorted and searched" with test_tabs {
+  play(() => {
+    (ann, bo, tab) = (joined("ann"), joined("bo"), signed_in("admin").open_tab("/desk"))
+    expect tab.is_visible("Nothing is waiting for you.")
+    _ = (sent(bo, "Slope", diagonal), sent(bo, "Stair"), sent(ann, "Hook", "##.# .###"))
+    expect becomes_true(15s, () => tab.texts(css(".entry")) == ["Slope", "Stair", "Hook"])
+    tab.click("Grade")
+    expect tab.texts(css(".entry")) == ["Stair", "Hook", "Slope"]
+    tab.click("Puzzle")
+    expect tab.texts(css(".entry")) == ["Hook", "Slope", "Stair"]
+    tab.type("Search titles and authors", "BO sta")
+    expect becomes_true(5s, () => tab.texts(css(".entry")) == ["Stair"])
+  })
+}
+
+test "the second page goes on from the first" {
+  play(() => {
+    ann = joined("ann")
+    for number in 1..=12 { _ = sent(ann, "No. {number}") }
+    page = signed_in("admin")
+      .send(Server.trays.list(:waiting, Query { sort: "-sent_at", page: 2, page_size: 10 }))
+    expect page.total == 12 and page.rows.map(row => row.title) == ["No. 2", "No. 1"]
+  })
+}
+
+test "a contributor has no link to the desk, and is refused if they go there" with test_tabs {
+  play(() => {
+    ann = joined("ann")
+    expect not ann.open_tab("/").is_visible("Desk")
+    expect ann.send(Server.trays.list(:waiting, Query {})) fails e and e.kind is :forbidden
+    expect ann.send(Server.trays.count(:waiting)) fails e and e.kind is :forbidden
+  })
+}
