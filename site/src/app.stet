@@ -10,6 +10,7 @@ import ./my_puzzles_screen
 import ./people_screen
 import ./puzzle_screen
 import ./reset_screens
+import ./rules_screen
 import ./sign_in { SignInForm }
 
 const config = site.Config {}

@@ -45,6 +45,7 @@ pub view Shell(children: view()) in Layout {
       <nav>
         if @is_editor { <DeskLink/> }
         <NavLink section=""><Icon name={icons.grid_3x3}/>"My puzzles"</NavLink>
+        <NavLink section="rules"><Icon name={icons.scale}/>"House rules"</NavLink>
         if @is_editor {
           <NavLink section="people"><Icon name={icons.users}/>"People"</NavLink>
         }
