@@ -24,7 +24,7 @@ h1 { overflow-wrap: anywhere }
 .lobby { max-width: 28rem; padding-top: 10vh }
 .lobby .brand { display: flex; align-items: center; justify-content: center; gap: 0.5em; color: inherit; font-size: 2rem; text-decoration: none }
 .tagline { text-align: center; text-wrap: balance }
-.short-form { max-width: 30rem }
+.full-width { max-width: none }
 
 .sign-in { width: 100%; max-width: 24rem; margin-inline: auto }
 .signed-out { visibility: hidden }
@@ -64,5 +64,5 @@ fieldset[name=code] { display: contents }
 .square.is-filled { background: var(--ink) }
 .square.is-blank::after { content: "×" }
 .square.fresh { color: var(--vermilion); font-weight: 700 }
-.square.is-filled:is(.fresh, .unsettled) { background: var(--vermilion) }
-.square.intended::after { content: ""; width: 36%; height: 36%; border-radius: 50%; background: var(--vermilion) }
+.square.is-filled.fresh { background: var(--vermilion) }
+.square:is(.intended, .is-filled.unsettled)::after { content: ""; width: 36%; height: 36%; border-radius: 50%; background: var(--vermilion) }

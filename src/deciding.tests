@@ -62,10 +62,14 @@ test "a puzzle that's regraded while it's open has to be looked at again" with t
   play(() => {
     editor = signed_in("admin")
     tab = editor.open_tab("/puzzles/{sent(joined("ann"), "Stair")}")
+    tab.type("Note to its author", "Half a thought")
     change_rules(editor, scoring(10, 20, 55))
     expect becomes_true(15s, () => tab.is_disabled("Accept"))
     expect tab.has_text(css(".alert"), "The house rules have changed")
     expect tab.texts(css(".verdict")) == ["120 points ★★★☆☆ Moderate"]
+    change_rules(editor, scoring(none, 2, 3))
+    expect becomes_true(15s, () => tab.is_visible("Where it got stuck"))
+    expect tab.value("Note to its author") == "Half a thought"
   })
 }
 

@@ -48,7 +48,8 @@ test "Play starts from the empty grid, can be paused, and stops at the end" with
     tab.click("Play")
     wait(1300ms)
     tab.click("Pause")
-    wait(5s)
+    _ = drafted(ann, "Another")  // The refresh that this brings mustn't lose their place.
+    wait(20s)
     expect tab.is_visible("Step 2 of 3")
     tab.click("Play")
     wait(5s)

@@ -52,7 +52,7 @@ view DeskScreen(
       <h1>"Desk"</h1>
       <p>"Open a puzzle to follow its solution and decide on it."</p>
     </hgroup>
-    <data_table.Search table={@table} label="Search titles and authors"/>
+    <div class="search"><data_table.Search table={@table} label="Search titles and authors"/></div>
   </header>
   <tabs.Tabs
     id="trays"

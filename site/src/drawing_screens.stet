@@ -18,6 +18,7 @@ view NewPuzzleScreen() at "/new" in Shell {
   <title>"New puzzle"</title>
   <h1>"New puzzle"</h1>
   <form
+    class="full-width"
     edits={edit @draft}
     key={1}
     on.submit={
@@ -49,6 +50,7 @@ view EditPuzzleScreen(id: Text) at "/puzzles/{id}/edit" in Shell {
   <title>"Edit {@saved.title}"</title>
   <h1>"Edit “{@saved.title}”"</h1>
   <form
+    class="full-width"
     edits={edit @draft}
     key={id}
     on.submit={

@@ -5,12 +5,12 @@
 .puzzle {
   --square: min(
     2.75rem,
-    (100cqw - 4px) / (var(--columns) + var(--left) * 0.66),
-    max(30rem, 100vh - 16rem) / (var(--rows) + var(--top) * 0.66)
+    (100cqw - 8px) / (var(--columns) + var(--left) * 0.66),
+    max(30rem, 100vh - 17rem) / (var(--rows) + var(--top) * 0.66)
   );
   --number: calc(var(--square) * 0.66);
   display: grid;
-  grid-template-columns: calc(var(--number) * var(--left)) auto;
+  grid-template-columns: calc(var(--number) * var(--left) + 4px) auto;
   grid-template-rows: calc(var(--number) * var(--top)) auto;
   width: fit-content;
   margin-inline: auto;
@@ -31,5 +31,5 @@ span { display: grid; place-items: center; font-weight: 600; letter-spacing: -0.
 .column-clues li { flex-direction: column; width: var(--square) }
 .column-clues span { height: var(--number) }
 .row-clues { flex-direction: column }
-.row-clues li { height: var(--square) }
+.row-clues li { height: var(--square); padding-right: 4px }
 .row-clues span { width: var(--number) }

@@ -80,9 +80,9 @@ view DeskLink() {
 }
 
 view Logo() {
-  <svg class="logo" viewBox="0 0 14 14" aria-hidden="true">
-    <path d="M0 0h4v4H0zM10 0h4v4h-4zM0 5h4v4H0zM10 5h4v4h-4zM0 10h4v4H0zM10 10h4v4h-4z"/>
-    <rect x="5" y="5" width="4" height="4"/>
+  <svg class="logo" viewBox="0 0 5 5" aria-hidden="true">
+    <path d="M0 0h1v1h1v1H1v3H0zM5 0v5H4V2H3V1h1V0z"/>
+    <rect x="2" y="2" width="1" height="1"/>
   </svg>
 }
 

@@ -1,5 +1,5 @@
 .reply { background: var(--margin); overflow-wrap: anywhere }
-.reply blockquote { color: inherit; white-space: pre-line }
+.reply blockquote { padding: 0; border: 0; color: inherit; white-space: pre-line }
 .signature { display: flex; align-items: center; justify-content: space-between; gap: 1rem }
 
 /* The editor's round stamp. */

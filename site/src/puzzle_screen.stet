@@ -38,12 +38,7 @@ view PuzzleScreen(id: Text) at "/puzzles/{id}" in Shell {
       <AuthorButtons details={@details} is_solved={@attempt.board.is_settled()}/>
     }
   </header>
-  <Walkthrough
-    key={(@details.version.revision, @attempt.steps.size)}
-    picture={@picture}
-    attempt={@attempt}
-    rules={@rules}
-  >
+  <Walkthrough picture={@picture} attempt={@attempt} rules={@rules}>
     if @details.reply is some(reply) { <ReplyCard reply={reply} status={@details.status}/> }
     <GradeCard attempt={@attempt} rules={@rules}>
       if @details.status is :accepted {

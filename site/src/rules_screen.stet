@@ -48,6 +48,7 @@ view RulesForm(rules: HouseRules) {
   var draft = Draft.of(rules)
 
   <form
+    class="full-width"
     edits={edit @draft}
     key={1}
     on.submit={

@@ -19,6 +19,12 @@ pub view Walkthrough(picture: Picture, attempt: Attempt, rules: HouseRules, chil
   live board = replay(attempt.board.clues, @taken)
   live caption = caption_for(attempt, @position)
 
+  task show_new_outcome {
+    restart on attempt.steps
+
+    @position = attempt.steps.size + 1
+  }
+
   <div class="workbench">
     <div class="stack">
       <Player position={edit @position} end={attempt.steps.size + 1} caption={@caption}/>
