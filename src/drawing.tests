@@ -149,3 +149,34 @@ test "resizing keeps the top left corner, and the keys undo and redo it" with te
     expect grid_on(tab) == "#. .#"
   })
 }
+
+test "a stuck puzzle is offered the one-square changes that solve it" with test_tabs {
+  play(() => {
+    tab = open_editor(joined("ann"), "#. .#")
+    tab.click("Look for a one-square fix")
+    wait(1s)
+    expect tab.texts(css(".fix")) == [
+      "Clear row 1, column 1 ★☆☆☆☆ Gentle · 5 pts",
+      "Fill row 1, column 2 ★☆☆☆☆ Gentle · 7 pts",
+      "Fill row 2, column 1 ★☆☆☆☆ Gentle · 7 pts",
+      "Clear row 2, column 2 ★☆☆☆☆ Gentle · 5 pts",
+    ]
+
+    // Those were for the picture as it was.
+    tab.click("Mirror")
+    expect tab.count(css(".fix")) == 0
+    tab.click("Look for a one-square fix")
+    wait(1s)
+    tab.click("Fill row 1, column 1")
+    expect grid_on(tab) == "## #."
+  })
+}
+
+test "a contributor is told if no one square would help" with test_tabs {
+  play(() => {
+    tab = open_editor(joined("ann"), "#... .#.. ..#. ...#")
+    tab.click("Look for a one-square fix")
+    wait(1s)
+    expect tab.has_text(css(".fixes"), "No single square is enough.")
+  })
+}

@@ -12,6 +12,7 @@ import ./canvas { Canvas }
 import ./grade_card { GradeCard }
 import ./layout { Field }
 import ./toolbar { Tool, Toolbar }
+import ./fixes
 
 type Direction = back | forward
 
@@ -70,7 +71,18 @@ pub view Studio(edit design: Draft<Design>, rules: HouseRules, children: view())
           "The clues and the grade follow as you draw."
         </p>
       } else {
-        <GradeCard attempt={@attempt} rules={rules}/>
+        <GradeCard attempt={@attempt} rules={rules}>
+          if not @attempt.board.is_settled() {
+            <small class="muted">"They're marked in red on the grid."</small>
+            <fixes.Fixes
+              key={(@picture, rules)}
+              picture={@picture}
+              board={@attempt.board}
+              rules={rules}
+              on.draw={draw(value)}
+            />
+          }
+        </GradeCard>
       }
     </aside>
   </div>
