@@ -85,3 +85,16 @@ test "an author sends, withdraws, reads the editor's note and deletes" with test
     expect tab.address() == "/" and tab.is_visible("You haven't drawn a puzzle yet")
   })
 }
+
+test "a proof has the clues and an empty grid, and its answer only if that's asked for"
+    with test_tabs {
+  play(() => {
+    ann = joined("ann")
+    tab = ann.open_tab("/puzzles/{drafted(ann, "Hook", "##.# ....")}")
+    tab.click("Print proof")
+    expect tab.texts(css(".row-clues li")) == ["2 1", "0"] and grid_on(tab) == ".... ...."
+    expect tab.count(css(".answer rect")) == 0
+    tab.click("With its answer")
+    expect tab.count(css(".answer rect")) == 3
+  })
+}

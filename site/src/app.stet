@@ -8,6 +8,7 @@ import ./desk_screen
 import ./drawing_screens
 import ./my_puzzles_screen
 import ./people_screen
+import ./proof_screen
 import ./puzzle_screen
 import ./reset_screens
 import ./rules_screen

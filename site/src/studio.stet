@@ -12,7 +12,7 @@ import ./canvas { Canvas }
 import ./grade_card { GradeCard }
 import ./layout { Field }
 import ./toolbar { Tool, Toolbar }
-import ./fixes
+import ./fixes { Fixes }
 
 type Direction = back | forward
 
@@ -74,7 +74,7 @@ pub view Studio(edit design: Draft<Design>, rules: HouseRules, children: view())
         <GradeCard attempt={@attempt} rules={rules}>
           if not @attempt.board.is_settled() {
             <small class="muted">"They're marked in red on the grid."</small>
-            <fixes.Fixes
+            <Fixes
               key={(@picture, rules)}
               picture={@picture}
               board={@attempt.board}
