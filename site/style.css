@@ -21,8 +21,9 @@
 .account { color: inherit; text-decoration: none }
 h1 { overflow-wrap: anywhere }
 
-.lobby { max-width: 28rem; padding-top: 10vh }
-.lobby .brand { display: flex; align-items: center; justify-content: center; gap: 0.5em; color: inherit; font-size: 2rem; text-decoration: none }
+.doorway { max-width: 28rem; padding-top: 10vh }
+.doorway .brand { display: flex; align-items: center; justify-content: center; gap: 0.5em; color: inherit; font-size: 2rem; text-decoration: none }
+.doorway h1 { font-size: 1.4rem }
 .tagline { text-align: center; text-wrap: balance }
 .full-width { max-width: none }
 

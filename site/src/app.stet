@@ -2,7 +2,7 @@
 // import that file here.
 import calls { CallError }
 import site
-import ./layout { Lobby }
+import ./layout { Doorway, Layout }
 import ./account_screen
 import ./desk_screen
 import ./drawing_screens
@@ -18,15 +18,19 @@ const config = site.Config {}
 
 // This takes a screen's place if there's no such address, or if a query that the screen awaits is
 // refused.
-view ErrorPage(error: CallError) at else in Lobby {
-  // If a session has just ended, the layout is already offering a sign-in.
-  if error.kind is :signed_out and not Server.session_ended {
-    <p class="muted tagline">
-      "The magazine's nonogram desk. Draw a picture, see how hard it is to solve, and send it in."
-    </p>
-    <SignInForm/>
-  } else {
-    <h1>{error.message}</h1>
-    <a href="/">"Go to your puzzles"</a>
-  }
+view ErrorPage(error: CallError) at else in Layout {
+  <Doorway>
+    // If a session has just ended, the layout is already offering a sign-in.
+    if error.kind is :signed_out and not Server.session_ended {
+      <p class="muted tagline">
+        "The magazine's nonogram desk. Draw a picture, see how hard it is, and send it in."
+      </p>
+      <SignInForm/>
+    } else {
+      <div class="card stack">
+        <h1>{error.message}</h1>
+        <a href="/">"Go to your puzzles"</a>
+      </div>
+    }
+  </Doorway>
 }

@@ -34,7 +34,6 @@ view PuzzleScreen(id: Text) at "/puzzles/{id}" in Shell {
         <RelativeTime at={@details.edited_at} is_past={true}/>
       </p>
     </hgroup>
-    <a class="button ghost" href="/puzzles/{id}/proof"><Icon name={icons.printer}/>"Print proof"</a>
     if @details.may_change {
       <AuthorButtons details={@details} is_solved={@attempt.board.is_settled()}/>
     }
@@ -49,6 +48,7 @@ view PuzzleScreen(id: Text) at "/puzzles/{id}" in Shell {
     if @details.may_decide {
       <DecisionForm id={id} current={@details.version} is_solved={@attempt.board.is_settled()}/>
     }
+    <a class="button" href="/puzzles/{id}/proof"><Icon name={icons.printer}/>"Print proof"</a>
   </Walkthrough>
 }
 
