@@ -1,4 +1,8 @@
+import random
+import ./clues { clue_of }
+import ./deductions { Deduction }
 import ./house_rules { Points, scoring, usual_rules }
+import ./line { Square, answers }
 import ./picture { sketch }
 
 test "a score adds up the points of each step" {
@@ -19,4 +23,81 @@ test "whether a puzzle is solved doesn't depend on the points" (
   picture = Picture.drawn_by(6, 5, (x, y) => ((squares >> (y * 6 + x)) & 1) == 1)
   rules = scoring(points.0, points.1, points.2)
   expect is_solvable(picture, rules) == is_solvable(picture, usual_rules)
+}
+
+// ## Against a slow model
+// It follows the words of NOTES.md, and finds a run's extremes by trying every answer to its line.
+
+test "a small picture gets the model's grade" (seed: u32, rules: HouseRules) {
+  var generator = random.new(seed)
+  picture = Picture.drawn_by(6, 5, (_, _) => generator.below(5) > 1)
+  for tried in [rules, usual_rules] { expect grade(picture, tried) == model_grade(picture, tried) }
+}
+
+test "a real picture gets the model's grade" {
+  set_time_limit(2m)
+  picture = sketch(each(cat, teacup))
+  rules = each(usual_rules, scoring(7, 1, 4))
+  expect is_solvable(picture, rules) and grade(picture, rules) == model_grade(picture, rules)
+}
+
+const cat = """
+  #...#..... ##.##..... #####..... #.#.#...## #####....#
+  .###.....# .#####...# .######.## .########. ########..
+  """
+
+const teacup = """
+  ..#..#.... .#..#..... ..#..#.... .......... ########..
+  ########## ########.# ########## .######... ..####....
+  """
+
+fn model_grade(picture: Picture, rules: HouseRules) -> Grade {
+  var settled = Map<(Int, Int), Square>(), total = 0
+  while model_step(picture, rules, edit settled) is some(points) { total += points }
+  open_count = picture.width * picture.height - settled.size
+  if open_count > 0 { :stuck(open_count) } else { :solved(total, rules.stars(total)) }
+}
+
+// Takes one step, and returns its points.
+fn model_step(picture: Picture, rules: HouseRules, edit settled: Map<(Int, Int), Square>) -> Int? {
+  rows = List.filled_by(picture.height, y => List.filled_by(picture.width, x => (Int(x), Int(y))))
+  columns = List.filled_by(picture.width, x => rows.map(row => row[x]))
+  settings = [
+    (Deduction.finished_line, rules.finished_line),
+    (Deduction.small_gap, rules.small_gap),
+    (Deduction.overlap, rules.overlap),
+  ]
+  for (deduction, setting) in settings.filter(it => it.1.is_allowed).sorted_by(it => it.1.points) {
+    for places in rows + columns {
+      clue = clue_of(places.map(((x, y)) => picture.is_filled(x, y)))
+      line = places.map(place => settled.get(place) else Square.open)
+      count_before = settled.size
+      for at, mark in model_marks(deduction, clue, line) {
+        if line[at] is :open and mark is not :open { settled[places[at]] = mark }
+      }
+
+      if settled.size > count_before { return setting.points }
+    }
+  }
+
+  none
+}
+
+fn model_marks(deduction: Deduction, clue: [Size], line: [Square]) -> List<Square> {
+  ways = if deduction is :overlap { answers(clue, line) } else { [] }
+  List.filled_by(line.size, at => match deduction {
+    :finished_line if clue_of(line.map(square => square is :filled)) == clue => Square.blank
+    :small_gap if not clue.is_empty() and clue.all(length => gap_size(line, at) < length) =>
+      Square.blank
+    :overlap
+      if ways.all(
+        way => way[at] and clue_of(way[..at + 1]).size == clue_of(ways[0][..at + 1]).size
+      ) => Square.filled
+    else => Square.open
+  })
+}
+
+fn gap_size(line: [Square], at: Size) -> Int {
+  blank_before = line[..at].find_last_where(square => square is :blank).map(it => Int(it)) else -1
+  (at - blank_before - 1) + (line[at..].find(:blank) else (line.size - at))
 }
