@@ -36,7 +36,7 @@ test "a puzzle is saved once, even if it's sent again after the server is killed
     kill()
     start([])
     expect drafted(same_call, "階段") == id
-    expect ann.send(Server.puzzles.mine()).size == 1
+    expect ann.send(Server.puzzles.mine(1)).puzzles.size == 1
     expect ann.send(Server.puzzles.one(id)).design == design("階段", step)
   })
 }
@@ -63,7 +63,7 @@ test "a screen that's out of date can't send, delete or overwrite a newer versio
     expect ann.send(Server.authoring.delete(id, Seen.of(1))) fails e
       and e.code == "changed_elsewhere"
     ann.send(Server.authoring.delete(id, Seen.of(2)))
-    expect ann.send(Server.puzzles.mine()).is_empty()
+    expect ann.send(Server.puzzles.mine(1)).puzzles.is_empty()
   })
 }
 
@@ -75,7 +75,7 @@ test "an editor sees a puzzle only while it's sent, and another contributor neve
     ann.send(Server.authoring.send(id, Seen.of(1)))
     expect editor.send(Server.puzzles.one(id)).author == "ann"
     expect bo.send(Server.puzzles.one(id)) fails e and e.kind is :not_found
-    expect bo.send(Server.puzzles.mine()).is_empty()
+    expect bo.send(Server.puzzles.mine(1)).puzzles.is_empty()
     ann.send(Server.authoring.withdraw(id))
     expect editor.send(Server.puzzles.one(id)) fails e and e.kind is :not_found
   })

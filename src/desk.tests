@@ -35,7 +35,8 @@ test "an accepted puzzle is locked, and keeps its grade when the others are regr
     wait(1m)
     _ = sent(ann, "Second")
     change_rules(editor, scoring(10, 20, 55))
-    expect ann.send(Server.puzzles.mine()).map(it => it.grade) == [:solved(120, 3), :solved(7, 1)]
+    expect ann.send(Server.puzzles.mine(1)).puzzles.map(it => it.grade)
+      == [:solved(120, 3), :solved(7, 1)]
   })
 }
 

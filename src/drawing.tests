@@ -13,7 +13,7 @@ with scenarios
 fn tick(tab: BrowserTab, row: Int, column: Int) { tab.click("Row {row}, column {column}") }
 
 fn saved_picture(author: TestClient) -> Picture {
-  author.send(Server.puzzles.mine())[0].design.picture
+  author.send(Server.puzzles.mine(1)).puzzles[0].design.picture
 }
 
 fn open_editor(author: TestClient, picture: Str) -> BrowserTab {
@@ -32,7 +32,7 @@ test "a new puzzle is saved once, whatever the network does" with test_tabs {
     tab.set_network(each(:lost_request(1), :lost_reply(1), :repeat(5s)))
     tab.click("Save")
     wait(45s)
-    [saved] = ann.send(Server.puzzles.mine()) else panic("there should be one puzzle")
+    [saved] = ann.send(Server.puzzles.mine(1)).puzzles else panic("there should be one puzzle")
     expect saved.design.picture == Picture.drawn_by(10, 10, (x, y) => x == 2 and y == 1)
     expect tab.address() == "/puzzles/{saved.id}" and tab.is_visible("Dot")
   })

@@ -20,10 +20,18 @@ fn Summary.of(db: State, found: Found) -> Summary {
   }
 }
 
+pub data Shelf { puzzles: List<Summary>, page: Size, page_count: Size }
+
+// Each puzzle on a page has to be solved, so this also limits the work that a call can ask for.
+const shelf_size = 24
+
 // The one that was edited last comes first.
-export query mine(user: User, db: State) -> List<Summary> {
-  summaries = access.own_puzzles(db, user).map(found => Summary.of(db, found))
-  summaries.sorted_by(summary => summary.edited_at).reversed()
+export query mine(user: User, db: State, page: Int) -> Shelf {
+  own = access.own_puzzles(db, user).sorted_by(found => found.puzzle.edited_at).reversed()
+  page_count = max(1, own.size.ceil_div(shelf_size))
+  nearest_page = page.clamp(1, page_count)
+  shown = own[(nearest_page - 1) * shelf_size..min(nearest_page * shelf_size, own.size)]
+  Shelf { puzzles: shown.map(found => Summary.of(db, found)), page: nearest_page, page_count }
 }
 
 // The page works out the steps for itself, from the picture and the version's rules.

@@ -10,9 +10,9 @@ with scenarios
 test "a new contributor has no puzzles, and a visitor is asked to sign in" with test_tabs {
   play(() => {
     ann = joined("ann")
-    expect ann.send(Server.puzzles.mine()).is_empty()
+    expect ann.send(Server.puzzles.mine(1)).puzzles.is_empty()
     expect ann.open_tab("/").is_visible("You haven't drawn a puzzle yet")
-    expect anonymous().send(Server.puzzles.mine()) fails e and e.kind is :signed_out
+    expect anonymous().send(Server.puzzles.mine(1)) fails e and e.kind is :signed_out
   })
 }
 
@@ -63,7 +63,7 @@ test "a stuck puzzle shows where, and is sent only after a warning" with test_ta
     expect tab.count(css(".unsettled")) == 4 and tab.count(css(".intended")) == 2
     expect tab.is_visible("No allowed deduction settles 4 squares, in rows 1–2 and columns 1, 3.")
     tab.click("Send to the editor")
-    expect ann.send(Server.puzzles.mine())[0].status is :draft
+    expect ann.send(Server.puzzles.mine(1)).puzzles[0].status is :draft
     tab.click("Send anyway")
     expect tab.is_visible("Waiting")
   })
@@ -96,5 +96,21 @@ test "a proof has the clues and an empty grid, and its answer only if that's ask
     expect tab.count(css(".answer rect")) == 0
     tab.click("With its answer")
     expect tab.count(css(".answer rect")) == 3
+  })
+}
+
+test "a contributor's oldest puzzles go on a second page" with test_tabs {
+  play(() => {
+    ann = joined("ann")
+    for number in 1..=26 {
+      _ = drafted(ann, "No. {number}")
+      wait(1s)
+    }
+
+    tab = ann.open_tab("/?page=0")
+    expect tab.count(css(".gallery h2")) == 24
+    tab.click(css("main nav button", text: "2"))
+    expect tab.texts(css(".gallery h2")) == ["No. 2", "No. 1"]
+    expect ann.send(Server.puzzles.mine(Int.max_value())).page == 2
   })
 }

@@ -1,12 +1,13 @@
 // The first screen, which has the user's own puzzles.
 import icons { Icon }
+import extra/data_table/pagination { Pagination }
 import widgets/relative_time { RelativeTime }
 import ../../src/puzzles { Summary }
 import ./badges { GradeLine, StatusBadge, Thumbnail }
 import ./layout { Shell }
 
-view MyPuzzlesScreen() at "/" in Shell {
-  live mine = await Server.puzzles.mine()
+view MyPuzzlesScreen(edit page: Int = 1) at "/" in Shell {
+  live shelf = await Server.puzzles.mine(@page)
 
   <title>"My puzzles"</title>
   <header>
@@ -16,15 +17,18 @@ view MyPuzzlesScreen() at "/" in Shell {
     </hgroup>
     <a class="button primary" href="/new"><Icon name={icons.plus}/>"New puzzle"</a>
   </header>
-  if @mine.is_empty() {
+  if @shelf.puzzles.is_empty() {
     <div class="empty">
       <h2>"You haven't drawn a puzzle yet"</h2>
       <p>"Tick squares to make a small picture. Its clues and its grade appear as you draw."</p>
     </div>
   }
   <ul class="gallery">
-    for summary in @mine { <PuzzleCard summary={summary}/> }
+    for summary in @shelf.puzzles { <PuzzleCard summary={summary}/> }
   </ul>
+  if @shelf.page_count > 1 {
+    <Pagination page={@shelf.page} page_count={@shelf.page_count} on.change={@page = value}/>
+  }
 }
 
 view PuzzleCard(summary: Summary) {

@@ -1,0 +1,65 @@
+#!/usr/bin/env python3
+"""Sends 300 of the largest puzzles to the built server, and accepts the hardest of them."""
+import http.cookiejar
+import json
+import os
+import random
+import subprocess
+import tempfile
+import time
+import urllib.request
+import uuid
+
+URL = os.environ["URL"].rstrip("/")
+COUNT = 300
+browser = urllib.request.build_opener(
+    urllib.request.ProxyHandler({}), urllib.request.HTTPCookieProcessor(http.cookiejar.CookieJar())
+)
+
+
+def call(export, **arguments):
+    headers = {"Content-Type": "application/json", "Idempotency-Key": str(uuid.uuid4())}
+    request = urllib.request.Request(f"{URL}/_calls/{export}", json.dumps(arguments).encode(), headers)
+    with browser.open(request, timeout=60) as reply:
+        return json.loads(reply.read() or "null")
+
+
+def wait_for_server():
+    for _ in range(300):
+        try:
+            return browser.open(f"{URL}/healthz", timeout=5).close()
+        except OSError:
+            time.sleep(0.1)
+    raise SystemExit("The server didn't start.")
+
+
+def send_puzzles():
+    generator = random.Random(1)
+    for _ in range(COUNT):
+        picture = " ".join("".join(generator.choices("##.", k=20)) for _ in range(20))
+        puzzle_id = call("authoring/create", design={"title": "絵" * 60, "picture": picture})
+        call("authoring/send", id=puzzle_id, revision=1)
+
+
+def accept_hardest():
+    started = time.monotonic()
+    tray = call("trays/list", tray="waiting", query={"sort": "grade", "page_size": COUNT})
+    print(f"Sorting and listing {COUNT} puzzles took {time.monotonic() - started:.1f} s.")
+    assert len(tray["rows"]) == COUNT
+    hardest = [row for row in tray["rows"] if "solved" in row["grade"]][-1]
+    version = call("puzzles/one", id=hardest["id"])["version"]
+    call("desk/accept", id=hardest["id"], opened=version, note="良" * 1000)
+    assert call("trays/list", tray="accepted", query={})["rows"] == [hardest]
+
+
+with tempfile.TemporaryDirectory() as folder:
+    settings = {"DATA": f"{folder}/data", "ADMIN_EMAIL": "eri@example.com", "ADMIN_PASSWORD": "a-password"}
+    server = subprocess.Popen([os.environ["PROGRAM"]], env=os.environ | settings)
+    try:
+        wait_for_server()
+        call("account/sign_in", email="eri@example.com", password="a-password")
+        send_puzzles()
+        accept_hardest()
+    finally:
+        server.terminate()
+        server.wait()
