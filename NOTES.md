@@ -27,11 +27,12 @@ A **visitor** can only join, sign in or reset a password. A **contributor** draw
 ## Other rules
 - A picture has 2 to 20 squares a side, and needs a filled square to be saved. A title has up to 60 characters.
 - An empty line has the clue 0, and is a finished line from the start.
-- A deduction scores 1 to 99 points. An editor may turn off any or all of them.
-- A score earns one to five stars. The editor sets how many points each further star takes.
+- A deduction scores 1 to 99 points. An editor may turn off any or all of them. A new desk allows all three, at 1 point for a finished line, 2 for a small gap and 3 for an overlap.
+- A score earns one to five stars. The editor sets how many points each further star takes, which is 60 at first.
 - A puzzle that gets stuck has no score. It can still be sent, since the editor may change the rules.
 - A waiting puzzle can be edited, and stays in its place in the queue. Saving it as it was isn't a change, but changing it and changing it back is.
 - A decision is also refused if the house rules differ from those that the editor saw, since the score may too.
+- If a puzzle changes after an editor has opened it, they can decide once they say that they've looked again, or reload the page.
 - Sending a puzzle back takes a note, of up to 1,000 characters. Editors still see the puzzle, and the note stays on it until the next decision.
 - A withdrawn puzzle is a draft again.
 - New house rules regrade every puzzle but the accepted ones, which keep the rules that they were accepted under.

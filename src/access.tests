@@ -52,7 +52,7 @@ test "nobody else can tell that Ann has a draft" with scenarios {
 test "another contributor can't tell that Ann has had a puzzle accepted" with scenarios {
   set_time_limit(5m)
   two_worlds.run(play, worlds => {
-    (ann, bo, editor) = (joined("ann"), joined("bo"), signed_in("admin"))
+    (ann, bo, (editor, _)) = (joined("ann"), joined("bo"), invited("eri", :editor))
     _ = worlds.secretly(owner: ann, outsiders: [bo, anonymous()], () => {
       _ = sent(ann, "Slope", diagonal)
       editor.post_call(acceptance(editor, sent(ann, "Step")))

@@ -15,6 +15,13 @@ export mutation accept(
   opened: Seen<Version>,
   note: Note,
 ) {
+  // What's accepted is the version that the editor opened, and no later one.
+  claim if succeeds {
+    (old db).puzzles.get(id) is some(stored)
+      and access.visible(User.of_staff(editor), stored)?.revision == opened.value.revision
+      and (old db).house_rules == opened.value.rules
+  }
+
   var found = access.to_read(db, User.of_staff(editor), id)
   found.puzzle.accept(opened.value, decision(db, tx, note))
   db.puzzles.put(id, Private(found.author_id, found.puzzle))

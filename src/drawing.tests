@@ -21,6 +21,7 @@ fn open_editor(author: TestClient, picture: Str) -> BrowserTab {
 }
 
 test "a new puzzle is saved once, whatever the network does" with test_tabs {
+  set_time_limit(5m)
   play(() => {
     ann = joined("ann")
     tab = ann.open_tab("/")
@@ -68,6 +69,17 @@ test "a drag fills or clears every square that it crosses" with test_tabs {
     tab.drag("Row 1, column 1", "Row 1, column 4")
     tab.drag("Row 3, column 5", "Row 3, column 3")
     expect grid_on(tab) == "####. ..... ##..."
+  })
+}
+
+test "a finger taps one square, or paints several" with test_tabs {
+  play(() => {
+    tab = open_editor(joined("ann"), "... ..#")
+    tab.tap("Row 2, column 1")
+    tab.finger_down("Row 1, column 1", 10.0, 10.0)
+    tab.finger_move("Row 1, column 3", 10.0, 10.0)
+    tab.finger_up()
+    expect grid_on(tab) == "### #.#"
   })
 }
 
