@@ -22,7 +22,10 @@ test "an editor accepts a puzzle, even if the reply is lost, and its author sees
     editors.set_network(:lost_reply(1))
     editors.click("Accept")
     wait(45s)
+    change_rules(signed_in("admin"), scoring(10, 20, 55))
+    wait(15s)
     for tab in [authors, editors] {
+      expect tab.texts(css(".verdict")) == ["7 points ★☆☆☆☆ Gentle"]
       expect tab.is_visible("Accepted by Admin") and tab.is_visible("For the May issue")
     }
   })

@@ -6,7 +6,7 @@ import ./account { joined, signed_in }
 import ./authoring { design, drafted, redraw, sent }
 import ./desk { acceptance }
 import ./main { play }
-import ./puzzles { grid_on }
+import ./puzzles { grid_on, marked_on }
 
 with scenarios
 
@@ -51,6 +51,13 @@ test "the clues and the grade follow each tick" with test_tabs {
     expect tab.texts(css(".verdict")) == ["7 points ★☆☆☆☆ Gentle"]
     tab.click("Save")
     expect saved_picture(ann) == sketch("#. ##")
+  })
+}
+
+test "the canvas marks the squares that the solver can't settle" with test_tabs {
+  play(() => {
+    tab = open_editor(joined("ann"), "#.. ..# ... ###")
+    expect marked_on(tab, "unsettled") == "*.* *.* ... ..."
   })
 }
 

@@ -31,15 +31,25 @@ test "the first screen has just the user's puzzles, with their pictures and grad
 }
 
 // Reads the grid back, with a word for each row. # is filled, x is blank, and a dot is neither.
-pub fn grid_on(tab: BrowserTab) -> Text {
+pub fn grid_on(tab: BrowserTab) -> Text { read_grid(tab, [("is-filled", "#"), ("is-blank", "x")]) }
+
+// The same, with a * for each square that has this class.
+pub fn marked_on(tab: BrowserTab, class: Str) -> Text { read_grid(tab, [(class, "*")]) }
+
+fn read_grid(tab: BrowserTab, symbols: [(Str, Str)]) -> Text {
   (width, height) = (tab.count(css(".column-clues li")), tab.count(css(".row-clues li")))
-  List.filled_by(height, y => List.filled_by(width, x => square_on(tab, x, y)).join("")).join(" ")
+  rows = List.filled_by(height, y => List.filled_by(width, x => square_on(tab, x, y, symbols)))
+  rows.map(row => row.join("")).join(" ")
 }
 
-fn square_on(tab: BrowserTab, x: Int, y: Int) -> Text {
+fn square_on(tab: BrowserTab, x: Int, y: Int, symbols: [(Str, Str)]) -> Text {
   square = css(".puzzle .squares-row:nth-child({y + 1}) .square:nth-child({x + 1})")
   classes = tab.attribute(square, "class") else panic("every square has a class")
-  if classes.contains("is-filled") { "#" } else if classes.contains("is-blank") { "x" } else { "." }
+  for (class, symbol) in symbols {
+    if classes.contains(class) { return symbol }
+  }
+
+  "."
 }
 
 test "a puzzle's screen has its clues, its solution and what makes up its score" with test_tabs {
@@ -60,7 +70,9 @@ test "a stuck puzzle shows where, and is sent only after a warning" with test_ta
     ann = joined("ann")
     tab = ann.open_tab("/puzzles/{drafted(ann, "Rain", "#.. ..# ... ###")}")
     expect grid_on(tab) == ".x. .x. xxx ###"
-    expect tab.count(css(".unsettled")) == 4 and tab.count(css(".intended")) == 2
+    expect marked_on(tab, "unsettled") == "*.* *.* ... ..."
+    expect marked_on(tab, "intended") == "*.. ..* ... ..."
+    expect tab.is_visible("Draft 3 × 4, by ann, edited now")
     expect tab.is_visible("No allowed deduction settles 4 squares, in rows 1–2 and columns 1, 3.")
     tab.click("Send to the editor")
     expect ann.send(Server.puzzles.mine(1)).puzzles[0].status is :draft

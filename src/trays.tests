@@ -38,14 +38,16 @@ test "a tray follows new puzzles, and can be sorted and searched" with test_tabs
   play(() => {
     (ann, bo, tab) = (joined("ann"), joined("bo"), signed_in("admin").open_tab("/desk"))
     expect tab.is_visible("Nothing is waiting for you.")
-    _ = (sent(bo, "Slope", diagonal), sent(bo, "Stair"), sent(ann, "Hook", "##.# .###"))
-    expect becomes_true(15s, () => tab.texts(css(".entry")) == ["Slope", "Stair", "Hook"])
+    _ = (sent(bo, "Slope", diagonal), sent(bo, "Corner"), sent(ann, "Tack", "##.# .###"))
+    expect becomes_true(15s, () => tab.texts(css(".entry")) == ["Slope", "Corner", "Tack"])
     tab.click("Grade")
-    expect tab.texts(css(".entry")) == ["Stair", "Hook", "Slope"]
+    expect tab.texts(css(".entry")) == ["Corner", "Tack", "Slope"]
+    tab.click("Author")
+    expect tab.texts(css(".entry")) == ["Tack", "Slope", "Corner"]
     tab.click("Puzzle")
-    expect tab.texts(css(".entry")) == ["Hook", "Slope", "Stair"]
-    tab.type("Search titles and authors", "BO sta")
-    expect becomes_true(5s, () => tab.texts(css(".entry")) == ["Stair"])
+    expect tab.texts(css(".entry")) == ["Corner", "Slope", "Tack"]
+    tab.type("Search titles and authors", "BO cor")
+    expect becomes_true(5s, () => tab.texts(css(".entry")) == ["Corner"])
   })
 }
 

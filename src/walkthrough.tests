@@ -4,7 +4,7 @@ import server/scenarios { wait }
 import ./account { joined }
 import ./authoring { drafted }
 import ./main { play }
-import ./puzzles { grid_on }
+import ./puzzles { grid_on, marked_on }
 
 with scenarios
 
@@ -26,7 +26,9 @@ test "each step shows its grid, its line and the score so far" with test_tabs {
       expect tab.texts(css("li.active, .clue")) == [clue, clue]
     }
 
-    expect tab.count(css(".puzzle .squares-row:nth-child(2) .fresh")) == 3
+    expect marked_on(tab, "in-line") == ".... ****" and marked_on(tab, "fresh") == ".... .***"
+    tab.click("Previous step")
+    expect marked_on(tab, "in-line") == "*... *..." and marked_on(tab, "fresh") == ".... *..."
   })
 }
 
