@@ -20,6 +20,7 @@
 .brand { font-family: var(--font-heading); font-size: 1.15rem }
 .account { color: inherit; text-decoration: none }
 h1 { overflow-wrap: anywhere }
+@media print { .shell > header { display: none } }
 
 .doorway { max-width: 28rem; padding-top: 10vh }
 .doorway .brand { display: flex; align-items: center; justify-content: center; gap: 0.5em; color: inherit; font-size: 2rem; text-decoration: none }

@@ -98,6 +98,7 @@ test "a drawing that isn't saved outlasts a reload, until it's discarded" with t
     tab.reload()
     expect tab.is_checked("Row 2, column 3")
     tab.click("Discard drawing")
+    tab.click("Discard it")
     tab.click("New puzzle")
     expect not tab.is_checked("Row 2, column 3")
   })

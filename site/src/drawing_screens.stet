@@ -2,6 +2,7 @@
 import drafts
 import editing { Draft }
 import router
+import widgets/dialog
 import ../../share/picture { Picture }
 import ../../src/authoring
 import ../../src/house
@@ -32,8 +33,10 @@ view NewPuzzleScreen() at "/new" in Shell {
       <button
         type="button"
         on.click={
-          form.reset()
-          router.return_to("/")
+          if await confirm_discard() {
+            form.reset()
+            router.return_to("/")
+          }
         }
       >
         "Discard drawing"
@@ -63,12 +66,23 @@ view EditPuzzleScreen(id: Text) at "/puzzles/{id}/edit" in Shell {
       <button
         type="button"
         on.click={
-          form.reset()
-          router.return_to("/puzzles/{id}")
+          if await confirm_discard() {
+            form.reset()
+            router.return_to("/puzzles/{id}")
+          }
         }
       >
         "Discard changes"
       </button>
     </Studio>
   </form>
+}
+
+fn confirm_discard() -> Bool {
+  await dialog.confirm(
+    "Discard what you haven't saved?",
+    accept: "Discard it",
+    decline: "Keep drawing",
+    is_destructive: true,
+  )
 }
