@@ -1,6 +1,6 @@
-import test_tabs { BrowserTab, css }
+import test_tabs { BrowserTab, css, open_tab }
 import server/scenarios { anonymous, becomes_true, wait }
-import ./account { joined, signed_in }
+import ./account { join_by_form, joined, signed_in }
 import ./authoring { diagonal, drafted, sent }
 import ./desk { acceptance, sending_back }
 import ./main { play }
@@ -13,6 +13,16 @@ test "a new contributor has no puzzles, and a visitor is asked to sign in" with 
     expect ann.send(Server.puzzles.mine(1)).puzzles.is_empty()
     expect ann.open_tab("/").is_visible("You haven't drawn a puzzle yet")
     expect anonymous().send(Server.puzzles.mine(1)) fails e and e.kind is :signed_out
+  })
+}
+
+test "someone joins as a contributor, and signing out clears every tab" with test_tabs {
+  play(() => {
+    tab = open_tab("/")
+    join_by_form(tab, "ann")
+    expect tab.is_visible("New puzzle") and not tab.is_visible("People")
+    open_tab("/").click("Sign out")
+    expect tab.is_visible("Sign in") and not tab.is_visible("New puzzle")
   })
 }
 

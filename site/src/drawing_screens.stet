@@ -28,7 +28,6 @@ view NewPuzzleScreen() at "/new" in Shell {
       router.replace("/puzzles/{id}")
     }
   >
-    <drafts.Autosave name="new puzzle"/>
     <Studio design={edit @draft} rules={@rules}>
       <button
         type="button"
@@ -42,6 +41,7 @@ view NewPuzzleScreen() at "/new" in Shell {
         "Discard drawing"
       </button>
     </Studio>
+    <drafts.Autosave name="new puzzle"/>
   </form>
 }
 
@@ -61,7 +61,6 @@ view EditPuzzleScreen(id: Text) at "/puzzles/{id}/edit" in Shell {
       router.return_to("/puzzles/{id}")
     }
   >
-    <drafts.Autosave name="puzzle {id}"/>
     <Studio design={edit @draft} rules={@rules}>
       <button
         type="button"
@@ -75,6 +74,7 @@ view EditPuzzleScreen(id: Text) at "/puzzles/{id}/edit" in Shell {
         "Discard changes"
       </button>
     </Studio>
+    <drafts.Autosave name="puzzle {id}"/>
   </form>
 }
 
