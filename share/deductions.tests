@@ -1,4 +1,5 @@
-import ./line { HiddenLine, answers, clue_and_line, line_of }
+import ./clues { clue_of }
+import ./line { HiddenLine, answers, clue_and_line, line_of, lines_of_each_length }
 
 fn settled(deduction: Deduction, clue: [Size], line: Str) -> List<Size> {
   deduction.settles(clue, line_of(line))
@@ -35,4 +36,34 @@ test "every answer agrees with a deduction" (deduction: Deduction, hidden: Hidde
   for answer in answers(clue, line) {
     expect squares.all(at => answer[at] == (deduction is :overlap))
   }
+}
+
+test "a deduction finds all that the model does, in a line of any length" (seed: u32) {
+  for (clue, line) in lines_of_each_length(seed) {
+    open = List.filled_by(line.size, at => at).filter(at => line[at] is :open)
+    for deduction in Deduction.all {
+      marks = model_marks(deduction, clue, line)
+      expect deduction.settles(clue, line) == open.filter(at => marks[at] is not :open)
+    }
+  }
+}
+
+// The slow model, which returns the mark that the deduction gives each square, or else `:open`.
+pub fn model_marks(deduction: Deduction, clue: [Size], line: [Square]) -> List<Square> {
+  ways = if deduction is :overlap { answers(clue, line) } else { [] }
+  List.filled_by(line.size, at => match deduction {
+    :finished_line if clue_of(line.map(square => square is :filled)) == clue => Square.blank
+    :small_gap if not clue.is_empty() and clue.all(length => gap_size(line, at) < length) =>
+      Square.blank
+    :overlap
+      if ways.all(
+        way => way[at] and clue_of(way[..at + 1]).size == clue_of(ways[0][..at + 1]).size
+      ) => Square.filled
+    else => Square.open
+  })
+}
+
+fn gap_size(line: [Square], at: Size) -> Int {
+  blank_before = line[..at].find_last_where(square => square is :blank).map(it => Int(it)) else -1
+  (at - blank_before - 1) + (line[at..].find(:blank) else (line.size - at))
 }

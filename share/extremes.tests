@@ -1,4 +1,4 @@
-import ./line { HiddenLine, answers, clue_and_line, line_of }
+import ./line { HiddenLine, answers, clue_and_line, line_of, lines_of_each_length }
 
 fn extremes(clue: [Size], text: Str) -> (List<Size>, List<Size>)? {
   (try earliest(clue, line_of(text)), try latest(clue, line_of(text)))
@@ -20,10 +20,11 @@ fn starts_in(answer: [Bool]) -> List<Size> {
   starts
 }
 
-test "the extremes are those of all the line's answers" (hidden: HiddenLine) {
-  (clue, line) = clue_and_line(hidden)
-  placings = answers(clue, line).map(answer => starts_in(answer))
-  starts_by_run = List.filled_by(clue.size, run => placings.map(starts => starts[run]))
-  expect earliest(clue, line) == starts_by_run.filter_map(starts => starts.min())
-  expect latest(clue, line) == starts_by_run.filter_map(starts => starts.max())
+test "the extremes are those of all the line's answers" (hidden: HiddenLine, seed: u32) {
+  for (clue, line) in lines_of_each_length(seed) + [clue_and_line(hidden)] {
+    placings = answers(clue, line).map(answer => starts_in(answer))
+    starts_by_run = List.filled_by(clue.size, run => placings.map(starts => starts[run]))
+    expect earliest(clue, line) == starts_by_run.filter_map(starts => starts.min())
+    expect latest(clue, line) == starts_by_run.filter_map(starts => starts.max())
+  }
 }

@@ -1,8 +1,8 @@
 import random
 import ./clues { clue_of }
-import ./deductions { Deduction }
+import ./deductions { Deduction, model_marks }
 import ./house_rules { Points, scoring, usual_rules }
-import ./line { Square, answers }
+import ./line { Square }
 import ./picture { sketch }
 
 test "a score adds up the points of each step" {
@@ -81,23 +81,4 @@ fn model_step(picture: Picture, rules: HouseRules, edit settled: Map<(Int, Int),
   }
 
   none
-}
-
-fn model_marks(deduction: Deduction, clue: [Size], line: [Square]) -> List<Square> {
-  ways = if deduction is :overlap { answers(clue, line) } else { [] }
-  List.filled_by(line.size, at => match deduction {
-    :finished_line if clue_of(line.map(square => square is :filled)) == clue => Square.blank
-    :small_gap if not clue.is_empty() and clue.all(length => gap_size(line, at) < length) =>
-      Square.blank
-    :overlap
-      if ways.all(
-        way => way[at] and clue_of(way[..at + 1]).size == clue_of(ways[0][..at + 1]).size
-      ) => Square.filled
-    else => Square.open
-  })
-}
-
-fn gap_size(line: [Square], at: Size) -> Int {
-  blank_before = line[..at].find_last_where(square => square is :blank).map(it => Int(it)) else -1
-  (at - blank_before - 1) + (line[at..].find(:blank) else (line.size - at))
 }
