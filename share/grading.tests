@@ -25,6 +25,85 @@ test "whether a puzzle is solved doesn't depend on the points" (
   expect is_solvable(picture, rules) == is_solvable(picture, usual_rules)
 }
 
+// ## Large pictures
+// No score is saved, so a change that moves one of these numbers regrades accepted puzzles too.
+
+test "a large picture keeps its grade, which is the model's" {
+  set_time_limit(2m)
+  (text, rules, expected) = each(
+    (torii, usual_rules, Grade.solved(249, 5)),
+    (torii, scoring(7, 1, 4), Grade.solved(450, 5)),
+    (torii, scoring(99, 99, 99), Grade.solved(10_494, 5)),
+    (torii, scoring(none, 2, 3), Grade.stuck(230)),
+    (carp, usual_rules, Grade.solved(198, 4)),
+    (carp, scoring(9, 5, 2), Grade.solved(295, 5)),
+    (carp, scoring(1, none, 3), Grade.solved(176, 3)),
+    (pagoda, usual_rules, Grade.stuck(8)),
+  )
+  expect grade(sketch(text), rules) == expected
+  expect model_grade(sketch(text), rules) == expected
+}
+
+pub const torii = """
+  ##................##
+  ####################
+  .##################.
+  ...###...##...###...
+  ...###...##...###...
+  .##################.
+  .##################.
+  ...###........###...
+  ...###...##...###..#
+  ...###..####..###.##
+  #..###..####..###.##
+  ##.###...##...###..#
+  ##.###........###..#
+  #..###........###...
+  #..###..###...###...
+  ..#####......#####..
+  ..#####...##.#####..
+  ###...#####.....####
+  ..####....######....
+  ####..######..####..
+  """
+
+pub const carp = """
+  .......####.........
+  .....########.....##
+  ...####.##.####..###
+  .##.###########.###.
+  ######.##.##.######.
+  ..#############.###.
+  .######.##.###...###
+  ....########......##
+  ......##..##........
+  ##.......##...###..#
+  .#####.....####.####
+  """
+
+pub const pagoda = """
+  ......#......
+  ......#......
+  .....###.....
+  #...#####...#
+  .###########.
+  ....#.#.#....
+  ....#####....
+  #..#######..#
+  #############
+  ...##.#.##...
+  ...#######...
+  #.#########.#
+  #############
+  ..##..#..##..
+  ..##..#..##..
+  ..#########..
+  ..###...###..
+  ..###...###..
+  .####...####.
+  #############
+  """
+
 // ## Against a slow model
 // It follows the words of NOTES.md, and finds a run's extremes by trying every answer to its line.
 
@@ -32,6 +111,18 @@ test "a small picture gets the model's grade" (seed: u32, rules: HouseRules) {
   var generator = random.new(seed)
   picture = Picture.drawn_by(6, 5, (_, _) => generator.below(5) > 1)
   for tried in [rules, usual_rules] { expect grade(picture, tried) == model_grade(picture, tried) }
+}
+
+test "a picture of 11 to 20 squares a side gets the model's grade" (
+  seed: u32,
+  points: (Points, Points?, Points),
+) {
+  set_time_limit(2m)
+  var generator = random.new(seed)
+  (width, height) = (11 + generator.below(10), 11 + generator.below(10))
+  picture = Picture.drawn_by(width, height, (_, _) => generator.below(3) > 0)
+  rules = scoring(points.0, points.1, points.2)
+  expect grade(picture, rules) == model_grade(picture, rules)
 }
 
 test "a real picture gets the model's grade" {

@@ -1,9 +1,14 @@
 import test_tabs { BrowserTab, css, open_tab }
+import extra/data_table { Query }
 import server/scenarios { anonymous, becomes_true, wait }
+import ../share/grading { carp, pagoda, torii }
+import ../share/house_rules { scoring, usual_rules }
 import ./account { join_by_form, joined, signed_in }
 import ./authoring { diagonal, drafted, sent }
 import ./desk { acceptance, sending_back }
+import ./house { change_rules }
 import ./main { play }
+import ./trays
 
 with scenarios
 
@@ -73,6 +78,36 @@ test "a puzzle's screen has its clues, its solution and what makes up its score"
     expect tab.texts(css(".breakdown li"))
       == ["Finished line 2 steps × 1 2", "Small gap 0 steps × 2 0", "Overlap 2 steps × 3 6"]
   })
+}
+
+// The server solves the puzzles in a list, and the page's JavaScript solves them on these screens.
+test "the page and the server give a large picture the same grade" with test_tabs {
+  set_time_limit(2m)
+  (picture, rules, expected) = each(
+    (torii, usual_rules, Grade.solved(249, 5)),
+    (torii, scoring(99, 99, 99), Grade.solved(10_494, 5)),
+    (carp, scoring(9, 5, 2), Grade.solved(295, 5)),
+    (carp, scoring(1, none, 3), Grade.solved(176, 3)),
+    (pagoda, usual_rules, Grade.stuck(8)),
+  )
+  play(() => {
+    (ann, editor) = (joined("ann"), signed_in("admin"))
+    change_rules(editor, rules)
+    id = sent(ann, "Large", picture)
+    expect ann.send(Server.puzzles.mine(1)).puzzles.map(it => it.grade) == [expected]
+    expect editor.send(Server.trays.list(:waiting, Query {})).rows.map(it => it.grade) == [expected]
+    for screen in ["", "/edit", "/proof"] {
+      expect grade_on(ann.open_tab("/puzzles/{id}{screen}")) == expected
+    }
+  })
+}
+
+// Reads a grade back from its card, or from the top of a proof.
+fn grade_on(tab: BrowserTab) -> Grade {
+  shown = tab.texts(css(".grade p, .masthead > span")).last() else panic("there's no grade")
+  number = shown.words().list().filter_map(word => word.to_int())[0]
+  if tab.count(css(".stars")) == 0 { return :stuck(number) }
+  :solved(number, tab.texts(css(".stars"))[0].replace("☆", "").char_count())
 }
 
 test "a stuck puzzle shows where, and is sent only after a warning" with test_tabs {

@@ -1,5 +1,5 @@
 #!/usr/bin/env python3
-"""Sends 300 of the largest puzzles to the built server, and accepts the hardest of them."""
+"""Sends 300 of the largest puzzles to the built server, checks their grades, and accepts one."""
 import http.cookiejar
 import json
 import os
@@ -41,11 +41,21 @@ def send_puzzles():
         call("authoring/send", id=puzzle_id, revision=1)
 
 
+def check_grades(grades):
+    """These figures came from a separate solver, which tried every placing of each line's runs."""
+    scores = [grade["solved"][0] for grade in grades if "solved" in grade]
+    open_counts = [grade["stuck"] for grade in grades if "stuck" in grade]
+    assert (len(scores), sum(scores), max(scores)) == (233, 72475, 369)
+    assert (len(open_counts), sum(open_counts)) == (67, 2879)
+    assert scores == sorted(scores)
+
+
 def accept_hardest():
     started = time.monotonic()
     tray = call("trays/list", tray="waiting", query={"sort": "grade", "page_size": COUNT})
     print(f"Sorting and listing {COUNT} puzzles took {time.monotonic() - started:.1f} s.")
     assert len(tray["rows"]) == COUNT
+    check_grades([row["grade"] for row in tray["rows"]])
     hardest = [row for row in tray["rows"] if "solved" in row["grade"]][-1]
     version = call("puzzles/one", id=hardest["id"])["version"]
     call("desk/accept", id=hardest["id"], opened=version, note="良" * 1000)
