@@ -9,10 +9,16 @@ pub fn earliest(clue: [Size], line: [Square]) -> List<Size>? {
     is_inside(clue, firsts, line.size) and none_is_earlier(clue, line, firsts)
   }
 
+  // The runs really can lie there, so no run stops short of its extreme.
+  claim if can_fit(clue, line) {
+    result is some(firsts) and fits(clue, placing_at(firsts), line)
+  }
+
   if clue.any(length => length > line.size) { return none }
   var starts = List<Size>.filled(clue.size, 0), run = 0
   while run < clue.size {
     invariant is_inside(clue, starts, line.size) and none_is_earlier(clue, line, starts)
+    invariant every earlier in 0..run { is_at_rest(clue, line, starts, earlier) }
     decreases (starts.sum(start => line.size - start), clue.size - run)
 
     if must_move(clue, line, starts, run) {
@@ -22,6 +28,12 @@ pub fn earliest(clue: [Size], line: [Square]) -> List<Size>? {
     } else {
       run += 1
     }
+  }
+
+  prove every placing: Placing {
+    if fits(clue, placing, line) { fits(clue, placing_at(starts), line) }
+  } by {
+    resting_runs_fit(clue, line, starts, placing)
   }
 
   starts
@@ -48,6 +60,16 @@ pub fn latest(clue: [Size], line: [Square]) -> List<Size>? {
     is_inside(clue, lasts, line.size) and none_is_later(clue, line, lasts)
   }
 
+  claim if can_fit(clue, line) {
+    result is some(lasts) and fits(clue, placing_at(lasts), line)
+  }
+
+  prove every placing: Placing {
+    if fits(clue, placing, line) { can_fit(clue.reversed(), line.reversed()) }
+  } by {
+    mirror_fits(clue, placing, line)
+  }
+
   margins = try earliest(clue.reversed(), line.reversed())
   starts =
     List<Size>.filled_by(clue.size, run => line.size - margins[clue.size - 1 - run] - clue[run])
@@ -56,7 +78,14 @@ pub fn latest(clue: [Size], line: [Square]) -> List<Size>? {
       every run, start in starts { placing.starts[run] <= start }
     }
   } by {
-    prove fits(clue.reversed(), mirrored(clue, placing, line.size), line.reversed())
+    mirror_fits(clue, placing, line)
+  }
+
+  prove if can_fit(clue, line) { fits(clue, placing_at(starts), line) } by {
+    mirror_fits(clue.reversed(), placing_at(margins), line.reversed())
+    prove clue.reversed().reversed() == clue and line.reversed().reversed() == line
+    prove placing_at(starts).starts
+      == mirrored(clue.reversed(), placing_at(margins), line.size).starts
   }
 
   starts
@@ -77,6 +106,14 @@ pub spec fn fits(clue: [Size], placing: Placing, line: [Square]) -> Bool {
         or (square is :filled)
           == any run, length in clue { starts[run] <= at < starts[run] + length }
     })
+}
+
+pub spec fn can_fit(clue: [Size], line: [Square]) -> Bool {
+  any placing: Placing { fits(clue, placing, line) }
+}
+
+pub spec fn placing_at(starts: [Size]) -> Placing {
+  Placing { starts: starts.map(start => Int(start)) }
 }
 
 pub spec fn is_inside(clue: [Size], starts: [Size], size: Int) -> Bool {
@@ -110,5 +147,49 @@ spec fn mirrored(clue: [Size], placing: Placing, size: Int) -> Placing {
   Placing {
     starts: range_list(0, clue.size)
       .map(run => size - placing.starts[last - run] - clue[last - run]),
+  }
+}
+
+proof fn mirror_fits(clue: [Size], placing: Placing, line: [Square]) {
+  require fits(clue, placing, line)
+
+  claim fits(clue.reversed(), mirrored(clue, placing, line.size), line.reversed())
+}
+
+// Whether the run is clear of the one before, covers no blank, and has no filled square between it
+// and the next.
+spec fn is_at_rest(clue: [Size], line: [Square], starts: [Size], run: Int) -> Bool {
+  require starts.size == clue.size and 0 <= run < clue.size
+
+  (start, end) = (starts[run], starts[run] + clue[run])
+  next_start = if run + 1 < clue.size { starts[run + 1] } else { line.size }
+  (run == 0 or starts[run - 1] + clue[run - 1] < start) and every at, square in line {
+    (if start <= at < end { square is not :blank })
+      and (if end <= at < next_start { square is not :filled })
+  }
+}
+
+// `other` shows that no filled square comes before the first run.
+proof fn resting_runs_fit(clue: [Size], line: [Square], starts: [Size], other: Placing) {
+  require is_inside(clue, starts, line.size)
+  require every run in 0..clue.size { is_at_rest(clue, line, starts, run) }
+  require fits(clue, other, line) and every run, start in starts { start <= other.starts[run] }
+
+  claim fits(clue, placing_at(starts), line)
+
+  prove every run, length in clue {
+    every later in run + 1..clue.size { starts[run] + length < starts[later] }
+  }
+
+  prove every at, square in line {
+    if square is :filled {
+      any run, length in clue { starts[run] <= at < starts[run] + length }
+    }
+  } by {
+    prove clue.size > 0 and starts[0] <= at
+    if starts.find_last_where(start => start <= at) is some(run) {
+      prove is_at_rest(clue, line, starts, run)
+      prove starts[run] <= at < starts[run] + clue[run]
+    }
   }
 }
