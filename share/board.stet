@@ -1,5 +1,6 @@
 // A puzzle's grid, as far as it has been worked out.
-import ./clues { Clues, is_answer }
+import ./clues { Clues, Placing, column, has_answer, has_clue, is_answer, spells }
+import ./extremes { can_fit, fits }
 import ./line { Square, agrees, are_forced }
 import ./picture { Picture }
 
@@ -20,6 +21,9 @@ pub fn Board.height(self) -> Size { @clues.rows.size }
 // The rows from the top, and then the columns from the left.
 pub fn Board.line_ids(self) -> List<LineId> {
   claim every id: LineId { result.has(id) == @has(id) }
+  claim every at, id in result {
+    every later in at + 1..result.size { id.comes_before(result[later]) }
+  }
 
   List.filled_by(@height(), y => LineId.row(y)) + List.filled_by(@width(), x => LineId.column(x))
 }
@@ -32,6 +36,8 @@ pub fn Board.clue(self, id: LineId) -> [Size] {
 }
 
 pub fn Board.line(self, id: LineId) -> List<Square> {
+  claim if @has(id) { result == @squares(id) }
+
   match id {
     :row(y) => @rows[y]
     :column(x) => @rows.map(row => row[x])
@@ -86,10 +92,73 @@ pub spec fn Board.has(self, id: LineId) -> Bool {
   }
 }
 
+// These two say what `clue` and `line` have to return.
+pub spec fn Board.runs(self, id: LineId) -> [Size] {
+  require @has(id)
+
+  match id {
+    :row(y) => @clues.rows[y]
+    :column(x) => @clues.columns[x]
+  }
+}
+
+pub spec fn Board.squares(self, id: LineId) -> [Square] {
+  require @has(id)
+
+  match id {
+    :row(y) => @rows[y]
+    :column(x) => @rows.map(row => row[x])
+  }
+}
+
+pub spec fn LineId.comes_before(self, other: LineId) -> Bool {
+  match (self, other) {
+    (:row(first), :row(second)) | (:column(first), :column(second)) => first < second
+    (:row(_), :column(_)) => true
+    (:column(_), :row(_)) => false
+  }
+}
+
+pub spec fn Board.has_no_conflict(self) -> Bool {
+  every id: LineId {
+    if @has(id) { can_fit(@runs(id), @squares(id)) }
+  }
+}
+
 pub spec fn Board.forces(self, id: LineId, positions: [Size], mark: Square) -> Bool {
   @has(id) and are_forced(@clue(id), @line(id), positions, mark)
 }
 
 pub spec fn work_left(rows: [List<Square>]) -> Int {
   rows.sum(row => row.count(square => square is :open))
+}
+
+// Each line's runs still fit where an answer has them.
+pub proof fn only_guesses_conflict(board: Board) {
+  require board.has_no_guess()
+
+  claim if has_answer(board.clues) { board.has_no_conflict() }
+
+  prove every answer: Picture {
+    every id: LineId {
+      if is_answer(answer, board.clues) and board.has(id) {
+        can_fit(board.runs(id), board.squares(id))
+      }
+    }
+  } by {
+    match id {
+      :row(y) => an_answer_fits(board.runs(id), board.squares(id), answer.rows[y])
+      :column(x) => an_answer_fits(board.runs(id), board.squares(id), column(answer, x))
+    }
+  }
+}
+
+proof fn an_answer_fits(clue: [Size], line: [Square], answer: [Bool]) {
+  require has_clue(answer, clue) and agrees(line, answer)
+
+  claim can_fit(clue, line)
+
+  prove every placing: Placing {
+    if spells(clue, placing, answer) { fits(clue, placing, line) }
+  }
 }

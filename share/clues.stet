@@ -66,6 +66,10 @@ pub spec fn is_answer(picture: Picture, clues: Clues) -> Bool {
     and (every x, clue in clues.columns { has_clue(column(picture, x), clue) })
 }
 
+pub spec fn has_answer(clues: Clues) -> Bool {
+  any picture: Picture { is_answer(picture, clues) }
+}
+
 pub spec fn column(picture: Picture, x: Int) -> [Bool] {
   require 0 <= x < picture.width
 

@@ -45,9 +45,32 @@ pub fn HouseRules.easiest_first(self) -> List<Deduction> {
     every harder in result[at..] { @points(easier) <= @points(harder) }
   }
 
+  claim every at, easier in result {
+    every later in at + 1..result.size { @is_easier(easier, result[later]) }
+  }
+
   Deduction.all.filter(deduction => @allows(deduction)).sorted_by(deduction => @points(deduction))
 }
 
 pub fn HouseRules.stars(self, score: Int) -> Stars {
   (1 + score / @points_per_star).clamp(1, max_stars)
+}
+
+// ## What the proofs go by
+
+// Fewer points are easier. With equal points, it's a finished line, a small gap and then an
+// overlap.
+pub spec fn HouseRules.is_easier(self, deduction: Deduction, other: Deduction) -> Bool {
+  if @points(deduction) != @points(other) { return @points(deduction) < @points(other) }
+  (deduction, other) is (:finished_line, :small_gap | :overlap) | (:small_gap, :overlap)
+}
+
+// Other claims go by `allows` and `points`, so they'd all still hold if those read the wrong field.
+pub proof fn each_deduction_has_its_own_setting(rules: HouseRules) {
+  claim rules.allows(:finished_line) == rules.finished_line.is_allowed
+  claim rules.points(:finished_line) == rules.finished_line.points
+  claim rules.allows(:small_gap) == rules.small_gap.is_allowed
+  claim rules.points(:small_gap) == rules.small_gap.points
+  claim rules.allows(:overlap) == rules.overlap.is_allowed
+  claim rules.points(:overlap) == rules.overlap.points
 }

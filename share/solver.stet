@@ -1,8 +1,9 @@
 // Solves a puzzle as a reader would, from its clues alone. The page and the server both run this.
-import ./board { Board, LineId, work_left }
-import ./clues { Clues }
+import ./board { Board, LineId, only_guesses_conflict, work_left }
+import ./clues { Clues, has_answer }
 import ./deductions { Deduction }
 import ./house_rules { HouseRules }
+import ./rulebook { finds_any, has_no_step, is_allowed, is_easiest }
 
 // One deduction on one line, with the positions in that line of the squares that it settles.
 pub data Step { deduction: Deduction, line: LineId, positions: List<Size> }
@@ -18,6 +19,8 @@ pub fn solve(clues: Clues, rules: HouseRules) -> Attempt {
     if rules.allows(deduction) { is_spent(deduction, result.board) }
   }
 
+  claim if has_answer(clues) { has_no_step(result.board, rules) }
+
   var board = Board(clues), steps = List<Step>()
   while easiest_step(board, rules) is some(step) {
     invariant board.clues == clues and board.has_no_guess()
@@ -27,6 +30,7 @@ pub fn solve(clues: Clues, rules: HouseRules) -> Attempt {
     steps.push(step)
   }
 
+  proof only_guesses_conflict(board)
   Attempt { steps, board }
 }
 
@@ -38,6 +42,14 @@ fn easiest_step(board: Board, rules: HouseRules) -> Step? {
     if rules.allows(other) {
       is_spent(other, board)
         or (result is some(step) and rules.points(step.deduction) <= rules.points(other))
+    }
+  }
+
+  claim if board.has_no_conflict() {
+    if result is some(step) {
+      is_allowed(step, board, rules) and is_easiest(step, board, rules)
+    } else {
+      has_no_step(board, rules)
     }
   }
 
@@ -55,8 +67,25 @@ fn first_step(board: Board, deduction: Deduction) -> Step? {
     is_spent(deduction, board)
   }
 
-  for line in board.line_ids() {
+  claim if board.has_no_conflict() and result is some(step) {
+    finds_any(deduction, step.line, board)
+      and deduction.finds_just(board.runs(step.line), board.squares(step.line), step.positions)
+  }
+
+  claim every line: LineId {
+    if board.has_no_conflict() and finds_any(deduction, line, board) {
+      result is some(step) and not line.comes_before(step.line)
+    }
+  }
+
+  lines = board.line_ids()
+  for done, line in lines {
+    invariant every earlier in lines[..done] {
+      if board.has_no_conflict() { not finds_any(deduction, earlier, board) }
+    }
+
     positions = deduction.settles(board.clue(line), board.line(line))
+    prove if board.has_no_conflict() { finds_any(deduction, line, board) == (positions.size > 0) }
     if not positions.is_empty() { return Step { deduction, line, positions } }
   }
 
