@@ -11,6 +11,8 @@ pub data Board { clues: Clues, rows: List<List<Square>> }
   where rows.size == clues.rows.size and rows.all(row => row.size == clues.columns.size)
 
 pub fn Board.new(clues: Clues) -> Board {
+  claim result.clues == clues and result.is_all_open()
+
   open_row = List.filled(clues.columns.size, Square.open)
   Board { clues, rows: List.filled(clues.rows.size, open_row) }
 }
@@ -55,11 +57,12 @@ pub fn LineId.square(self, at: Size) -> (Size, Size) {
 pub fn Board.mark(edit self, id: LineId, positions: [Size], mark: Square) {
   spec is_forced = mark is not :open and (old self).forces(id, positions, mark)
   claim @clues == old @clues
+  claim (old self).becomes(self, id, positions, mark)
   claim if is_forced and (old self).has_no_guess() { @has_no_guess() }
   claim if is_forced and positions.size > 0 { work_left(@rows) < work_left(old @rows) }
 
   for done, at in positions {
-    invariant @clues == old @clues
+    invariant (old self).becomes(self, id, positions[..done], mark)
     invariant if is_forced and (old self).has_no_guess() { @has_no_guess() }
     invariant if is_forced {
       if done == 0 { @rows == old @rows } else { work_left(@rows) < work_left(old @rows) }
@@ -122,6 +125,28 @@ pub spec fn LineId.comes_before(self, other: LineId) -> Bool {
 pub spec fn Board.has_no_conflict(self) -> Bool {
   every id: LineId {
     if @has(id) { can_fit(@runs(id), @squares(id)) }
+  }
+}
+
+pub spec fn Board.is_all_open(self) -> Bool {
+  every row in @rows {
+    every square in row { square is :open }
+  }
+}
+
+// Whether `next` has the mark on these squares, and is otherwise the same as this board.
+pub spec fn Board.becomes(self, next: Board, id: LineId, positions: [Size], mark: Square) -> Bool {
+  next.clues == @clues and every y, row in @rows {
+    every x, square in row {
+      next.rows[y][x] == if id.covers(positions, x, y) { mark } else { square }
+    }
+  }
+}
+
+pub spec fn LineId.covers(self, positions: [Size], x: Int, y: Int) -> Bool {
+  match self {
+    :row(down) => y == down and any at in positions { at == x }
+    :column(across) => x == across and any at in positions { at == y }
   }
 }
 

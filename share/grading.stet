@@ -2,6 +2,7 @@
 import ./clues { Clues, is_answer }
 import ./house_rules { HouseRules, Stars }
 import ./picture { Picture }
+import ./rulebook { Working, is_grade_for }
 import ./solver { Attempt, Step, solve }
 
 pub type Grade = solved(score: Int, stars: Stars) | stuck(open_count: Int)
@@ -14,6 +15,11 @@ pub fn grade(picture: Picture, rules: HouseRules) -> Grade {
     }
   }
 
+  // It's the grade that the rulebook gives.
+  claim any working: Working {
+    working.is_by_the_book(Clues.of(picture), rules) and working.earns(result, rules)
+  }
+
   Grade.of(solve(Clues.of(picture), rules), rules)
 }
 
@@ -21,6 +27,8 @@ pub fn Grade.of(attempt: Attempt, rules: HouseRules) -> Grade {
   claim (result is :solved(_, _)) == every row in attempt.board.rows {
     every square in row { square is not :open }
   }
+
+  claim is_grade_for(result, attempt.steps, attempt.board, rules)
 
   if not attempt.board.is_settled() { return :stuck(attempt.board.open_count()) }
   total = score(attempt.steps, rules)

@@ -1,7 +1,9 @@
 // How a puzzle has to be solved, in the words of SPEC.md and NOTES.md. None of this runs: it's what
 // the solver is proved against. deductions.stet ends with what each deduction `finds` in a line.
-import ./board { Board, LineId }
+import ./board { Board, LineId, work_left }
+import ./clues { Clues }
 import ./deductions { Deduction }
+import ./grading { Grade }
 import ./house_rules { HouseRules }
 import ./solver { Step }
 
@@ -29,11 +31,15 @@ pub spec fn has_no_step(board: Board, rules: HouseRules) -> Bool {
 
 // A step is one deduction on one line, and settles all that it finds there.
 pub spec fn is_allowed(step: Step, board: Board, rules: HouseRules) -> Bool {
+  opaque
+
   is_available(step.deduction, step.line, board, rules)
     and step.deduction.finds_just(board.runs(step.line), board.squares(step.line), step.positions)
 }
 
 pub spec fn is_easiest(step: Step, board: Board, rules: HouseRules) -> Bool {
+  opaque
+
   every deduction: Deduction {
     every line: LineId {
       if is_available(deduction, line, board, rules) {
@@ -44,5 +50,50 @@ pub spec fn is_easiest(step: Step, board: Board, rules: HouseRules) -> Bool {
         }
       }
     }
+  }
+}
+
+// A reader's steps, with the board before each of them and after the last.
+pub spec data Working { steps: [Step], boards: [Board] }
+
+// Whether it starts from an empty grid, and takes only allowed steps, in any order.
+pub spec fn Working.is_fair(self, clues: Clues, rules: HouseRules) -> Bool {
+  @boards.size == @steps.size + 1
+    and (every board in @boards { board.clues == clues })
+    and @boards[0].is_all_open()
+    and every at, step in @steps {
+      is_allowed(step, @boards[at], rules) and leads_to(step, @boards[at], @boards[at + 1])
+    }
+}
+
+pub spec fn leads_to(step: Step, board: Board, next: Board) -> Bool {
+  opaque
+
+  board.becomes(
+    next,
+    step.line,
+    step.positions,
+    if step.deduction is :overlap { :filled } else { :blank },
+  )
+}
+
+// Whether it also takes the easiest step each time, and goes on until there's none.
+pub spec fn Working.is_by_the_book(self, clues: Clues, rules: HouseRules) -> Bool {
+  @is_fair(clues, rules)
+    and (every at, step in @steps { is_easiest(step, @boards[at], rules) })
+    and has_no_step(@boards[@steps.size], rules)
+}
+
+pub spec fn Working.earns(self, grade: Grade, rules: HouseRules) -> Bool {
+  @boards.last() is some(board) and is_grade_for(grade, @steps, board, rules)
+}
+
+// Each step scores its deduction's points once. Any score has a star, and may earn four more.
+pub spec fn is_grade_for(grade: Grade, steps: [Step], board: Board, rules: HouseRules) -> Bool {
+  match grade {
+    :stuck(open_count) => open_count == work_left(board.rows) and open_count > 0
+    :solved(score, stars) => work_left(board.rows) == 0
+      and score == steps.sum(step => Int(rules.points(step.deduction)))
+      and stars == 1 + min(score / rules.points_per_star, 4)
   }
 }

@@ -3,7 +3,7 @@ import ./board { Board, LineId, only_guesses_conflict, work_left }
 import ./clues { Clues, has_answer }
 import ./deductions { Deduction }
 import ./house_rules { HouseRules }
-import ./rulebook { finds_any, has_no_step, is_allowed, is_easiest }
+import ./rulebook { Working, finds_any, has_no_step, is_allowed, is_easiest, leads_to }
 
 // One deduction on one line, with the positions in that line of the squares that it settles.
 pub data Step { deduction: Deduction, line: LineId, positions: List<Size> }
@@ -19,18 +19,34 @@ pub fn solve(clues: Clues, rules: HouseRules) -> Attempt {
     if rules.allows(deduction) { is_spent(deduction, result.board) }
   }
 
-  claim if has_answer(clues) { has_no_step(result.board, rules) }
+  claim if has_answer(clues) {
+    any working: Working {
+      working.is_by_the_book(clues, rules) and result.shows(working)
+    }
+  }
 
   var board = Board(clues), steps = List<Step>()
+  spec var boards: [Board] = [board]
+  proof only_guesses_conflict(board)
   while easiest_step(board, rules) is some(step) {
     invariant board.clues == clues and board.has_no_guess()
+    invariant boards.size == steps.size + 1 and boards[steps.size] == board
+    invariant if has_answer(clues) {
+      board.has_no_conflict()
+        and Working { steps, boards }.is_fair(clues, rules)
+        and every at, taken in steps { is_easiest(taken, boards[at], rules) }
+    }
+
     decreases work_left(board.rows)
 
     step.apply(edit board)
+    proof only_guesses_conflict(board)
+    prove leads_to(step, boards[steps.size], board)
     steps.push(step)
+    spec boards = boards + [board]
   }
 
-  proof only_guesses_conflict(board)
+  prove if has_answer(clues) { Working { steps, boards }.is_by_the_book(clues, rules) }
   Attempt { steps, board }
 }
 
@@ -99,6 +115,10 @@ pub fn replay(clues: Clues, steps: [Step]) -> Board {
   var board = Board(clues)
   for step in steps { step.apply(edit board) }
   board
+}
+
+pub spec fn Attempt.shows(self, working: Working) -> Bool {
+  @steps == working.steps and working.boards.last() == @board
 }
 
 spec fn Step.follows_from(self, board: Board) -> Bool {
