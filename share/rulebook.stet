@@ -97,3 +97,46 @@ pub spec fn is_grade_for(grade: Grade, steps: [Step], board: Board, rules: House
       and stars == 1 + min(score / rules.points_per_star, 4)
   }
 }
+
+// ## The rulebook leaves no choice
+// So any solver that's proved against it gives the same scores, and regrades nothing.
+
+pub proof fn gives_one_grade(first: Working, second: Working, clues: Clues, rules: HouseRules) {
+  require first.is_by_the_book(clues, rules) and second.is_by_the_book(clues, rules)
+
+  claim first.steps == second.steps
+  claim every grade: Grade {
+    every other: Grade {
+      if first.earns(grade, rules) and second.earns(other, rules) { grade == other }
+    }
+  }
+
+  count = min(first.steps.size, second.steps.size)
+  begin_alike(first, second, clues, rules, count)
+  prove first.steps.size == second.steps.size
+}
+
+proof fn begin_alike(first: Working, second: Working, clues: Clues, rules: HouseRules, count: Int) {
+  require first.is_by_the_book(clues, rules) and second.is_by_the_book(clues, rules)
+  require 0 <= count <= min(first.steps.size, second.steps.size)
+
+  claim first.boards[count] == second.boards[count]
+  claim every at in 0..count { first.steps[at] == second.steps[at] }
+
+  if count > 0 {
+    last = count - 1
+    begin_alike(first, second, clues, rules, last)
+    one_step_is_easiest(first.steps[last], second.steps[last], first.boards[last], rules)
+  }
+}
+
+proof fn one_step_is_easiest(step: Step, other: Step, board: Board, rules: HouseRules) {
+  require is_allowed(step, board, rules) and is_easiest(step, board, rules)
+  require is_allowed(other, board, rules) and is_easiest(other, board, rules)
+
+  claim step == other
+
+  prove step.deduction == other.deduction and step.line == other.line
+
+  same_members_sorted(step.positions, other.positions, (a, b) => a < b)
+}
