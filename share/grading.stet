@@ -1,8 +1,9 @@
 // How hard a puzzle is. No grade is saved, so none can differ from what its picture and rules give.
+import ./any_order { no_order_gets_further }
 import ./clues { Clues, is_answer }
 import ./house_rules { HouseRules, Stars }
 import ./picture { Picture }
-import ./rulebook { Working, is_grade_for }
+import ./rulebook { Working, can_be_settled, is_grade_for }
 import ./solver { Attempt, Step, solve }
 
 pub type Grade = solved(score: Int, stars: Stars) | stuck(open_count: Int)
@@ -20,7 +21,11 @@ pub fn grade(picture: Picture, rules: HouseRules) -> Grade {
     working.is_by_the_book(Clues.of(picture), rules) and working.earns(result, rules)
   }
 
-  Grade.of(solve(Clues.of(picture), rules), rules)
+  claim (result is :solved(_, _)) == can_be_settled(Clues.of(picture), rules)
+
+  attempt = solve(Clues.of(picture), rules)
+  proof no_order_gets_further(attempt.board, picture, rules)
+  Grade.of(attempt, rules)
 }
 
 pub fn Grade.of(attempt: Attempt, rules: HouseRules) -> Grade {
@@ -40,5 +45,11 @@ pub fn score(steps: [Step], rules: HouseRules) -> Int {
 }
 
 pub fn is_solvable(picture: Picture, rules: HouseRules) -> Bool {
+  // No puzzle passes that needs a guess or a forbidden deduction, and no other is turned away.
+  claim result == can_be_settled(Clues.of(picture), rules)
+  claim every answer: Picture {
+    if result and is_answer(answer, Clues.of(picture)) { answer == picture }
+  }
+
   grade(picture, rules) is :solved(_, _)
 }

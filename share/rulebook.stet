@@ -77,7 +77,14 @@ pub spec fn leads_to(step: Step, board: Board, next: Board) -> Bool {
   )
 }
 
-// Whether it also takes the easiest step each time, and goes on until there's none.
+// Whether allowed steps, in some order, leave no square open.
+pub spec fn can_be_settled(clues: Clues, rules: HouseRules) -> Bool {
+  any working: Working {
+    working.is_fair(clues, rules) and work_left(working.boards[working.steps.size].rows) == 0
+  }
+}
+
+// Whether it's fair, takes the easiest step each time, and goes on until there's none.
 pub spec fn Working.is_by_the_book(self, clues: Clues, rules: HouseRules) -> Bool {
   @is_fair(clues, rules)
     and (every at, step in @steps { is_easiest(step, @boards[at], rules) })

@@ -1,7 +1,9 @@
 // How a saved puzzle may change, for `State.rules`. `was` is none for a puzzle that's being added,
 // and `now` is none for one that's being deleted.
+import ../share/clues { Clues }
 import ../share/grading { is_solvable }
 import ../share/house_rules { HouseRules }
+import ../share/rulebook { can_be_settled }
 import ./puzzle { Puzzle }
 
 // An author may do anything but decide.
@@ -23,6 +25,11 @@ pub fn is_decision(was: Puzzle?, now: Puzzle?, editor_id: Str, rules: HouseRules
 }
 
 pub fn accepts_only_solvable(now: Puzzle?, rules: HouseRules) -> Bool {
+  claim result
+    == if now is some(saved) and saved.status is :accepted {
+      can_be_settled(Clues.of(saved.design.picture), rules)
+    }
+
   changed = now else return true
   changed.status is not :accepted or is_solvable(changed.design.picture, rules)
 }
