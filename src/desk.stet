@@ -2,8 +2,11 @@
 import calls { Seen }
 import server/backend { Staff, Tx, User }
 import server/private_rows { Private }
-import ./access
+import ../share/clues { Clues }
+import ../share/rulebook { can_be_settled }
+import ./access { saved_puzzle }
 import ./puzzle { Decision, Note, Version }
+import ./roles { Role }
 import ./state { State }
 
 // allow(mass-assignment): The rules in `opened` are only compared.
@@ -22,6 +25,22 @@ export mutation accept(
       and (old db).house_rules == opened.value.rules
   }
 
+  // Whatever the house rules become, it's graded by those that it was accepted under.
+  claim if succeeds {
+    saved_puzzle(db, id) is some(accepted)
+      and accepted.status is :accepted
+      and accepted.design == saved_puzzle(old db, id)?.design
+      and accepted.decision?.rules == (old db).house_rules
+  }
+
+  // Nothing else is asked of a puzzle, so a fair one isn't refused.
+  claim if User.of_staff(editor).role > Role.contributor.rank() {
+    succeeds
+      == (is_as_opened(old db, id, opened.value)
+        and saved_puzzle(old db, id) is some(sent)
+        and can_be_settled(Clues.of(sent.design.picture), (old db).house_rules))
+  }
+
   var found = access.to_read(db, User.of_staff(editor), id)
   found.puzzle.accept(opened.value, decision(db, tx, note))
   db.puzzles.put(id, Private(found.author_id, found.puzzle))
@@ -36,6 +55,8 @@ export mutation send_back(
   opened: Seen<Version>,
   note: Note,
 ) {
+  claim if succeeds { is_as_opened(old db, id, opened.value) }
+
   var found = access.to_read(db, User.of_staff(editor), id)
   found.puzzle.send_back(opened.value, decision(db, tx, note))
   db.puzzles.put(id, Private(found.author_id, found.puzzle))
@@ -43,4 +64,9 @@ export mutation send_back(
 
 fn decision(db: State, tx: Tx, note: Note) -> Decision {
   Decision { editor_id: tx.user_id, at: tx.now, note, rules: db.house_rules }
+}
+
+spec fn is_as_opened(db: State, id: Str, opened: Version) -> Bool {
+  saved = saved_puzzle(db, id) else return false
+  saved.status is :waiting and saved.revision == opened.revision and db.house_rules == opened.rules
 }

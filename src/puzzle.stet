@@ -108,9 +108,27 @@ fn Puzzle.check_can_decide(self, opened: Version, rules: HouseRules) {
 
 // An accepted puzzle keeps the grade that it was accepted with.
 pub fn Puzzle.rules_that_apply(self, current: HouseRules) -> HouseRules {
+  claim @is_graded_by(result, current)
+
   if @status is :accepted and @decision is some(decision) { decision.rules } else { current }
 }
 
 pub fn Puzzle.grade(self, current: HouseRules) -> Grade {
+  claim @has_grade(result, current)
+
   grading.grade(@design.picture, @rules_that_apply(current))
+}
+
+// ## What the proofs go by
+
+// Today's rules grade every puzzle but an accepted one, which has those of its acceptance.
+pub spec fn Puzzle.is_graded_by(self, rules: HouseRules, current: HouseRules) -> Bool {
+  if @status is not :accepted { return rules == current }
+  if @decision is some(acceptance) { rules == acceptance.rules }
+}
+
+pub spec fn Puzzle.has_grade(self, shown: Grade, current: HouseRules) -> Bool {
+  any rules: HouseRules {
+    @is_graded_by(rules, current) and shown == grading.grade(@design.picture, rules)
+  }
 }

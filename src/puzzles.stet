@@ -1,7 +1,7 @@
 // Puzzles as the page is shown them.
 import server/backend { User }
 import ../share/grading { Grade }
-import ./access { Found }
+import ./access { Found, may_see, saved_puzzle }
 import ./account
 import ./puzzle { Design, Status, Version }
 import ./state { State }
@@ -27,6 +27,13 @@ const shelf_size = 24
 
 // The one that was edited last comes first.
 export query mine(user: User, db: State, page: Int) -> Shelf {
+  claim succeeds and every summary in result.puzzles {
+    db.puzzles.row(summary.id)?.owner == user.id
+      and saved_puzzle(db, summary.id) is some(saved)
+      and summary.design == saved.design
+      and saved.has_grade(summary.grade, db.house_rules)
+  }
+
   own = access.own_puzzles(db, user).sorted_by(found => found.puzzle.edited_at).reversed()
   page_count = max(1, own.size.ceil_div(shelf_size))
   nearest_page = page.clamp(1, page_count)
@@ -51,6 +58,13 @@ pub data Details {
 pub data Reply { editor: Text, at: Moment, note: Text }
 
 export query one(user: User, db: State, id: Text) -> Details {
+  claim succeeds == may_see(db, user, id)
+  claim if succeeds {
+    saved_puzzle(db, id) is some(stored)
+      and (result.design, result.version.revision) == (stored.design, stored.revision)
+      and stored.is_graded_by(result.version.rules, db.house_rules)
+  }
+
   found = access.to_read(db, user, id)
   saved = found.puzzle
   Details {

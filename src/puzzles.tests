@@ -103,7 +103,7 @@ test "the page and the server give a large picture the same grade" with test_tab
 }
 
 // Reads a grade back from its card, or from the top of a proof.
-fn grade_on(tab: BrowserTab) -> Grade {
+pub fn grade_on(tab: BrowserTab) -> Grade {
   shown = tab.texts(css(".grade p, .masthead > span")).last() else panic("there's no grade")
   number = shown.words().list().filter_map(word => word.to_int())[0]
   if tab.count(css(".stars")) == 0 { return :stuck(number) }

@@ -70,6 +70,8 @@ fn easiest_first(db: State, puzzles: [Found]) -> List<Found> {
 }
 
 fn entry(db: State, found: Found) -> Entry {
+  claim result.id == found.id and found.puzzle.has_grade(result.grade, db.house_rules)
+
   Entry {
     id: found.id,
     title: found.puzzle.design.title,

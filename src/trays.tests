@@ -1,10 +1,14 @@
 import calls { Seen }
 import test_tabs { css }
-import server/scenarios { becomes_true, wait }
+import server/scenarios { becomes_true, kill, start, wait }
+import ../share/grading { carp, torii }
+import ../share/house_rules { scoring }
 import ./account { joined, signed_in }
 import ./authoring { diagonal, drafted, redraw, sent }
 import ./desk { acceptance, sending_back }
+import ./house { change_rules }
 import ./main { play }
+import ./puzzles { grade_on }
 
 with scenarios
 
@@ -48,6 +52,29 @@ test "a tray follows new puzzles, and can be sorted and searched" with test_tabs
     expect tab.texts(css(".entry")) == ["Corner", "Slope", "Tack"]
     tab.type("Search titles and authors", "BO cor")
     expect becomes_true(5s, () => tab.texts(css(".entry")) == ["Corner"])
+  })
+}
+
+test "accepted puzzles are sorted, shown and printed by their own rules, even after a restart"
+    with test_tabs {
+  set_time_limit(2m)
+  play(() => {
+    (ann, editor) = (joined("ann"), signed_in("admin"))
+    (carp_id, torii_id) = (sent(ann, "Carp", carp), sent(ann, "Torii", torii))
+    editor.send(acceptance(editor, torii_id))
+    change_rules(editor, scoring(9, 5, 2))
+    editor.send(acceptance(editor, carp_id))
+    change_rules(editor, scoring(none, none, none))
+    kill()
+    start([])
+
+    // Under either set of rules alone, the carp would be the easier.
+    rows = editor.send(Server.trays.list(:accepted, Query { sort: "grade" })).rows
+    expect rows.map(row => row.id) == [torii_id, carp_id]
+    expect rows.map(row => row.grade) == [:solved(249, 5), :solved(295, 5)]
+    for screen in ["", "/proof"] {
+      expect grade_on(editor.open_tab("/puzzles/{carp_id}{screen}")) == :solved(295, 5)
+    }
   })
 }
 
