@@ -1,9 +1,10 @@
+import calls { Edit, Seen }
 import server/access_test { Customer }
-import server/scenarios { anonymous }
+import server/scenarios { TestClient, anonymous, wait }
 import server/two_worlds
 import ./account { joined, signed_in }
 import ./authoring { design, diagonal, drafted, redraw, sent, step }
-import ./desk { acceptance }
+import ./desk { acceptance, sending_back }
 import ./main { play }
 import ./people { invited }
 
@@ -60,6 +61,63 @@ test "another contributor can't tell that Ann has had a puzzle accepted" with sc
 
     redraw(bo, sent(bo, "Step"), diagonal)
   })
+}
+
+test "another contributor can't tell what the note on Ann's puzzle says" with scenarios {
+  set_time_limit(5m)
+  two_worlds.run(play, worlds => {
+    (ann, bo, (editor, _)) = (joined("ann"), joined("bo"), invited("eri", :editor))
+    id = sent(ann, "Step")
+    _ = worlds.secretly_either(
+      owner: ann,
+      outsiders: [bo, anonymous()],
+      () => editor.post_call(sending_back(editor, id, "Too small")),
+      () => editor.post_call(sending_back(editor, id, "We printed one like it in May")),
+    )
+
+    try_to_change(bo, id)
+    redraw(bo, sent(bo, "Step"), diagonal)
+    editor.send(sending_back(editor, sent(bo, "Step"), "Too small"))
+  })
+}
+
+test "not even an editor can tell what Ann does with a puzzle that she has withdrawn"
+    with scenarios {
+  set_time_limit(5m)
+  is_deleted = each(false, true)
+  two_worlds.run(play, worlds => {
+    (ann, bo, (editor, _)) = (joined("ann"), joined("bo"), invited("eri", :editor))
+
+    // The editor has written on it, and still has it open.
+    id = sent(ann, "Step")
+    decisions = [sending_back(editor, id, "Too small"), acceptance(editor, id)]
+    editor.send(decisions[0])
+    ann.send(Server.authoring.send(id, Seen.of(1)))
+    ann.send(Server.authoring.withdraw(id))
+    wait(1m)
+    _ = worlds.secretly(owner: ann, outsiders: [bo, editor, anonymous()], () => {
+      if is_deleted {
+        return ann.post_call(Server.authoring.delete(id, Seen.of(1)))
+      }
+
+      change = Edit.of(design("Step", step), design("Slope", diagonal))
+      ann.post_call(Server.authoring.revise(id, change))
+    })
+
+    for decision in decisions { _ = editor.post_call(decision) }
+    for outsider in [bo, editor] {
+      try_to_change(outsider, id)
+      redraw(outsider, sent(outsider, "Step"), diagonal)
+    }
+  })
+}
+
+// The writes that `two_worlds` makes up wouldn't have both the right id and the right version.
+fn try_to_change(outsider: TestClient, id: Str) {
+  change = Edit.of(design("Step", step), design("Mine", step))
+  _ = outsider.post_call(Server.authoring.revise(id, change))
+  _ = outsider.post_call(Server.authoring.send(id, Seen.of(1)))
+  _ = outsider.post_call(Server.authoring.delete(id, Seen.of(1)))
 }
 
 // List what a lower role may use after `except`, so that a route that's added later is refused too.
