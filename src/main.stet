@@ -14,11 +14,13 @@ import server/private_rows
 import server/saved_state
 import ./access
 import ./people
+import ./privacy
 import ./routes
 import ./state { database }
 
 // Nothing else can look inside a saved puzzle.
 claim never uses private_rows.read_as except [access.visible, state.State.rules]
+claim never uses private_rows.Private.read_for_index except [state.PuzzleIndexes.add_keys]
 
 fn main() {
   system.private_file_modes()  // so that this machine's other users can't read what it saves
