@@ -102,13 +102,14 @@ test "only an editor decides" {
 }
 
 test "when an edit and two acceptances race, exactly one is saved" {
+  racers = each([0, 1, 2], [0, 2, 1], [1, 0, 2], [1, 2, 0], [2, 0, 1], [2, 1, 0])
   play(() => {
     (ann, editor, (colleague, _)) = (joined("ann"), signed_in("admin"), invited("eri", :editor))
     id = sent(ann, "Step")
     accepting = acceptance(editor, id)
     editing = Server.authoring.revise(id, Edit.of(design("Step", step), design("Block", "## ##")))
     simulate(only: [], () => {
-      replies = tasks.map_index(3, racer => match racer {
+      replies = tasks.map(racers, racer => match racer {
         0 => editor.post_call(accepting)
         1 => ann.post_call(editing)
         else => colleague.post_call(accepting)
