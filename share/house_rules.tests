@@ -23,3 +23,7 @@ test "each further star takes the same number of points, up to five" {
   expect [4, 59, 60, 239, 240, 9_000].map(score => Int(usual_rules.stars(score)))
     == [1, 1, 2, 4, 5, 5]
 }
+
+test "a deduction scores 1 to 99 points" {
+  expect [0, 1, 99, 100].filter(points => Points.of(points) is not none) == [1, 99]
+}

@@ -1,3 +1,4 @@
+import json
 import server/scenarios { TestClient, kill, start }
 import ../share/picture { sketch }
 import ./account { joined, signed_in }
@@ -47,6 +48,16 @@ test "a blank picture isn't saved" {
     expect drafted(ann, "Snow", ".. ..") fails e and e.message.contains("Fill at least one")
     expect redraw(ann, drafted(ann, "Step"), ".. ..") fails e
       and e.message.contains("Fill at least one")
+  })
+}
+
+test "a title has up to 60 characters" {
+  play(() => {
+    ann = joined("ann")
+    for (length, is_saved) in [(0, false), (60, true), (61, false)] {
+      body = json.fill(`{"design": {"title": ?, "picture": ?}}`, "絵".repeat(length), step)
+      expect ann.post("/_calls/authoring/create", body).status() == if is_saved { 200 } else { 400 }
+    }
   })
 }
 

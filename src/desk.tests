@@ -90,6 +90,14 @@ test "a puzzle is sent back with a note, and has to be sent again to be accepted
   })
 }
 
+test "a note has up to 1,000 characters, and a wide space isn't one" {
+  expect Note.of("良".repeat(1_000)) is not none and Note.of("良".repeat(1_001)) is none
+  play(() => {
+    (id, editor) = (sent(joined("ann"), "Step"), signed_in("admin"))
+    expect editor.send(sending_back(editor, id, "\u{3000}")) fails e and e.message.contains("why")
+  })
+}
+
 test "only an editor decides" {
   play(() => {
     ann = joined("ann")

@@ -36,6 +36,15 @@ pub fn Puzzle.new(design: Design, now: Moment) -> Puzzle {
 }
 
 pub fn Puzzle.revise(edit self, design: Design, now: Moment) {
+  // It keeps its status, its place in the queue and its note. Saving it as it was isn't a change.
+  claim succeeds == any row in design.picture.rows { row.has(true) }
+  claim self
+    == if fails or design == old @design {
+      old self
+    } else {
+      Puzzle { ..old self, design, revision: @revision, edited_at: now }
+    }
+
   check_is_drawn(design)
   if design == @design { return }
   @design = design
@@ -50,12 +59,22 @@ fn check_is_drawn(design: Design) {
 }
 
 pub fn Puzzle.send(edit self, now: Moment) {
+  // It joins the back of the queue, unless it's there already, and keeps its note.
+  claim self
+    == if old @status is :waiting {
+      old self
+    } else {
+      Puzzle { ..old self, status: :waiting, sent_at: now }
+    }
+
   if @status is :waiting { return }
   @status = :waiting
   @sent_at = now
 }
 
 pub fn Puzzle.withdraw(edit self) {
+  claim self == Puzzle { ..old self, status: :draft, sent_at: none }
+
   @status = :draft
   @sent_at = none
 }
@@ -80,6 +99,8 @@ pub fn Puzzle.accept(edit self, opened: Version, decision: Decision) {
 }
 
 pub fn Puzzle.send_back(edit self, opened: Version, decision: Decision) {
+  claim if succeeds { self == Puzzle { ..old self, status: :returned, decision } }
+
   @check_can_decide(opened, decision.rules)
   if unicode.trim(decision.note).is_empty() {
     fail calls.invalid("Tell its author why you're sending it back.", field: "note")
