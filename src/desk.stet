@@ -5,7 +5,7 @@ import server/private_rows { Private }
 import ../share/clues { Clues }
 import ../share/rulebook { can_be_settled }
 import ./access { saved_puzzle }
-import ./puzzle { Decision, Note, Version }
+import ./puzzle { Decision, Note, Puzzle, Version }
 import ./roles { Role }
 import ./state { State }
 
@@ -25,12 +25,15 @@ export mutation accept(
       and (old db).house_rules == opened.value.rules
   }
 
-  // Whatever the house rules become, it's graded by those that it was accepted under.
+  // It's saved as it was sent, with the rules in force, which grade it from then on.
   claim if succeeds {
-    saved_puzzle(db, id) is some(accepted)
-      and accepted.status is :accepted
-      and accepted.design == saved_puzzle(old db, id)?.design
-      and accepted.decision?.rules == (old db).house_rules
+    saved_puzzle(old db, id) is some(sent)
+      and saved_puzzle(db, id) == Puzzle {
+        ..sent,
+        status: :accepted,
+        decision: Decision { editor_id: tx.user_id, at: tx.now, note, rules: (old db).house_rules },
+      }
+      and db.puzzles.row(id)?.owner == (old db).puzzles.row(id)?.owner
   }
 
   // Nothing else is asked of a puzzle, so a fair one isn't refused.
