@@ -75,7 +75,6 @@ proof fn step_stays_behind(
     :column(x) => column(answer, x)
   }
 
-  prove not is_available(deduction, id, end, rules)
   prove every at in step.positions { end.squares(id).get(at) == deduction.mark } by {
     is_still_found(deduction, end.runs(id), board.squares(id), end.squares(id), answer_line, at)
   }
@@ -94,10 +93,7 @@ proof fn is_still_found(
 
   claim further[at] == deduction.mark or deduction.finds(clue, further, at)
 
-  prove every placing: Placing {
-    if spells(clue, placing, answer) { fits(clue, placing, further) }
-  }
-
+  // Settling squares only rules placings out, so an overlap can only grow.
   prove every placing: Placing {
     if fits(clue, placing, further) { fits(clue, placing, line) }
   }
@@ -105,6 +101,5 @@ proof fn is_still_found(
   if deduction is :finished_line {
     filled_squares_add_up(answer, clue)
     all_are_found(line, answer)
-    all_are_found(further, answer)
   }
 }

@@ -163,27 +163,4 @@ pub proof fn only_guesses_conflict(board: Board) {
   require board.has_no_guess()
 
   claim if has_answer(board.clues) { board.has_no_conflict() }
-
-  prove every answer: Picture {
-    every id: LineId {
-      if is_answer(answer, board.clues) and board.has(id) {
-        can_fit(board.runs(id), board.squares(id))
-      }
-    }
-  } by {
-    match id {
-      :row(y) => an_answer_fits(board.runs(id), board.squares(id), answer.rows[y])
-      :column(x) => an_answer_fits(board.runs(id), board.squares(id), column(answer, x))
-    }
-  }
-}
-
-proof fn an_answer_fits(clue: [Size], line: [Square], answer: [Bool]) {
-  require has_clue(answer, clue) and agrees(line, answer)
-
-  claim can_fit(clue, line)
-
-  prove every placing: Placing {
-    if spells(clue, placing, answer) { fits(clue, placing, line) }
-  }
 }

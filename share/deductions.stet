@@ -34,7 +34,7 @@ fn remainder(clue: [Size], line: [Square]) -> List<Size> {
     }
   } by {
     filled_squares_add_up(answer.squares, clue)
-    all_are_found(line, answer.squares)
+    all_are_found(line, answer.squares)  // The answer has no filled square to spare.
   }
 
   open_between(line, 0, line.size)
@@ -48,7 +48,6 @@ fn small_gaps(clue: [Size], line: [Square]) -> List<Size> {
   shortest = clue.min() else return []
   var settled = List<Size>(), gap_start = 0
   for at in 0..=line.size {
-    invariant are_forced(clue, line, settled, :blank)
     invariant 0 <= gap_start <= at and (gap_start == 0 or line[gap_start - 1] is :blank)
     invariant every inside in gap_start..min(at, line.size) { line[inside] is not :blank }
     invariant is_ascending(settled) and every found in settled {
@@ -75,6 +74,8 @@ fn overlaps(clue: [Size], line: [Square]) -> List<Size> {
   earliest = extremes.earliest(clue, line) else return []
   latest = extremes.latest(clue, line) else return []
   var settled = List<Size>()
+
+  // Whatever a run covers at both of its extremes, it covers wherever it lies between them.
   prove every run, length in clue {
     every at in 0..line.size {
       if can_fit(clue, line) {

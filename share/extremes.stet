@@ -18,6 +18,8 @@ pub fn earliest(clue: [Size], line: [Square]) -> List<Size>? {
   var starts = List<Size>.filled(clue.size, 0), run = 0
   while run < clue.size {
     invariant is_inside(clue, starts, line.size) and none_is_earlier(clue, line, starts)
+
+    // The runs before this one have no reason to move.
     invariant every earlier in 0..run { is_at_rest(clue, line, starts, earlier) }
     decreases (starts.sum(start => line.size - start), clue.size - run)
 
@@ -77,13 +79,10 @@ pub fn latest(clue: [Size], line: [Square]) -> List<Size>? {
     if fits(clue, placing, line) {
       every run, start in starts { placing.starts[run] <= start }
     }
-  } by {
-    mirror_fits(clue, placing, line)
   }
 
   prove if can_fit(clue, line) { fits(clue, placing_at(starts), line) } by {
     mirror_fits(clue.reversed(), placing_at(margins), line.reversed())
-    prove clue.reversed().reversed() == clue and line.reversed().reversed() == line
     prove placing_at(starts).starts
       == mirrored(clue.reversed(), placing_at(margins), line.size).starts
   }

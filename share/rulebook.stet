@@ -120,7 +120,6 @@ pub proof fn gives_one_grade(first: Working, second: Working, clues: Clues, rule
 
   count = min(first.steps.size, second.steps.size)
   begin_alike(first, second, clues, rules, count)
-  prove first.steps.size == second.steps.size
 }
 
 proof fn begin_alike(first: Working, second: Working, clues: Clues, rules: HouseRules, count: Int) {
@@ -142,8 +141,6 @@ proof fn one_step_is_easiest(step: Step, other: Step, board: Board, rules: House
   require is_allowed(other, board, rules) and is_easiest(other, board, rules)
 
   claim step == other
-
-  prove step.deduction == other.deduction and step.line == other.line
 
   same_members_sorted(step.positions, other.positions, (a, b) => a < b)
 }
