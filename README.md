@@ -16,25 +16,43 @@ It's written in Stet. Its tests and `stet run --watch` need Node 22.15 or later,
 Those two settings add an admin, who is also the first editor. The server starts without them, but then nobody can accept a puzzle. Anyone can join as a contributor, with a code that's mailed to them, and `stet run` prints that mail. Admins make editors on the People screen, and can demote or disable each other.
 
 ## What's proved
-A proof is about calls that return, and trusts Stet's store.
+A proof is about calls that return, so it doesn't rule out a panic. It trusts Stet's store, and that signing in finds the right person and role.
 
+**Solving and scoring.** These go by share/rulebook.stet, which states the rules of NOTES.md apart from the solver's code.
 - The clues describe the picture, and no step settles a square that some answer to those clues has differently. So a puzzle that's graded as solved has just one answer, which is its picture.
-- The solver ends, and uses only allowed deductions. It never takes a step while one with fewer points is possible, and stops only when none is.
-- An acceptance goes through only if it names the puzzle's current revision and the current house rules, and every change to a title or a picture makes a new revision.
-- No mutation can accept a puzzle that the allowed deductions don't settle, or change or delete an accepted one.
-- No mutation lets anyone but its author change a puzzle, apart from an editor's decision on a waiting one. Only an editor can decide, or change the house rules.
-- Apart from the store's rules and its index of statuses, one function opens saved puzzles. It gives a puzzle only to its author, or to an editor if it isn't a draft.
+- Each deduction settles all the squares that it should and no others, in any line that has an answer. Every line that the solver meets in a picture has one.
+- The solver ends. It takes the easiest allowed step each time, breaks ties as NOTES.md says, and stops only when there's none.
+- A puzzle is solved if and only if allowed deductions, in some order, settle every square. So the solver's own order never turns away a fair puzzle.
+- A score is the sum of its steps' points, and earns the right number of stars.
+- The rulebook gives the same clues and house rules just one grade. So a change to the solver that keeps the proofs regrades nothing. A change to the rulebook, or to the definitions that it uses, can.
 
-The same picture and rules give the same score because `grade` is a pure function of those two, and no score is saved.
+**Changing a puzzle.** These are about changes that this build makes, and not about rows that another build saved.
+- An editor's acceptance goes through if and only if the puzzle is waiting, the allowed deductions settle it, and the call names its current revision and the current house rules. Sending it back has to name those too. Every change to a title or a picture makes a new revision.
+- No mutation can accept a puzzle that the allowed deductions don't settle, or change or delete an accepted one.
+- An acceptance saves the house rules in force. From then on, the puzzle is graded by those in its author's list and in a tray's row, and its own screen is sent them.
+- No mutation lets anyone but its author change a puzzle, apart from an editor's decision on a waiting one. Only an editor can decide, or change the house rules.
+- The functions in src/puzzle.stet that edit a waiting puzzle, or send it again, keep the time at which it joined the queue.
+
+**Seeing a puzzle.**
+- Apart from the store's rules and its index of statuses, one function opens saved puzzles. It always gives a puzzle to its author, and to an editor unless it's a draft, and never to anyone else.
+- "My puzzles" shows only the user's own. It's drawn from all of those, and a tray from all the sent puzzles that have its status.
+- Reading, editing, sending, withdrawing, deleting or deciding on a hidden puzzle gets the same refusal as if it didn't exist. That covers the eight exports that src/privacy.stet lists, and not how long they take.
+
+## What's checked as it runs
+- That only an editor can set someone else's name. The store refuses any other such change. It checks its proved rules again too.
+- The limits on a picture's size, a title, a note and points, as each call is read.
 
 ## What's only tested
-- That each deduction finds *all* the squares that it should, that the right setting is read for it, how ties are broken, and the score and the stars. Grades are compared with a slow model and with examples that were worked by hand.
+- That the rulebook says what was meant. Grades are compared with examples that were worked by hand, and with a slow model on lines and pictures of up to 20 squares a side. Those of three large pictures are pinned, and so are the totals for 300 more on the built server.
+- That the page's JavaScript gives those three pictures the server's grades, and that a picture reads back from its saved text.
 - That the editor's page names the version that they opened, and all else that the page shows.
-- That no count, id or refusal gives away someone else's puzzle.
-- Accounts, races, lost replies and restarts.
+- Searching, sorting, counting and paging lists.
+- That no list, count or id gives away someone else's draft, acceptance, note or withdrawn puzzle.
+- Races. An acceptance is raced with each other change to its puzzle and with new house rules, and with all of them at once, in a sample of orders. Every sequence of three such calls before an acceptance is tried too. A model checks each outcome.
+- Accounts, lost replies and restarts.
 
 ## Finding your way
-- share/ is the solver, which both the page and the server run. Read grading.stet, solver.stet and then deductions.stet.
+- share/ is the solver, which both the page and the server run. Read grading.stet, solver.stet and then deductions.stet. rulebook.stet and any_order.stet are only for proofs.
 - src/ is the server. state.stet has the saved data and its rules, puzzle.stet a puzzle's life, and access.stet who may see and do what. The .tests files there open the page as several people.
 - site/ is the page, which starts in site/src/app.stet.
 - Run `stet accept` after changing a saved type, and commit saved/.
