@@ -50,10 +50,10 @@ pub view Shell(children: view()) in Layout {
       <a class="brand" href="/"><Logo/>"Masume"</a>
       <nav>
         if @is_editor { <DeskLink/> }
-        <NavLink section=""><Icon name={icons.grid_3x3}/>"My puzzles"</NavLink>
-        <NavLink section="rules"><Icon name={icons.scale}/>"House rules"</NavLink>
+        <NavLink to="/"><Icon name={icons.grid_3x3}/>"My puzzles"</NavLink>
+        <NavLink to="/rules"><Icon name={icons.scale}/>"House rules"</NavLink>
         if @is_editor {
-          <NavLink section="people"><Icon name={icons.users}/>"People"</NavLink>
+          <NavLink to="/people"><Icon name={icons.users}/>"People"</NavLink>
         }
       </nav>
       <div class="row">
@@ -68,10 +68,10 @@ pub view Shell(children: view()) in Layout {
   </div>
 }
 
-view NavLink(section: Str, children: view()) {
-  live is_current = (router.segments().first() else "") == section
+view NavLink(to: Href, children: view()) {
+  live is_current = "{to}" == "/{router.segments().first() else ""}"
 
-  <a href="/{section}" aria-current={if @is_current { "page" }}>
+  <a href={to} aria-current={if @is_current { "page" }}>
     children()
   </a>
 }
@@ -79,7 +79,7 @@ view NavLink(section: Str, children: view()) {
 view DeskLink() {
   live waiting = Server.trays.count(:waiting)
 
-  <NavLink section="desk">
+  <NavLink to="/desk">
     <Icon name={icons.inbox}/>
     if @waiting is some(count) and count > 0 { "Desk ({count})" } else { "Desk" }
   </NavLink>
