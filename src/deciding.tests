@@ -89,3 +89,26 @@ test "an edit that overtakes an acceptance stops it" with test_tabs {
     expect ann.send(Server.puzzles.one(id)).status is :waiting
   })
 }
+
+// A browser reloads a tab by itself, if it has put it aside to save memory.
+test "a reload doesn't let a changed puzzle be accepted" with test_tabs {
+  play(() => {
+    ann = joined("ann")
+    id = sent(ann, "Stair")
+    tab = signed_in("admin").open_tab("/puzzles/{id}")
+    redraw(ann, id, "## #.")
+    tab.reload()
+    expect tab.is_disabled("Accept")
+  })
+}
+
+test "a puzzle that has changed since its proof was opened can't be accepted" with test_tabs {
+  play(() => {
+    ann = joined("ann")
+    id = sent(ann, "Stair")
+    tab = signed_in("admin").open_tab("/puzzles/{id}/proof")
+    redraw(ann, id, "## #.")
+    tab.click("Back")
+    expect tab.is_disabled("Accept")
+  })
+}
