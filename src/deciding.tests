@@ -1,10 +1,10 @@
 // Scenes in which an editor decides on a puzzle.
-import calls { Seen }
+import calls { Edit, Seen }
 import test_tabs { css }
 import server/scenarios { becomes_true, wait }
 import ../share/house_rules { scoring }
 import ./account { joined, signed_in }
-import ./authoring { diagonal, redraw, sent }
+import ./authoring { design, diagonal, redraw, sent, step }
 import ./house { change_rules }
 import ./main { play }
 import ./puzzles { grid_on }
@@ -110,5 +110,42 @@ test "a puzzle that has changed since its proof was opened can't be accepted" wi
     redraw(ann, id, "## #.")
     tab.click("Back")
     expect tab.is_disabled("Accept")
+  })
+}
+
+type Change = nothing | picture | title | rules
+type Detour = stay | reload | desk | desk_and_reload | storage_full
+
+test "however an editor gets to the decision, they're stopped just if something has changed"
+    with test_tabs {
+  set_time_limit(5m)
+  (first_screen, change, detour) = (each("", "/proof"), each(Change.all), each(Detour.all))
+  play(() => {
+    (ann, editor) = (joined("ann"), signed_in("admin"))
+    id = sent(ann, "Stair")
+    tab = editor.open_tab("/rules")
+    tab.set_storage_full(detour is :storage_full)
+    tab.visit("/puzzles/{id}{first_screen}")
+    if detour is :desk | :desk_and_reload | :storage_full { tab.click("Desk (1)") }
+
+    renaming = Edit.of(design("Stair", step), design("Step", step))
+    match change {
+      :nothing => {}
+      :picture => redraw(ann, id, "## #.")
+      :title => _ = ann.send(Server.authoring.revise(id, renaming))
+      :rules => change_rules(editor, scoring(10, 20, 55))
+    }
+
+    if detour is :reload | :desk_and_reload { tab.reload() }
+    wait(15s)
+    if tab.address() == "/desk" { tab.click(css(".entry")) }
+    if tab.address().ends_with("/proof") { tab.click("Back") }
+
+    has_changed = change is not :nothing
+    expect tab.is_disabled("Accept") == has_changed and tab.is_disabled("Send back") == has_changed
+    if has_changed { tab.click("I've looked at it again") }
+    if detour is :reload { tab.reload() }
+    tab.click("Accept")
+    expect ann.send(Server.puzzles.one(id)).status is :accepted
   })
 }
