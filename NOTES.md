@@ -32,7 +32,7 @@ A **visitor** can only join, sign in or reset a password. A **contributor** draw
 - A puzzle that gets stuck has no score. It can still be sent, since the editor may change the rules.
 - A waiting puzzle can be edited, and stays in its place in the queue. Saving it as it was isn't a change, but changing it and changing it back is.
 - A decision is also refused if the house rules differ from those that the editor saw, since the score may too.
-- If a puzzle changes after an editor has opened it, they can decide once they say that they've looked again, or reload the page.
+- If a puzzle changes after an editor has opened it, they can decide once they say that they've looked again. Opening its proof counts as opening it. A tab remembers what was opened in it, even through a reload, until it's closed or they sign out.
 - Sending a puzzle back takes a note, of up to 1,000 characters. Editors still see the puzzle, and the note stays on it until the next decision.
 - A withdrawn puzzle is a draft again.
 - New house rules regrade every puzzle but the accepted ones, which keep the rules that they were accepted under.

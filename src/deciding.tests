@@ -4,7 +4,7 @@ import test_tabs { css }
 import server/scenarios { becomes_true, wait }
 import ../share/house_rules { scoring }
 import ./account { joined, signed_in }
-import ./authoring { design, diagonal, redraw, sent, step }
+import ./authoring { design, diagonal, drafted, redraw, sent, step }
 import ./house { change_rules }
 import ./main { play }
 import ./puzzles { grid_on }
@@ -114,7 +114,7 @@ test "a puzzle that has changed since its proof was opened can't be accepted" wi
 }
 
 type Change = nothing | picture | title | rules
-type Detour = stay | reload | desk | desk_and_reload | storage_full
+type Detour = stay | reload | desk_and_reload | other_puzzle | storage_full
 
 test "however an editor gets to the decision, they're stopped just if something has changed"
     with test_tabs {
@@ -123,10 +123,16 @@ test "however an editor gets to the decision, they're stopped just if something 
   play(() => {
     (ann, editor) = (joined("ann"), signed_in("admin"))
     id = sent(ann, "Stair")
+    _ = drafted(editor, "Another")
     tab = editor.open_tab("/rules")
     tab.set_storage_full(detour is :storage_full)
     tab.visit("/puzzles/{id}{first_screen}")
-    if detour is :desk | :desk_and_reload | :storage_full { tab.click("Desk (1)") }
+    if detour is :other_puzzle | :storage_full {
+      tab.click("My puzzles")
+      tab.click(css(".gallery a"))
+    }
+
+    if detour is not :stay | :reload { tab.click("Desk (1)") }
 
     renaming = Edit.of(design("Stair", step), design("Step", step))
     match change {

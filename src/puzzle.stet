@@ -1,5 +1,6 @@
 // A puzzle as it's saved, and what can happen to it. access.stet says who may do each thing.
 import calls
+import json { Json }
 import unicode
 import ../share/grading { Grade, is_solvable }
 import ../share/house_rules { HouseRules }
@@ -20,6 +21,7 @@ pub data Decision { editor_id: Text, at: Moment, note: Note, rules: HouseRules }
 
 // Stands for all that an editor saw when they opened a puzzle: its design, its steps and its score.
 pub data Version { revision: Int, rules: HouseRules }
+pub Version is Json
 
 pub data Puzzle {
   design: Design,

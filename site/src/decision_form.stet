@@ -2,19 +2,11 @@
 import calls { Seen }
 import ../../src/desk
 import ../../src/puzzle { Note, Version }
-
-// The version of each puzzle that was first opened in this tab, by id. A screen follows the
-// author's changes, which an editor may not notice, so their decision is about this one. It's kept
-// outside the screen, which starts afresh if a puzzle is withdrawn and sent again.
-var opened_versions = Map<Text, Version>()
-
-pub fn remember_opening(id: Str, version: Version) {
-  if not @opened_versions.has(id) { @opened_versions[id] = version }
-}
+import ./openings { open_again, opened_version }
 
 pub view DecisionForm(id: Text, current: Version, is_solved: Bool) {
   var note = ""
-  live opened = @opened_versions.get(id) else current
+  live opened = opened_version(id) else current
   live has_changed = @opened != current
 
   // allow(unchecked-edit): A refresh doesn't change the version that was opened.
@@ -34,7 +26,7 @@ pub view DecisionForm(id: Text, current: Version, is_solved: Bool) {
           "The house rules have changed since you opened this puzzle. This is its new grade."
         }
       </p>
-      <button on.click={@opened_versions[id] = current}>"I've looked at it again"</button>
+      <button on.click={open_again(id, current)}>"I've looked at it again"</button>
     }
     <label>
       "Note to its author"

@@ -11,9 +11,10 @@ import ../../src/authoring
 import ../../src/puzzle { Status }
 import ../../src/puzzles { Details, Reply }
 import ./badges { StatusBadge }
-import ./decision_form { DecisionForm, remember_opening }
+import ./decision_form { DecisionForm }
 import ./grade_card { GradeCard }
 import ./layout { Shell }
+import ./openings { remember_opening }
 import ./walkthrough { Walkthrough }
 
 view PuzzleScreen(id: Text) at "/puzzles/{id}" in Shell {
