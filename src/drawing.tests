@@ -200,3 +200,16 @@ test "a contributor is told if no one square would help" with test_tabs {
     expect tab.has_text(css(".fixes"), "No single square is enough.")
   })
 }
+
+test "a drawing isn't lost if its puzzle is accepted while it's being edited" with test_tabs {
+  play(() => {
+    (ann, editor) = (joined("ann"), signed_in("admin"))
+    id = sent(ann, "Step", "#. ##")
+    tab = ann.open_tab("/puzzles/{id}/edit")
+    tick(tab, 1, 2)
+    editor.send(acceptance(editor, id))
+    wait(15s)
+    tab.click("Save it as a new puzzle")
+    expect saved_picture(ann) == sketch("## ##")
+  })
+}
