@@ -1,4 +1,5 @@
 // Scenes in which a contributor draws.
+import calls { Seen }
 import test_tabs { BrowserTab, css }
 import server/scenarios { TestClient, becomes_true, wait }
 import ../share/picture { Picture, sketch }
@@ -6,6 +7,7 @@ import ./account { joined, signed_in }
 import ./authoring { design, drafted, redraw, sent }
 import ./desk { acceptance }
 import ./main { play }
+import ./puzzle { Title }
 import ./puzzles { grid_on, marked_on }
 
 with scenarios
@@ -211,5 +213,55 @@ test "a drawing isn't lost if its puzzle is accepted while it's being edited" wi
     wait(15s)
     tab.click("Save it as a new puzzle")
     expect saved_picture(ann) == sketch("## ##")
+  })
+}
+
+type Whereabouts = still_drawing | reloaded | gone_elsewhere | closed_tab
+
+test "a drawing can always be saved, whatever has become of its puzzle" with test_tabs {
+  set_time_limit(5m)
+  (is_deleted, whereabouts) = (each(false, true), each(Whereabouts.all))
+  is_renamed = each(false, true)
+  play(() => {
+    (ann, editor) = (joined("ann"), signed_in("admin"))
+    id = sent(ann, "Step", "#. ##")
+    var tab = ann.open_tab("/puzzles/{id}/edit")
+    tab.type("Width", "3")
+    tab.click("Invert")
+    if is_renamed { tab.type("Title", "階段") }
+    wait(2s)
+    if whereabouts is :gone_elsewhere { tab.click("My puzzles") }
+    if whereabouts is :closed_tab { tab.close() }
+
+    if is_deleted {
+      ann.send(Server.authoring.delete(id, Seen.of(1)))
+    } else {
+      editor.send(acceptance(editor, id))
+    }
+
+    wait(15s)
+    if whereabouts is :reloaded { tab.reload() }
+    if whereabouts is :closed_tab { tab = ann.open_tab("/") }
+    if tab.address() == "/" { tab.click("Go to your unsaved drawing") }
+    tab.set_network(:lost_reply(1))
+    tab.click("Save it as a new puzzle")
+    wait(45s)
+
+    title: Title = if is_renamed { "階段" } else { "Untitled" }
+    drafts = ann.send(Server.puzzles.mine(1)).puzzles.filter(it => it.status is :draft)
+    expect drafts.map(it => it.design) == [design(title, ".## ..#")]
+    expect tab.address() == "/puzzles/{drafts[0].id}"
+    tab.click("My puzzles")
+    expect not tab.is_visible("Go to your unsaved drawing")
+  })
+}
+
+test "a drawing that's unsaved in another tab is quoted as its squares" with test_tabs {
+  play(() => {
+    ann = joined("ann")
+    tab = open_editor(ann, "#.. ##.")
+    tab.click("Mirror")
+    wait(2s)
+    expect ann.open_tab(tab.address()).screen().contains("..#\n.##")
   })
 }
