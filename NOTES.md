@@ -35,4 +35,5 @@ A **visitor** can only join, sign in or reset a password. A **contributor** draw
 - If a puzzle changes after an editor has opened it, they can decide once they say that they've looked again. Opening its proof counts as opening it. A tab remembers what was opened in it, even through a reload, until it's closed or they sign out.
 - Sending a puzzle back takes a note, of up to 1,000 characters. Editors still see the puzzle, and the note stays on it until the next decision.
 - A withdrawn puzzle is a draft again.
+- A drawing that isn't saved stays on its device, and "My puzzles" links to it. If its puzzle is accepted or deleted meanwhile, it can be saved as a new one. That's called "Untitled", unless a new title had been typed.
 - New house rules regrade every puzzle but the accepted ones, which keep the rules that they were accepted under.

@@ -53,6 +53,8 @@ test "the clues and the grade follow each tick" with test_tabs {
     expect tab.texts(css(".verdict")) == ["7 points ★☆☆☆☆ Gentle"]
     tab.click("Save")
     expect saved_picture(ann) == sketch("#. ##")
+    tab.click("My puzzles")
+    expect not tab.is_visible("Go to your unsaved drawing")
   })
 }
 

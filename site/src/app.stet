@@ -13,6 +13,7 @@ import ./puzzle_screen
 import ./reset_screens
 import ./rules_screen
 import ./sign_in { SignInForm }
+import ./unsaved_drawings { StrandedDrawings }
 
 const config = site.Config {}
 
@@ -31,6 +32,7 @@ view ErrorPage(error: CallError) at else in Layout {
         <h1>{error.message}</h1>
         <a href="/">"Go to your puzzles"</a>
       </div>
+      <StrandedDrawings/>
     }
   </Doorway>
 }

@@ -5,6 +5,7 @@ import widgets/relative_time { RelativeTime }
 import ../../src/puzzles { Summary }
 import ./badges { GradeLine, StatusBadge, Thumbnail }
 import ./layout { Shell }
+import ./unsaved_drawings { UnsavedDrawingLinks }
 
 view MyPuzzlesScreen(edit page: Int = 1) at "/" in Shell {
   live shelf = await Server.puzzles.mine(@page)
@@ -17,6 +18,7 @@ view MyPuzzlesScreen(edit page: Int = 1) at "/" in Shell {
     </hgroup>
     <a class="button primary" href="/new"><Icon name={icons.plus}/>"New puzzle"</a>
   </header>
+  <UnsavedDrawingLinks/>
   if @shelf.puzzles.is_empty() {
     <div class="empty">
       <h2>"You haven't drawn a puzzle yet"</h2>

@@ -48,7 +48,7 @@ pub view Studio(edit design: Draft<Design>, rules: HouseRules, children: view())
     class="workbench"
     on.keydown={if @listener.press(event, commands) is some(direction) { travel(direction) }}
   >
-    <div class="stack" tabindex="-1" form-part={edit @design.picture}>
+    <div class="stack">
       <Toolbar picture={@picture} on.draw={draw(value)}>
         <Tool label="Undo" disabled={not @history.can_undo()} on.click={travel(:back)}>
           <Icon name={icons.undo_2}/>
@@ -58,6 +58,11 @@ pub view Studio(edit design: Draft<Design>, rules: HouseRules, children: view())
         </Tool>
       </Toolbar>
       <Canvas picture={@picture} board={@attempt.board} on.draw={draw(value)}/>
+
+      // An unsaved drawing is kept as this element's text, which unsaved_drawings.stet reads back.
+      <div role="img" aria-label="Drawing" tabindex="-1" form-part={edit @design.picture}>
+        for y, row in @picture.text().words().list() key y { <div class="sr-only">{row}</div> }
+      </div>
     </div>
     <aside class="stack">
       <Field label="Title" value={edit @design.title} required autocomplete="off"/>
