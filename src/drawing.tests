@@ -267,3 +267,16 @@ test "a drawing that's unsaved in another tab is quoted as its squares" with tes
     expect ann.open_tab(tab.address()).screen().contains("..#\n.##")
   })
 }
+
+test "pinching to zoom doesn't draw" with test_tabs {
+  play(() => {
+    tab = open_editor(joined("ann"), ".... .... .... #...")
+    tab.finger_down("Row 2, column 2", 10.0, 10.0)
+    tab.finger_down("Row 3, column 3", 10.0, 10.0, finger: 2)
+    tab.finger_move("Row 1, column 1", 10.0, 10.0)
+    tab.finger_move("Row 4, column 4", 10.0, 10.0, finger: 2)
+    tab.finger_up()
+    tab.finger_up(finger: 2)
+    expect grid_on(tab) == ".... .... .... #..."
+  })
+}
