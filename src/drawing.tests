@@ -280,3 +280,29 @@ test "pinching to zoom doesn't draw" with test_tabs {
     expect grid_on(tab) == ".... .... .... #..."
   })
 }
+
+test "a touch draws only if it's one finger, which is lifted" with test_tabs {
+  set_time_limit(5m)
+  (finger_count, is_lifted) = (each(1, 2, 3), each(true, false))
+  play(() => {
+    tab = open_editor(joined("ann"), "... ... ... ##.")
+    for finger in 1..=finger_count {
+      tab.finger_down("Row {finger}, column 1", 9.0, 9.0, finger: finger)
+    }
+
+    for finger in 1..=finger_count {
+      tab.finger_move("Row {finger}, column 2", 9.0, 9.0, finger: finger)
+    }
+
+    if is_lifted {
+      for finger in 1..=finger_count { tab.finger_up(finger: finger) }
+    } else {
+      tab.cancel_touch()
+    }
+
+    // The canvas has to work afterward too.
+    tab.tap("Row 4, column 3")
+    expect grid_on(tab)
+      == if finger_count == 1 and is_lifted { "##. ... ... ###" } else { "... ... ... ###" }
+  })
+}
