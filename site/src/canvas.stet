@@ -22,6 +22,7 @@ fn Stroke.extend_to(edit self, x: Int, y: Int) {
 // once, and undone at once.
 pub view Canvas(picture: Picture, board: Board, on.draw: Picture) {
   var stroke: Stroke? = none
+  var held_pointers = Set<Int>()
   var cursor = Cell { line: 0, column: 0 }
   live shown = @stroke?.picture else picture
   live last = Cell { line: picture.height - 1, column: picture.width - 1 }
@@ -41,8 +42,16 @@ pub view Canvas(picture: Picture, board: Board, on.draw: Picture) {
     if edit @stroke is some(current) { current.extend_to(x, y) }
   }
 
-  fn end_stroke() {
-    if @stroke.take() is some(finished) { on.draw(finished.picture) }
+  // A second finger makes it a pinch, which zooms and doesn't draw.
+  fn hold(pointer: PointerEvent) {
+    if pointer.button == 0 { @held_pointers.add(pointer.id) }
+    if @held_pointers.size > 1 { @stroke = none }
+  }
+
+  // Returns the stroke that this ends, if there was one.
+  fn release(pointer: PointerEvent) -> Stroke? {
+    @held_pointers.swap_remove(pointer.id)
+    @stroke.take()
   }
 
   fn move_cursor(key: KeyEvent) {
@@ -57,10 +66,10 @@ pub view Canvas(picture: Picture, board: Board, on.draw: Picture) {
       class="squares canvas"
       role="group"
       aria-label="Picture"
-      on.pointerdown={}
+      on.pointerdown={hold(event)}
       on.pointermove={continue_stroke(event)}
-      on.pointerup={end_stroke()}
-      on.pointercancel={end_stroke()}
+      on.pointerup={if release(event) is some(finished) { on.draw(finished.picture) }}
+      on.pointercancel={_ = release(event)}
       on.keydown={move_cursor(event)}
     >
       for y, row in @shown.rows key y {
