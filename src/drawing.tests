@@ -306,3 +306,13 @@ test "a touch draws only if it's one finger, which is lifted" with test_tabs {
       == if finger_count == 1 and is_lifted { "##. ... ... ###" } else { "... ... ... ###" }
   })
 }
+
+test "typing a size keeps all the squares that fit it" with test_tabs {
+  play(() => {
+    tab = open_editor(joined("ann"), "#################### ....................")
+
+    // Typing 15 in a closed menu chooses 10 first.
+    for width in ["10", "15"] { tab.type("Width", width) }
+    expect grid_on(tab) == "############### ..............."
+  })
+}
