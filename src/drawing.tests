@@ -316,3 +316,21 @@ test "typing a size keeps all the squares that fit it" with test_tabs {
     expect grid_on(tab) == "############### ..............."
   })
 }
+
+test "a picture ends up the same, whatever sizes it passes through" with test_tabs {
+  set_time_limit(2m)
+  (width, height) = (each("2", "3", "6"), each("2", "3", "6"))
+  play(() => {
+    tab = open_editor(joined("ann"), "#.## .##. ##.# ####")
+    for (side, size) in [("Width", width), ("Height", height), ("Width", "3"), ("Height", "5")] {
+      tab.type(side, size)
+    }
+
+    expect grid_on(tab) == "#.# .## ##. ### ..."
+
+    // Any other change makes the cut final.
+    tab.click("Mirror")
+    tab.type("Width", "4")
+    expect grid_on(tab) == "#.#. ##.. .##. ###. ...."
+  })
+}
