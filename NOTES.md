@@ -26,6 +26,7 @@ A **visitor** can only join, sign in or reset a password. A **contributor** draw
 
 ## Other rules
 - A picture has 2 to 20 squares a side, and needs a filled square to be saved. A title has up to 60 characters.
+- Resizing keeps the top left corner. Squares that are cut off come back if the picture is made larger again before it's otherwise changed or saved.
 - An empty line has the clue 0, and is a finished line from the start.
 - A deduction scores 1 to 99 points. An editor may turn off any or all of them. A new desk allows all three, at 1 point for a finished line, 2 for a small gap and 3 for an overlap.
 - A score earns one to five stars. The editor sets how many points each further star takes, which is 60 at first.

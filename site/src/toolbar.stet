@@ -4,19 +4,20 @@ import ../../share/picture { Picture, Side, max_side, min_side }
 
 // The children go first among the buttons.
 pub view Toolbar(picture: Picture, on.draw: Picture, children: view()) {
+  // Typing 15 chooses 10 on the way, so a run of resizes all start from the picture before the
+  // first.
+  var uncut = copy picture
+
+  fn resize(width: Side, height: Side) {
+    if @uncut.resized(picture.width, picture.height) != picture { @uncut = picture }
+    on.draw(@uncut.resized(width, height))
+  }
+
   <div class="toolbar">
     <div class="size">
-      <SideSelect
-        label="Width"
-        side={picture.width}
-        on.pick={on.draw(picture.resized(value, picture.height))}
-      />
+      <SideSelect label="Width" side={picture.width} on.pick={resize(value, picture.height)}/>
       "×"
-      <SideSelect
-        label="Height"
-        side={picture.height}
-        on.pick={on.draw(picture.resized(picture.width, value))}
-      />
+      <SideSelect label="Height" side={picture.height} on.pick={resize(picture.width, value)}/>
     </div>
     <div>children()</div>
     <div>
