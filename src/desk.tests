@@ -98,6 +98,13 @@ test "a note has up to 1,000 characters, and a wide space isn't one" {
   })
 }
 
+test "a space with no width isn't a note" {
+  play(() => {
+    (id, editor) = (sent(joined("ann"), "Step"), signed_in("admin"))
+    expect editor.send(sending_back(editor, id, "\u{200b}")) fails e and e.message.contains("why")
+  })
+}
+
 test "only an editor decides" {
   play(() => {
     ann = joined("ann")
