@@ -1,7 +1,6 @@
 // A puzzle as it's saved, and what can happen to it. access.stet says who may do each thing.
 import calls
 import json { Json }
-import unicode
 import ../share/grading { Grade, is_solvable }
 import ../share/house_rules { HouseRules }
 import ../share/picture { Picture }
@@ -104,7 +103,7 @@ pub fn Puzzle.send_back(edit self, opened: Version, decision: Decision) {
   claim if succeeds { self == Puzzle { ..old self, status: :returned, decision } }
 
   @check_can_decide(opened, decision.rules)
-  if unicode.trim(decision.note).is_empty() {
+  if decision.note.is_blank() {
     fail calls.invalid("Tell its author why you're sending it back.", field: "note")
   }
 
