@@ -59,6 +59,20 @@ export mutation send_back(
   note: Note,
 ) {
   claim if succeeds { is_as_opened(old db, id, opened.value) }
+  claim if User.of_staff(editor).role > Role.contributor.rank() {
+    succeeds == (is_as_opened(old db, id, opened.value) and not note.is_blank())
+  }
+
+  // It goes back as it was sent, with the editor's note.
+  claim if succeeds {
+    saved_puzzle(old db, id) is some(sent)
+      and saved_puzzle(db, id) == Puzzle {
+        ..sent,
+        status: :returned,
+        decision: Decision { editor_id: tx.user_id, at: tx.now, note, rules: (old db).house_rules },
+      }
+      and db.puzzles.row(id)?.owner == (old db).puzzles.row(id)?.owner
+  }
 
   var found = access.to_read(db, User.of_staff(editor), id)
   found.puzzle.send_back(opened.value, decision(db, tx, note))

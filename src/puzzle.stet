@@ -100,6 +100,11 @@ pub fn Puzzle.accept(edit self, opened: Version, decision: Decision) {
 }
 
 pub fn Puzzle.send_back(edit self, opened: Version, decision: Decision) {
+  claim succeeds
+    == (old @status is :waiting
+      and opened.revision == old @revision
+      and opened.rules == decision.rules
+      and not decision.note.is_blank())
   claim if succeeds { self == Puzzle { ..old self, status: :returned, decision } }
 
   @check_can_decide(opened, decision.rules)
