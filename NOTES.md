@@ -8,6 +8,10 @@ The brief leaves these open. Each says what the app does until the owner says ot
 - **Do a run's extreme positions depend on the squares that are settled?** Yes. They're its first and last positions that fit the whole clue and all that's settled in its line. Otherwise few pictures could be solved.
 - **Is a gap "too small for any run" if only a run that's already placed would fit it?** No. It has to be shorter than every run in the clue.
 - **May an editor accept a puzzle that they drew?** Yes, since a small magazine may have just one editor.
+- **Should one account be limited in how many puzzles it saves or sends?** It isn't, and anyone can join. So a script can bury the desk in tens of thousands of puzzles within a minute, and editors can only send them back one at a time. Disabling the account leaves them there. The alternatives are a limit, or joining only by invitation.
+- **Should editors see an author's changes to a puzzle that was sent back, before it's sent again?** They do, and its screen has no Withdraw button. The alternative is that editing makes it a private draft.
+- **Is opening a puzzle in a new tab a fresh look at it?** Yes. An editor who tests a printed proof, closes the tab and comes back isn't warned that the puzzle has changed meanwhile. The alternative is to remember on the server what each editor has seen.
+- **Does a name have to be unique, and can it be changed?** No to both. The desk and a proof show only the name, so a contributor can pass as another. The first admin is always called "Admin".
 
 ## Rules that always hold
 A **visitor** can only join, sign in or reset a password. A **contributor** draws puzzles, sends them to the desk and reads the house rules, which say what deductions are allowed and what each scores. An **editor** can also see what's been sent, accept it or send it back, set the house rules, and invite or disable contributors. An **admin** is an editor who also gives out roles.

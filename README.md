@@ -27,15 +27,15 @@ A proof is about calls that return, so it doesn't rule out a panic. It trusts St
 - The rulebook gives the same clues and house rules just one grade. So a change to the solver that keeps the proofs regrades nothing. A change to the rulebook, or to the definitions that it uses, can.
 
 **Changing a puzzle.** These are about changes that this build makes, and not about rows that another build saved.
-- An editor's acceptance goes through if and only if the puzzle is waiting, the allowed deductions settle it, and the call names its current revision and the current house rules. Sending it back has to name those too. Every change to a title or a picture makes a new revision.
+- An editor's acceptance goes through if and only if the puzzle is waiting, the allowed deductions settle it, and the call names its current revision and the current house rules. Sending it back has the same conditions, but needs a note that isn't blank in place of a solution. Every change to a title or a picture makes a new revision.
 - No mutation can accept a puzzle that the allowed deductions don't settle, or change or delete an accepted one.
-- An acceptance saves the house rules in force. From then on, the puzzle is graded by those in its author's list and in a tray's row, and its own screen is sent them.
+- An acceptance saves the house rules in force. From then on, the puzzle is graded by those in its author's list, and by the function that makes a tray's row, and its own screen is sent them.
 - No mutation lets anyone but its author change a puzzle, apart from an editor's decision on a waiting one. Only an editor can decide, or change the house rules.
 - The functions in src/puzzle.stet that edit a waiting puzzle, or send it again, keep the time at which it joined the queue.
 
 **Seeing a puzzle.**
 - Apart from the store's rules and its index of statuses, one function opens saved puzzles. It always gives a puzzle to its author, and to an editor unless it's a draft, and never to anyone else.
-- "My puzzles" shows only the user's own. It's drawn from all of those, and a tray from all the sent puzzles that have its status.
+- "My puzzles" shows only the user's own. The functions that fetch a user's puzzles, and a tray's, leave none out. That the lists then show them all is only tested.
 - Reading, editing, sending, withdrawing, deleting or deciding on a hidden puzzle gets the same refusal as if it didn't exist. That covers the eight exports that src/privacy.stet lists, and not how long they take.
 
 ## What's checked as it runs
@@ -45,7 +45,8 @@ A proof is about calls that return, so it doesn't rule out a panic. It trusts St
 ## What's only tested
 - That the rulebook says what was meant. Grades are compared with examples that were worked by hand, and with a slow model on lines and pictures of up to 20 squares a side. Those of three large pictures are pinned, and so are the totals for 300 more on the built server.
 - That the page's JavaScript gives those three pictures the server's grades, and that a picture reads back from its saved text.
-- That the editor's page names the version that they opened, and all else that the page shows.
+- That the editor's page names the version that they opened, even after a reload. The server can't tell what they saw, so this is half of the rule that a changed puzzle can't be accepted.
+- That an unsaved drawing can be got back, that every link leads to a screen, and all else that the page shows.
 - Searching, sorting, counting and paging lists.
 - That no list, count or id gives away someone else's draft, acceptance, note or withdrawn puzzle.
 - Races. An acceptance is raced with each other change to its puzzle and with new house rules, and with all of them at once, in a sample of orders. Every sequence of three such calls before an acceptance is tried too. A model checks each outcome.
@@ -59,7 +60,7 @@ A proof is about calls that return, so it doesn't rule out a panic. It trusts St
 
 The page uses Stet's look, data table, tabs, dialogs, toasts, tooltips, shortcuts and undo. It leaves two parts that might have fitted. The canvas isn't extra/data_table's grid, which edits records' text, though it has that part's keys. Nor is it in extra/zoomable, since a drag has to paint, and a whole grid fits the screen.
 
-Lists solve their puzzles on each call, which takes about 2 ms for a hard 20 × 20. That's only for the page that's shown, unless an editor sorts a tray by grade, which would take seconds with thousands of such puzzles.
+Lists solve their puzzles on each call, which takes about 2 ms for a hard 20 × 20. That's only for the page that's shown, unless an editor sorts a tray by grade, which solves the whole tray. That takes about 7 seconds with 3,000 such puzzles, and the server gives up at 30 seconds. Other calls are answered meanwhile.
 
 ## Putting it online
 Stet's pages are experimental, and `stet doc KNOWN.pages` lists their known bugs.
