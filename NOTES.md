@@ -1,17 +1,7 @@
 # Notes
 
 ## Open questions
-The brief leaves these open. Each says what the app does until the owner says otherwise.
-
-- **Which step is "the easiest"?** The one that the editor gives the fewest points. Of two deductions with equal points, a finished line comes first, then a small gap, then an overlap. Then rows come before columns, from the top and from the left.
-- **What is one step?** One deduction on one row or column, however many squares it settles. It scores that deduction's points once.
-- **Do a run's extreme positions depend on the squares that are settled?** Yes. They're its first and last positions that fit the whole clue and all that's settled in its line. Otherwise few pictures could be solved.
-- **Is a gap "too small for any run" if only a run that's already placed would fit it?** No. It has to be shorter than every run in the clue.
-- **May an editor accept a puzzle that they drew?** Yes, since a small magazine may have just one editor.
-- **Should one account be limited in how many puzzles it saves or sends?** It isn't, and anyone can join. So a script can bury the desk in tens of thousands of puzzles within a minute, and editors can only send them back one at a time. Disabling the account leaves them there. The alternatives are a limit, or joining only by invitation.
-- **Should editors see an author's changes to a puzzle that was sent back, before it's sent again?** They do, and its screen has no Withdraw button. The alternative is that editing makes it a private draft.
 - **Is opening a puzzle in a new tab a fresh look at it?** Yes. An editor who tests a printed proof, closes the tab and comes back isn't warned that the puzzle has changed meanwhile. The alternative is to remember on the server what each editor has seen.
-- **Does a name have to be unique, and can it be changed?** No to both. The desk and a proof show only the name, so a contributor can pass as another. The first admin is always called "Admin".
 
 ## Rules that always hold
 A **visitor** can only join, sign in or reset a password. A **contributor** draws puzzles, sends them to the desk and reads the house rules, which say what deductions are allowed and what each scores. An **editor** can also see what's been sent, accept it or send it back, set the house rules, and invite or disable contributors. An **admin** is an editor who also gives out roles.
@@ -27,18 +17,28 @@ A **visitor** can only join, sign in or reset a password. A **contributor** draw
 9. The same picture and house rules always give the same score.
 10. An accepted puzzle never changes and is never deleted.
 11. Only an editor can change the house rules.
+12. Nobody, not even an editor, can send a puzzle while they have 20 waiting, or save a new one while they have 500 that aren't accepted. That holds for calls made at the same moment too.
+13. A contributor is never given anyone else's email address.
 
 ## Other rules
 - A picture has 2 to 20 squares a side, and needs a filled square to be saved. A title has up to 60 characters.
 - Resizing keeps the top left corner. Squares that are cut off come back if the picture is made larger again before it's otherwise changed or saved.
+- A step is one deduction on one row or column, however many squares it settles. It scores that deduction's points once.
+- The easiest deduction is the one that the editor gives the fewest points. With equal points, a finished line comes first, then a small gap, then an overlap. It's applied to the line where it settles the most open squares. If that ties, rows come before columns, from the top and from the left.
+- A run's extreme positions are its first and last that fit the whole clue and all that's settled in its line.
+- A gap is too small only if it's shorter than every run in the clue, even the runs that are already placed.
 - An empty line has the clue 0, and is a finished line from the start.
 - A deduction scores 1 to 99 points. An editor may turn off any or all of them. A new desk allows all three, at 1 point for a finished line, 2 for a small gap and 3 for an overlap.
 - A score earns one to five stars. The editor sets how many points each further star takes, which is 60 at first.
 - A puzzle that gets stuck has no score. It can still be sent, since the editor may change the rules.
 - A waiting puzzle can be edited, and stays in its place in the queue. Saving it as it was isn't a change, but changing it and changing it back is.
+- An editor may accept a puzzle that they drew.
 - A decision is also refused if the house rules differ from those that the editor saw, since the score may too.
 - If a puzzle changes after an editor has opened it, they can decide once they say that they've looked again. Opening its proof counts as opening it. A tab remembers what was opened in it, even through a reload, until it's closed or they sign out.
-- Sending a puzzle back takes a note, of up to 1,000 characters. Editors still see the puzzle, and the note stays on it until the next decision.
+- Sending a puzzle back takes a note, of up to 1,000 characters. Its author sees the note until the next decision.
+- Editors still see a puzzle that was sent back, until its author saves a change to its title or picture. That makes it a private draft. Saving it as it was changes nothing.
 - A withdrawn puzzle is a draft again.
+- A refusal for having too many puzzles gives the limit, and the drawing isn't lost. Sending a puzzle that's already waiting isn't one more. Someone who's over a limit keeps their puzzles, and can still edit, withdraw and delete them.
+- Anyone may join. A name needn't be unique and can't be changed, and the first admin's is "Admin". So editors are shown the author's email address beside the name, in the trays and on the puzzle's screen. A proof shows only the name.
 - A drawing that isn't saved stays on its device, and "My puzzles" links to it. If its puzzle is accepted or deleted meanwhile, it can be saved as a new one. That's called "Untitled", unless a new title had been typed.
 - New house rules regrade every puzzle but the accepted ones, which keep the rules that they were accepted under.
