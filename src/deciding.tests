@@ -1,12 +1,14 @@
 // Scenes in which an editor decides on a puzzle.
 import calls { Edit, Seen }
-import test_tabs { css }
-import server/scenarios { becomes_true, wait }
+import test_tabs { BrowserTab, css }
+import server/scenarios { becomes_true, kill, start, wait }
 import ../share/house_rules { scoring }
 import ./account { joined, signed_in }
 import ./authoring { design, diagonal, drafted, redraw, sent, step }
+import ./desk { acceptance, sending_back }
 import ./house { change_rules }
 import ./main { play }
+import ./people { invited }
 import ./puzzles { grid_on }
 
 with scenarios
@@ -110,6 +112,52 @@ test "a puzzle that has changed since its proof was opened can't be accepted" wi
     redraw(ann, id, "## #.")
     tab.click("Back")
     expect tab.is_disabled("Accept")
+  })
+}
+
+// Whether the screen warns of a change, and so won't let the editor decide.
+pub fn is_warned(tab: BrowserTab) -> Bool {
+  has_warning = tab.screen().contains("since you opened")
+  expect tab.is_disabled("Accept") == has_warning and tab.is_disabled("Send back") == has_warning
+  has_warning
+}
+
+test "a proof that was opened is remembered through a sign-out and a restart, on any device"
+    with test_tabs {
+  play(() => {
+    ann = joined("ann")
+    id = sent(ann, "Stair")
+    signed_in("admin").open_tab("/puzzles/{id}/proof", browser: "office").click("Sign out")
+    redraw(ann, id, "## #.")
+    kill()
+    start([])
+
+    editor = signed_in("admin")
+    tab = editor.open_tab("/puzzles/{id}", browser: "phone")
+    expect is_warned(tab) and tab.has_text(css(".alert"), "Its author has changed this puzzle")
+    for decision in [acceptance(editor, id), sending_back(editor, id, "Too plain")] {
+      expect editor.send(decision) fails e and e.message.contains("author has changed this")
+    }
+
+    tab.click("I've looked at it again")
+    tab.click("Accept")
+    expect tab.is_visible("Accepted by Admin")
+  })
+}
+
+test "one editor's look doesn't count for another" with test_tabs {
+  play(() => {
+    (ann, first) = (joined("ann"), signed_in("admin"))
+    ((second, _), (third, _)) = (invited("eri", :editor), invited("jun", :editor))
+    id = sent(ann, "Stair")
+    firsts = first.open_tab("/puzzles/{id}")
+    second.open_tab("/puzzles/{id}").close()
+    _ = ann.send(Server.authoring.revise(id, Edit.of(design("Stair", step), design("Step", step))))
+    wait(15s)
+    firsts.click("I've looked at it again")
+    expect not is_warned(firsts)
+    expect is_warned(second.open_tab("/puzzles/{id}"))
+    expect not is_warned(third.open_tab("/puzzles/{id}"))
   })
 }
 
