@@ -1,7 +1,7 @@
 # Notes
 
 ## Open questions
-- **Is opening a puzzle in a new tab a fresh look at it?** Yes. An editor who tests a printed proof, closes the tab and comes back isn't warned that the puzzle has changed meanwhile. The alternative is to remember on the server what each editor has seen.
+None.
 
 ## Rules that always hold
 A **visitor** can only join, sign in or reset a password. A **contributor** draws puzzles, sends them to the desk and reads the house rules, which say what deductions are allowed and what each scores. An **editor** can also see what's been sent, accept it or send it back, set the house rules, and invite or disable contributors. An **admin** is an editor who also gives out roles.
@@ -10,7 +10,7 @@ A **visitor** can only join, sign in or reset a password. A **contributor** draw
 2. Nobody else sees a draft, not even an editor.
 3. Only its author can draw, rename, send, withdraw or delete a puzzle.
 4. Only an editor can accept a puzzle or send it back, and only while it's waiting.
-5. An editor can't accept a puzzle that has changed since they opened it.
+5. An editor can't accept a puzzle that has changed since they opened it, wherever they opened it.
 6. A puzzle is accepted only if the deductions allowed at that moment settle every square.
 7. The solver never guesses. So an accepted puzzle's clues have just one answer, which is its picture.
 8. The solver always takes the easiest allowed step, and is stuck only when there's none.
@@ -34,7 +34,8 @@ A **visitor** can only join, sign in or reset a password. A **contributor** draw
 - A waiting puzzle can be edited, and stays in its place in the queue. Saving it as it was isn't a change, but changing it and changing it back is.
 - An editor may accept a puzzle that they drew.
 - A decision is also refused if the house rules differ from those that the editor saw, since the score may too.
-- If a puzzle changes after an editor has opened it, they can decide once they say that they've looked again. Opening its proof counts as opening it. A tab remembers what was opened in it, even through a reload, until it's closed or they sign out.
+- If a puzzle or the house rules change after an editor has opened it, they're warned, and can neither accept it nor send it back until they say that they've looked again. Opening its proof counts as opening it, but seeing it in a tray doesn't.
+- What an editor has opened is remembered for them alone, in every tab and on every device, through signing out and restarts, and even if the puzzle is withdrawn or sent back. They aren't shown a puzzle until that's been saved, unless it's accepted.
 - Sending a puzzle back takes a note, of up to 1,000 characters. Its author sees the note until the next decision.
 - Editors still see a puzzle that was sent back, until its author saves a change to its title or picture. That makes it a private draft. Saving it as it was changes nothing.
 - A withdrawn puzzle is a draft again.

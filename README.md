@@ -27,7 +27,8 @@ A proof is about calls that return, so it doesn't rule out a panic. It trusts St
 - The rulebook gives the same clues and house rules just one grade. So a change to the solver that keeps the proofs regrades nothing. A change to the rulebook, or to the definitions that it uses, can.
 
 **Changing a puzzle.** These are about changes that this build makes, and not about rows that another build saved.
-- An editor's acceptance goes through if and only if the puzzle is waiting, the allowed deductions settle it, and the call names its current revision and the current house rules. Sending it back has the same conditions, but needs a note that isn't blank in place of a solution. Every change to a title or a picture makes a new revision.
+- An editor's acceptance goes through if and only if the puzzle is waiting, the allowed deductions settle it, and both the call and any opening that's remembered for that editor have its current revision and the current house rules. Sending it back has the same conditions, but needs a note that isn't blank in place of a solution. Every change to a title or a picture makes a new revision.
+- No mutation can decide on a puzzle if its editor's remembered opening is of another version, or change another editor's opening, or remove one while its puzzle is there. Opening a puzzle again never changes what's remembered.
 - No mutation can accept a puzzle that the allowed deductions don't settle, or change or delete an accepted one.
 - An acceptance saves the house rules in force. From then on, the puzzle is graded by those in its author's list, and by the function that makes a tray's row, and its own screen is sent them.
 - No mutation lets anyone but its author change a puzzle, apart from an editor's decision on a waiting one. Only an editor can decide, or change the house rules.
@@ -36,7 +37,7 @@ A proof is about calls that return, so it doesn't rule out a panic. It trusts St
 **Seeing a puzzle.**
 - Apart from the store's rules and its index of statuses, one function opens saved puzzles. It always gives a puzzle to its author, and to an editor unless it's a draft, and never to anyone else.
 - "My puzzles" shows only the user's own. The functions that fetch a user's puzzles, and a tray's, leave none out. That the lists then show them all is only tested.
-- Reading, editing, sending, withdrawing, deleting or deciding on a hidden puzzle gets the same refusal as if it didn't exist. That covers the eight exports that src/privacy.stet lists, and not how long they take.
+- Reading, editing, sending, withdrawing, deleting, opening or deciding on a hidden puzzle gets the same refusal as if it didn't exist. That covers the ten exports that src/privacy.stet lists, and not how long they take.
 
 ## What's checked as it runs
 - That only an editor can set someone else's name. The store refuses any other such change. It checks its proved rules again too.
@@ -45,7 +46,7 @@ A proof is about calls that return, so it doesn't rule out a panic. It trusts St
 ## What's only tested
 - That the rulebook says what was meant. Grades are compared with examples that were worked by hand, and with a slow model on lines and pictures of up to 20 squares a side. Those of three large pictures are pinned, and so are the totals for 300 more on the built server.
 - That the page's JavaScript gives those three pictures the server's grades, and that a picture reads back from its saved text.
-- That the editor's page names the version that they opened, even after a reload. The server can't tell what they saw, so this is half of the rule that a changed puzzle can't be accepted.
+- That the page has an editor's opening saved before it shows them a puzzle or a proof, and that it warns them of a change. The server can't tell what they saw, so this is half of the rule that a changed puzzle can't be accepted. A model checks it for two editors on many devices.
 - That an unsaved drawing can be got back, that every link leads to a screen, and all else that the page shows.
 - Searching, sorting, counting and paging lists.
 - That no list, count or id gives away someone else's draft, acceptance, note or withdrawn puzzle.

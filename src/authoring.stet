@@ -54,4 +54,5 @@ export mutation withdraw(user: User, edit db: State, id: Text) {
 export mutation delete(user: User, edit db: State, id: Text, revision: Seen<Int>) {
   revision.check_unchanged(access.to_change(db, user, id).revision)
   db.puzzles.remove(id)
+  for key in db.openings.all().under(id).keys() { db.openings.remove(key) }
 }

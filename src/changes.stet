@@ -4,7 +4,7 @@ import ../share/clues { Clues }
 import ../share/grading { is_solvable }
 import ../share/house_rules { HouseRules }
 import ../share/rulebook { can_be_settled }
-import ./puzzle { Puzzle }
+import ./puzzle { Puzzle, Version }
 
 // An author may do anything but decide.
 pub fn is_authors_work(was: Puzzle?, now: Puzzle?) -> Bool {
@@ -22,6 +22,13 @@ pub fn is_decision(was: Puzzle?, now: Puzzle?, editor_id: Str, rules: HouseRules
     and decision.editor_id == editor_id
     and decision.rules == rules
     and decided == Puzzle { ..waiting, status: decided.status, decision }
+}
+
+// `opened` is the version that whoever is making the change has opened, if any.
+pub fn decides_as_opened(was: Puzzle?, now: Puzzle?, opened: Version?, rules: HouseRules) -> Bool {
+  (some(earlier), some(later), some(seen)) = (was, now, opened) else return true
+  is_decided = earlier.status is :waiting and later.status is :accepted | :returned
+  not is_decided or seen == Version { revision: earlier.revision, rules }
 }
 
 pub fn accepts_only_solvable(now: Puzzle?, rules: HouseRules) -> Bool {

@@ -1,12 +1,13 @@
 // Scenes in which editors open a puzzle in many places, compared with a plain model of NOTES.md.
 import calls { Edit, Seen }
+import json
 import random
 import test_server
 import test_tabs { css }
-import server/scenarios { TestClient, kill, start, wait }
+import server/scenarios { TestClient, kill, start, stored_rows, wait }
 import ../share/house_rules { scoring }
 import ./account { joined, signed_in }
-import ./authoring { design, sent }
+import ./authoring { design, redraw, sent }
 import ./deciding { is_warned }
 import ./desk { acceptance, sending_back }
 import ./house { change_rules }
@@ -16,6 +17,59 @@ import ./puzzle { Design }
 import ./puzzles
 
 with scenarios
+
+test "a puzzle isn't shown to an editor until its opening has been saved" with test_tabs {
+  screen = each("", "/proof")
+  play(() => {
+    id = sent(joined("ann"), "Stair")
+    tab = signed_in("admin").open_tab("/rules")
+    tab.set_network(:lost_request(test_server.every_time))
+    tab.visit("/puzzles/{id}{screen}")
+    wait(1m)
+    expect tab.is_visible("This puzzle couldn't be opened.") and tab.count(css(".row-clues")) == 0
+    tab.set_network(:ok)
+    tab.click("Try again")
+    expect tab.texts(css(".row-clues li")) == ["1", "2"]
+  })
+}
+
+test "looking again counts only for the version that was shown" {
+  play(() => {
+    (ann, editor) = (joined("ann"), signed_in("admin"))
+    id = sent(ann, "Stair")
+    editor.send(Server.desk.open(id, none))
+    redraw(ann, id, "## #.")
+    looking = Server.desk.look_again(id, Seen.of(editor.send(Server.puzzles.one(id)).version))
+    redraw(ann, id, "## .#")
+    expect editor.send(looking) fails e and e.code == "changed_elsewhere"
+    editor.send(Server.desk.open(id, none))
+    expect editor.send(acceptance(editor, id)) fails e and e.message.contains("since you opened")
+  })
+}
+
+test "an opening that an earlier release kept in the tab still counts" with test_tabs {
+  play(() => {
+    (ann, editor) = (joined("ann"), signed_in("admin"))
+    id = sent(ann, "Stair")
+    tab = editor.open_tab("/rules")
+    version = json.encode(editor.send(Server.puzzles.one(id)).version)
+    tab.store(:session, "openings", `{"by_id":{"` + id + `":` + version + "}}")
+    redraw(ann, id, "## #.")
+    tab.visit("/puzzles/{id}")
+    expect is_warned(tab) and is_warned(editor.open_tab("/puzzles/{id}", browser: "phone"))
+  })
+}
+
+test "a puzzle's openings are deleted with it, and no other's are" {
+  play(() => {
+    (ann, editor) = (joined("ann"), signed_in("admin"))
+    (deleted, kept) = (sent(ann, "Stair"), sent(ann, "Step"))
+    for id in [deleted, kept] { editor.send(Server.desk.open(id, none)) }
+    ann.send(Server.authoring.delete(deleted, Seen.of(1)))
+    expect stored_rows("openings").size == 1
+    expect editor.send(Server.puzzles.one(kept)).opened?.revision == 1
+  })
+}
 
 type Event =
   | open_screen

@@ -18,7 +18,11 @@ pub type Request =
   | withdraw
   | delete(Seen<Int>)
 
-pub type Verdict = accept(Seen<Version>, Note) | send_back(Seen<Version>, Note)
+pub type DeskRequest =
+  | open(Version?)
+  | look_again(Seen<Version>)
+  | accept(Seen<Version>, Note)
+  | send_back(Seen<Version>, Note)
 
 type Reply = details(Details) | design(Design) | done
 type Outcome<T, E> = replied(T) | refused(E)
@@ -42,14 +46,14 @@ pub fn a_draft_is_refused_as_if_it_were_missing(
   edit db: State,
   editor: Staff,
   edit tx: Tx,
-  verdict: Verdict,
+  request: DeskRequest,
   id: Text,
 ) -> ProofOnly<Bool> fails nothing {
   claim result
 
-  first = outcome_of(() => decide(copy db, editor, edit tx, verdict, id))
+  first = outcome_of(() => answer_editor(copy db, editor, edit tx, request, id))
   db.puzzles.remove(id)
-  second = outcome_of(() => decide(copy db, editor, edit tx, verdict, id))
+  second = outcome_of(() => answer_editor(copy db, editor, edit tx, request, id))
   proof_only(may_see(old db, User.of_staff(editor), id) or identical(first, second))
 }
 
@@ -73,8 +77,16 @@ fn answer(take db: State, user: User, request: Request, id: Text) -> Reply {
 }
 
 // allow(lost-edit): As above.
-fn decide(take db: State, editor: Staff, edit tx: Tx, verdict: Verdict, id: Text) -> Reply {
-  match verdict {
+fn answer_editor(
+  take db: State,
+  editor: Staff,
+  edit tx: Tx,
+  request: DeskRequest,
+  id: Text,
+) -> Reply {
+  match request {
+    :open(seen_before) => desk.open(editor, edit db, edit tx, id, seen_before)
+    :look_again(shown) => desk.look_again(editor, edit db, edit tx, id, shown)
     :accept(opened, note) => desk.accept(editor, edit db, edit tx, id, opened, note)
     :send_back(opened, note) => desk.send_back(editor, edit db, edit tx, id, opened, note)
   }

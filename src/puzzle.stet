@@ -116,7 +116,7 @@ pub fn Puzzle.send_back(edit self, opened: Version, decision: Decision) {
   @status = :returned
 }
 
-fn Puzzle.check_can_decide(self, opened: Version, rules: HouseRules) {
+pub fn Puzzle.check_can_decide(self, opened: Version, rules: HouseRules) {
   match @status {
     :waiting => {}
     :draft => fail calls.invalid("This puzzle hasn't been sent to the desk.")
@@ -138,6 +138,10 @@ pub fn Puzzle.rules_that_apply(self, current: HouseRules) -> HouseRules {
   claim @is_graded_by(result, current)
 
   if @status is :accepted and @decision is some(decision) { decision.rules } else { current }
+}
+
+pub fn Puzzle.version(self, current: HouseRules) -> Version {
+  Version { revision: @revision, rules: @rules_that_apply(current) }
 }
 
 pub fn Puzzle.grade(self, current: HouseRules) -> Grade {

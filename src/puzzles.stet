@@ -4,6 +4,7 @@ import ../share/grading { Grade }
 import ./access { Found, may_see, saved_puzzle }
 import ./account
 import ./puzzle { Design, Status, Version }
+import ./roles { Role }
 import ./state { State }
 
 // A puzzle in a list.
@@ -46,12 +47,14 @@ pub data Details {
   id: Text,
   design: Design,
   version: Version,
+  opened: Version?,  // The version that this editor has looked at.
   status: Status,
   author: Text,
   edited_at: Moment,
   reply: Reply?,
   may_change: Bool,
   may_decide: Bool,
+  needs_opening: Bool,  // The page calls `desk.open` before it shows the puzzle.
 }
 
 // The latest decision on a puzzle.
@@ -65,12 +68,23 @@ export query one(user: User, db: State, id: Text) -> Details {
       and stored.is_graded_by(result.version.rules, db.house_rules)
   }
 
+  // An editor is told to open any puzzle that they might yet decide on, until they have.
+  claim if succeeds {
+    result.opened == db.openings.row((id, user.id))
+      and result.needs_opening
+        == (user.role > Role.contributor.rank()
+          and saved_puzzle(db, id)?.status != :accepted
+          and result.opened is none)
+  }
+
   found = access.to_read(db, user, id)
   saved = found.puzzle
+  opened = db.openings.get((id, user.id))
   Details {
     id,
     design: saved.design,
-    version: Version { revision: saved.revision, rules: saved.rules_that_apply(db.house_rules) },
+    version: saved.version(db.house_rules),
+    opened,
     status: saved.status,
     author: account.name_of(db, found.author_id),
     edited_at: saved.edited_at,
@@ -81,5 +95,6 @@ export query one(user: User, db: State, id: Text) -> Details {
     }),
     may_change: access.change_refusal(user, found) is none,
     may_decide: access.is_editor(user) and saved.status is :waiting,
+    needs_opening: access.is_editor(user) and saved.status is not :accepted and opened is none,
   }
 }

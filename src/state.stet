@@ -5,7 +5,7 @@ import server/private_rows { Private }
 import server/saved_state
 import server/store
 import ../share/house_rules { HouseRules, usual_rules }
-import ./puzzle { Puzzle }
+import ./puzzle { Puzzle, Version }
 import ./roles { Role }
 import ./changes
 
@@ -20,6 +20,9 @@ pub type State {
   // By id. A row's owner is the puzzle's author.
   pub puzzles: store.Table<Text, Private<Puzzle>, store.InMemory, PuzzleIndexes> = store.Table(),
   pub house_rules: HouseRules = usual_rules,
+
+  // By puzzle id and editor's id. It's the version that they first opened, or last looked at again.
+  pub openings: store.Table<(Text, Text), Version> = store.Table(),
 }
 
 pub data PuzzleIndexes { author: store.Index<Text>, status: store.Index<Text> }
@@ -55,7 +58,7 @@ pub State is saved_state.Stored {
   // This runs after every change, whichever mutation, job or sign-up made it. If a rule is broken,
   // nothing is saved.
   fn rules(before: State, after: State, edit tx: saved_state.Tx) {
-    State { names, puzzles, house_rules: new_rules } = after
+    State { names, puzzles, house_rules: new_rules, openings } = after
     is_editor = tx.role >= Role.editor.rank()
 
     only_own_name = names.all_changes(before.names, (member_id, _, _) => member_id == tx.user_id)
@@ -93,6 +96,25 @@ pub State is saved_state.Stored {
 
     kept_revisions = tx.keeps_rule("a new design gets a new revision", are_counted)
     proved require kept_revisions
+
+    are_own_looks = openings.all_changes(before.openings, (key, _, new_look) => {
+      if new_look is none { not puzzles.has(key.0) } else { key.1 == tx.user_id }
+    })
+
+    kept_looks = tx.keeps_rule(
+      "an opening is its editor's own, and lasts as long as its puzzle",
+      are_own_looks,
+    )
+    proved require kept_looks
+
+    are_as_opened = puzzles.all_changes(before.puzzles, (id, old_row, new_row) => {
+      opened = before.openings.get((id, tx.user_id))
+      changes.decides_as_opened(contents(old_row), contents(new_row), opened, before.house_rules)
+    })
+
+    kept_as_opened =
+      tx.keeps_rule("an editor decides only on the version that they opened", are_as_opened)
+    proved require kept_as_opened
 
     were_open = puzzles.all_old_rows(before.puzzles, row => contents(row)?.status != :accepted)
     kept_accepted = tx.keeps_rule("an accepted puzzle never changes", were_open)

@@ -74,6 +74,32 @@ test "a puzzle that gets stuck can be sent back, but not accepted" {
   expect not may_change("eri", waiting(diagonal), decided(waiting(diagonal), :accepted))
 }
 
+// Ann has a puzzle waiting, which Eri has opened.
+fn opened_as(version: Version) -> State {
+  var desk = State {}
+  desk.puzzles.put("1", Private("ann", waiting()))
+  desk.openings.put(("1", "eri"), version)
+  desk
+}
+
+test "an editor decides only on the version that they opened" {
+  (revision, rules) = (each(0, 1), each(usual_rules, scoring(9, 9, 9)))
+  answered = Private("ann", decided(waiting(), each(Status.accepted, Status.returned)))
+  expect is_allowed(
+    "eri",
+    opened_as(Version { revision, rules }),
+    it => it.puzzles.put("1", answered),
+  ) == (revision == 1 and rules == usual_rules)
+}
+
+test "only its editor can change an opening, and it goes only with its puzzle" {
+  (before, user_id) = (opened_as(Version { revision: 0, rules: usual_rules }), each("ann", "eri"))
+  latest = Version { revision: 1, rules: usual_rules }
+  expect is_allowed(user_id, before, it => it.openings.put(("1", "eri"), latest))
+    == (user_id == "eri")
+  expect not is_allowed(user_id, before, it => { it.openings.remove(("1", "eri")) })
+}
+
 test "a design can't change without its revision" {
   expect not may_change("ann", waiting(), waiting(diagonal))
 }

@@ -2,15 +2,14 @@
 import calls { Seen }
 import ../../src/desk
 import ../../src/puzzle { Note, Version }
-import ./openings { open_again, opened_version }
 
-pub view DecisionForm(id: Text, current: Version, is_solved: Bool) {
+pub view DecisionForm(id: Text, opened: Version, current: Version, is_solved: Bool) {
   var note = ""
-  live opened = opened_version(id) else current
-  live has_changed = @opened != current
+  live has_changed = opened != current
+  live shown = calls.deciding_on(current)
 
   // allow(unchecked-edit): A refresh doesn't change the version that was opened.
-  live seen = Seen.of(@opened)
+  live seen = Seen.of(opened)
 
   fn checked_note() -> Note {
     Note.of(@note) else fail calls.invalid("Keep the note to 1,000 characters.")
@@ -20,13 +19,15 @@ pub view DecisionForm(id: Text, current: Version, is_solved: Bool) {
     <h2>"Your decision"</h2>
     if @has_changed {
       <p class="alert warning" role="alert">
-        if @opened.revision != current.revision {
+        if opened.revision != current.revision {
           "Its author has changed this puzzle since you opened it. This is the new version."
         } else {
           "The house rules have changed since you opened this puzzle. This is its new grade."
         }
       </p>
-      <button on.click={open_again(id, current)}>"I've looked at it again"</button>
+      <button on.click={await Server.desk.look_again(id, @shown.seen)}>
+        "I've looked at it again"
+      </button>
     }
     <label>
       "Note to its author"

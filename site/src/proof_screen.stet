@@ -7,13 +7,16 @@ import ../../src/puzzles
 import ./badges { GradeLine, Thumbnail }
 import ./grid { BoardGrid }
 import ./layout { Shell }
-import ./openings { remember_opening }
+import ./openings { Opening }
 
 view ProofScreen(id: Text, edit answer: Bool = false) at "/puzzles/{id}/proof" in Shell {
   live details = await Server.puzzles.one(id)
   live design = @details.design
 
-  task note_version { remember_opening(id, @details.version) }
+  if @details.needs_opening {
+    <Opening id={id}/>
+    return
+  }
 
   <title>"Proof of {@design.title}"</title>
   <div class="row controls">

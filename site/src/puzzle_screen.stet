@@ -14,7 +14,7 @@ import ./badges { StatusBadge }
 import ./decision_form { DecisionForm }
 import ./grade_card { GradeCard }
 import ./layout { Shell }
-import ./openings { remember_opening }
+import ./openings { Opening }
 import ./walkthrough { Walkthrough }
 
 view PuzzleScreen(id: Text) at "/puzzles/{id}" in Shell {
@@ -23,7 +23,10 @@ view PuzzleScreen(id: Text) at "/puzzles/{id}" in Shell {
   live rules = @details.version.rules
   live attempt = solver.solve(Clues.of(@picture), @rules)
 
-  task note_version { remember_opening(id, @details.version) }
+  if @details.needs_opening {
+    <Opening id={id}/>
+    return
+  }
 
   <title>{@details.design.title}</title>
   <header>
@@ -46,8 +49,13 @@ view PuzzleScreen(id: Text) at "/puzzles/{id}" in Shell {
         <small class="muted">"Graded by the house rules that it was accepted under."</small>
       }
     </GradeCard>
-    if @details.may_decide {
-      <DecisionForm id={id} current={@details.version} is_solved={@attempt.board.is_settled()}/>
+    if @details.may_decide and @details.opened is some(opened) {
+      <DecisionForm
+        id={id}
+        opened={opened}
+        current={@details.version}
+        is_solved={@attempt.board.is_settled()}
+      />
     }
     <a class="button" href="/puzzles/{id}/proof"><Icon name={icons.printer}/>"Print proof"</a>
   </Walkthrough>
