@@ -7,6 +7,8 @@ A puzzle magazine's submission desk for nonograms. *Masume* (升目) are the squ
 
 NOTES.md has the rules, and what was decided where SPEC.md is silent.
 
+Turning or mirroring a picture can still move its score, since a tie between lines goes by their position. The tests' carp scores 165 upright, 167 mirrored and 191 on its side.
+
 ## Starting it
 It's written in Stet. Its tests and `stet run --watch` need Node 22.15 or later, and one script needs Python 3.
 
@@ -21,7 +23,7 @@ A proof is about calls that return, so it doesn't rule out a panic. It trusts St
 **Solving and scoring.** These go by share/rulebook.stet, which states the rules of NOTES.md apart from the solver's code.
 - The clues describe the picture, and no step settles a square that some answer to those clues has differently. So a puzzle that's graded as solved has just one answer, which is its picture.
 - Each deduction settles all the squares that it should and no others, in any line that has an answer. Every line that the solver meets in a picture has one.
-- The solver ends. It takes the easiest allowed step each time, breaks ties as NOTES.md says, and stops only when there's none.
+- The solver ends. It takes the easiest allowed deduction each time, on the line where that settles the most squares, breaks ties as NOTES.md says, and stops only when there's none.
 - A puzzle is solved if and only if allowed deductions, in some order, settle every square. So the solver's own order never turns away a fair puzzle.
 - A score is the sum of its steps' points, and earns the right number of stars.
 - The rulebook gives the same clues and house rules just one grade. So a change to the solver that keeps the proofs regrades nothing. A change to the rulebook, or to the definitions that it uses, can.
@@ -61,7 +63,7 @@ A proof is about calls that return, so it doesn't rule out a panic. It trusts St
 
 The page uses Stet's look, data table, tabs, dialogs, toasts, tooltips, shortcuts and undo. It leaves two parts that might have fitted. The canvas isn't extra/data_table's grid, which edits records' text, though it has that part's keys. Nor is it in extra/zoomable, since a drag has to paint, and a whole grid fits the screen.
 
-Lists solve their puzzles on each call, which takes about 2 ms for a hard 20 × 20. That's only for the page that's shown, unless an editor sorts a tray by grade, which solves the whole tray. That takes about 7 seconds with 3,000 such puzzles, and the server gives up at 30 seconds. Other calls are answered meanwhile.
+Lists solve their puzzles on each call, which takes about 2 ms for a hard 20 × 20. That's only for the page that's shown, unless an editor sorts a tray by grade, which solves the whole tray. That takes about 2 seconds with 1,000 such puzzles, and the server gives up at 30 seconds. Other calls are answered meanwhile. slow/sort_by_grade.py, which you run by hand, checks that 1,000 of the hardest picture that we could find take under ten seconds. They take about 3.
 
 ## Putting it online
 Stet's pages are experimental, and `stet doc KNOWN.pages` lists their known bugs.

@@ -11,6 +11,12 @@ test "a score adds up the points of each step" {
   expect grade(sketch("#. ##"), scoring(10, 20, 55)) == :solved(120, 3)
 }
 
+test "a picture's score doesn't come from starting at its top row" {
+  expect grade(sketch("#.. ##. ###"), usual_rules) == :solved(11, 1)
+  heart = each(".#.#. ##### ##### .###. ..#..", ".##.. ####. .#### ####. .##..")
+  expect grade(sketch(heart), usual_rules) == :solved(20, 1)
+}
+
 test "a puzzle that's stuck has no score" {
   expect grade(sketch("#. .#"), usual_rules) == :stuck(4)
   expect grade(sketch("#. ##"), scoring(none, 2, 3)) == :stuck(1)
@@ -31,13 +37,13 @@ test "whether a puzzle is solved doesn't depend on the points" (
 test "a large picture keeps its grade, which is the model's" {
   set_time_limit(2m)
   (text, rules, expected) = each(
-    (torii, usual_rules, Grade.solved(249, 5)),
-    (torii, scoring(7, 1, 4), Grade.solved(450, 5)),
-    (torii, scoring(99, 99, 99), Grade.solved(10_494, 5)),
+    (torii, usual_rules, Grade.solved(201, 4)),
+    (torii, scoring(7, 1, 4), Grade.solved(401, 5)),
+    (torii, scoring(99, 99, 99), Grade.solved(9_306, 5)),
     (torii, scoring(none, 2, 3), Grade.stuck(230)),
-    (carp, usual_rules, Grade.solved(198, 4)),
-    (carp, scoring(9, 5, 2), Grade.solved(295, 5)),
-    (carp, scoring(1, none, 3), Grade.solved(176, 3)),
+    (carp, usual_rules, Grade.solved(165, 3)),
+    (carp, scoring(9, 5, 2), Grade.solved(328, 5)),
+    (carp, scoring(1, none, 3), Grade.solved(152, 3)),
     (pagoda, usual_rules, Grade.stuck(8)),
   )
   expect grade(sketch(text), rules) == expected
@@ -159,16 +165,20 @@ fn model_step(picture: Picture, rules: HouseRules, edit settled: Map<(Int, Int),
     (Deduction.overlap, rules.overlap),
   ]
   for (deduction, setting) in settings.filter(it => it.1.is_allowed).sorted_by(it => it.1.points) {
+    var most = List<((Int, Int), Square)>()
     for places in rows + columns {
       clue = clue_of(places.map(((x, y)) => picture.is_filled(x, y)))
       line = places.map(place => settled.get(place) else Square.open)
-      count_before = settled.size
+      var found = List<((Int, Int), Square)>()
       for at, mark in model_marks(deduction, clue, line) {
-        if line[at] is :open and mark is not :open { settled[places[at]] = mark }
+        if line[at] is :open and mark is not :open { found.push((places[at], mark)) }
       }
 
-      if settled.size > count_before { return setting.points }
+      if found.size > most.size { most = found }
     }
+
+    for (place, mark) in most { settled[place] = mark }
+    if not most.is_empty() { return setting.points }
   }
 
   none

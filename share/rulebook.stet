@@ -44,13 +44,32 @@ pub spec fn is_easiest(step: Step, board: Board, rules: HouseRules) -> Bool {
     every line: LineId {
       if is_available(deduction, line, board, rules) {
         if deduction == step.deduction {
-          not line.comes_before(step.line)
+          not is_better_line(deduction, line, step.line, board)
         } else {
           rules.is_easier(step.deduction, deduction)
         }
       }
     }
   }
+}
+
+// The better line is the one where the deduction settles more squares, or else the earlier one.
+pub spec fn is_better_line(
+  deduction: Deduction,
+  line: LineId,
+  other: LineId,
+  board: Board,
+) -> Bool {
+  (count, other_count) = (found_count(deduction, line, board), found_count(deduction, other, board))
+  count > other_count or (count == other_count and line.comes_before(other))
+}
+
+pub spec fn found_count(deduction: Deduction, line: LineId, board: Board) -> Int {
+  opaque
+
+  if not board.has(line) { return 0 }
+  squares = board.squares(line)
+  range_list(0, squares.size).count(at => deduction.finds(board.runs(line), squares, at))
 }
 
 // A reader's steps, with the board before each of them and after the last.

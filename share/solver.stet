@@ -2,8 +2,11 @@
 import ./board { Board, LineId, only_guesses_conflict, work_left }
 import ./clues { Clues, has_answer }
 import ./deductions { Deduction }
+import ./findings { Findings }
 import ./house_rules { HouseRules }
-import ./rulebook { Working, finds_any, has_no_step, is_allowed, is_easiest, leads_to }
+import ./rulebook {
+  Working, finds_any, found_count, has_no_step, is_allowed, is_better_line, is_easiest, leads_to,
+}
 
 // One deduction on one line, with the positions in that line of the squares that it settles.
 pub data Step { deduction: Deduction, line: LineId, positions: List<Size> }
@@ -25,10 +28,10 @@ pub fn solve(clues: Clues, rules: HouseRules) -> Attempt {
     }
   }
 
-  var board = Board(clues), steps = List<Step>()
+  var board = Board(clues), steps = List<Step>(), findings = Findings()
   spec var boards: [Board] = [board]
   proof only_guesses_conflict(board)
-  while easiest_step(board, rules) is some(step) {
+  while easiest_step(board, rules, edit findings) is some(step) {
     invariant board.clues == clues and board.has_no_guess()
     invariant boards.size == steps.size + 1 and boards[steps.size] == board
     invariant if has_answer(clues) {
@@ -50,7 +53,7 @@ pub fn solve(clues: Clues, rules: HouseRules) -> Attempt {
   Attempt { steps, board }
 }
 
-fn easiest_step(board: Board, rules: HouseRules) -> Step? {
+fn easiest_step(board: Board, rules: HouseRules, edit findings: Findings) -> Step? {
   claim if result is some(step) { rules.allows(step.deduction) and step.follows_from(board) }
 
   // No allowed deduction that scores less, or none at all if it's stuck, could settle a square.
@@ -70,13 +73,14 @@ fn easiest_step(board: Board, rules: HouseRules) -> Step? {
   }
 
   for deduction in rules.easiest_first() {
-    if first_step(board, deduction) is some(step) { return step }
+    if best_step(board, deduction, edit findings) is some(step) { return step }
   }
 
   none
 }
 
-fn first_step(board: Board, deduction: Deduction) -> Step? {
+// Takes the line where the deduction settles the most squares, and the first of those that tie.
+fn best_step(board: Board, deduction: Deduction, edit findings: Findings) -> Step? {
   claim if result is some(step) {
     step.deduction == deduction and step.follows_from(board)
   } else {
@@ -90,22 +94,44 @@ fn first_step(board: Board, deduction: Deduction) -> Step? {
 
   claim every line: LineId {
     if board.has_no_conflict() and finds_any(deduction, line, board) {
-      result is some(step) and not line.comes_before(step.line)
+      result is some(step) and not is_better_line(deduction, line, step.line, board)
     }
   }
 
+  var best: Step? = none
   lines = board.line_ids()
   for done, line in lines {
-    invariant every earlier in lines[..done] {
-      if board.has_no_conflict() { not finds_any(deduction, earlier, board) }
+    invariant if best is some(step) {
+      step.deduction == deduction and step.follows_from(board) and lines[..done].has(step.line)
+    } else {
+      every earlier in lines[..done] {
+        deduction.settles(board.clue(earlier), board.line(earlier)).is_empty()
+      }
     }
 
-    positions = deduction.settles(board.clue(line), board.line(line))
-    prove if board.has_no_conflict() { finds_any(deduction, line, board) == (positions.size > 0) }
-    if not positions.is_empty() { return Step { deduction, line, positions } }
+    invariant if board.has_no_conflict() and best is some(step) {
+      deduction.finds_just(board.runs(step.line), board.squares(step.line), step.positions)
+        and step.positions.size == found_count(deduction, step.line, board)
+    }
+
+    invariant every earlier in lines[..done] {
+      if board.has_no_conflict() and finds_any(deduction, earlier, board) {
+        best is some(step) and not is_better_line(deduction, earlier, step.line, board)
+      }
+    }
+
+    positions = findings.settled_by(deduction, board.clue(line), board.line(line))
+    proof counts_what_is_found(deduction, line, board, positions)
+    prove if board.has_no_conflict() {
+      positions.size == found_count(deduction, line, board)
+        and finds_any(deduction, line, board) == (positions.size > 0)
+    }
+
+    prove if best is some(step) { step.line.comes_before(line) }
+    if positions.size > (best?.positions.size else 0) { best = Step { deduction, line, positions } }
   }
 
-  none
+  best
 }
 
 pub fn Step.apply(self, edit board: Board) { board.mark(@line, @positions, @deduction.mark) }
@@ -131,5 +157,23 @@ spec fn is_spent(deduction: Deduction, board: Board) -> Bool {
     if board.has(line) {
       deduction.settles(board.clue(line), board.line(line)).is_empty()
     }
+  }
+}
+
+proof fn counts_what_is_found(deduction: Deduction, line: LineId, board: Board, positions: [Size]) {
+  require board.has(line)
+
+  claim if deduction.finds_just(board.runs(line), board.squares(line), positions) {
+    positions.size == found_count(deduction, line, board)
+      and finds_any(deduction, line, board) == (positions.size > 0)
+  }
+
+  (clue, squares) = (board.runs(line), board.squares(line))
+  if deduction.finds_just(clue, squares, positions) {
+    found = range_list(0, squares.size).filter(at => deduction.finds(clue, squares, at))
+    listed = positions.map(at => Int(at))
+    prove every index, at in listed { at == positions[index] and found.has(at) }
+    prove every at in found { positions.has(at) and listed.has(at) }
+    same_members_sorted(listed, found, (a, b) => a < b)
   }
 }

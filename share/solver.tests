@@ -21,6 +21,16 @@ test "the editor's points decide which step is the easiest" {
   ]
 }
 
+test "a deduction is applied where it settles the most squares, and a row wins a tie" {
+  expect attempt("#.. ##. ###", usual_rules).steps == [
+    Step { deduction: :overlap, line: :row(2), positions: [0, 1, 2] },
+    Step { deduction: :finished_line, line: :column(2), positions: [0, 1] },
+    Step { deduction: :overlap, line: :row(1), positions: [0, 1] },
+    Step { deduction: :finished_line, line: :column(1), positions: [0] },
+    Step { deduction: :overlap, line: :row(0), positions: [0] },
+  ]
+}
+
 test "clues that have two answers leave the squares that differ open" {
   board = attempt("#.. .#. ... ###", usual_rules).board
   expect board.rows == ["..x", "..x", "xxx", "###"].map(row => line_of(row))

@@ -84,10 +84,10 @@ test "a puzzle's screen has its clues, its solution and what makes up its score"
 test "the page and the server give a large picture the same grade" with test_tabs {
   set_time_limit(2m)
   (picture, rules, expected) = each(
-    (torii, usual_rules, Grade.solved(249, 5)),
-    (torii, scoring(99, 99, 99), Grade.solved(10_494, 5)),
-    (carp, scoring(9, 5, 2), Grade.solved(295, 5)),
-    (carp, scoring(1, none, 3), Grade.solved(176, 3)),
+    (torii, usual_rules, Grade.solved(201, 4)),
+    (torii, scoring(99, 99, 99), Grade.solved(9_306, 5)),
+    (carp, scoring(9, 5, 2), Grade.solved(328, 5)),
+    (carp, scoring(1, none, 3), Grade.solved(152, 3)),
     (pagoda, usual_rules, Grade.stuck(8)),
   )
   play(() => {

@@ -62,7 +62,7 @@ test "accepted puzzles are sorted, shown and printed by their own rules, even af
     (ann, editor) = (joined("ann"), signed_in("admin"))
     (carp_id, torii_id) = (sent(ann, "Carp", carp), sent(ann, "Torii", torii))
     editor.send(acceptance(editor, torii_id))
-    change_rules(editor, scoring(9, 5, 2))
+    change_rules(editor, scoring(7, 1, 4))
     editor.send(acceptance(editor, carp_id))
     change_rules(editor, scoring(none, none, none))
     kill()
@@ -71,9 +71,9 @@ test "accepted puzzles are sorted, shown and printed by their own rules, even af
     // Under either set of rules alone, the carp would be the easier.
     rows = editor.send(Server.trays.list(:accepted, Query { sort: "grade" })).rows
     expect rows.map(row => row.id) == [torii_id, carp_id]
-    expect rows.map(row => row.grade) == [:solved(249, 5), :solved(295, 5)]
+    expect rows.map(row => row.grade) == [:solved(201, 4), :solved(366, 5)]
     for screen in ["", "/proof"] {
-      expect grade_on(editor.open_tab("/puzzles/{carp_id}{screen}")) == :solved(295, 5)
+      expect grade_on(editor.open_tab("/puzzles/{carp_id}{screen}")) == :solved(366, 5)
     }
   })
 }

@@ -35,7 +35,7 @@ test "each step shows its grid, its line and the score so far" with test_tabs {
 test "an overlap is explained by its two extremes" with test_tabs {
   play(() => {
     ann = joined("ann")
-    tab = ann.open_tab("/puzzles/{drafted(ann, "Ledge", "##. ###")}")
+    tab = ann.open_tab("/puzzles/{drafted(ann, "Ledge", "##. ..#")}")
     tab.type("Step to show", "1")
     strips = List.filled_by(4, index => tab.name_of(css("dd:nth-child({4 + 2 * index}) .strip")))
     expect strips

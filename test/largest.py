@@ -1,5 +1,6 @@
 #!/usr/bin/env python3
 """Sends 300 of the largest puzzles to the built server, checks their grades, and accepts one."""
+import contextlib
 import http.cookiejar
 import json
 import os
@@ -33,19 +34,29 @@ def wait_for_server():
     raise SystemExit("The server didn't start.")
 
 
+def send(picture):
+    puzzle_id = call("authoring/create", design={"title": "絵" * 60, "picture": picture})
+    call("authoring/send", id=puzzle_id, revision=1)
+    return puzzle_id
+
+
+def decide(decision, puzzle_id):
+    version = call("puzzles/one", id=puzzle_id)["version"]
+    call(f"desk/{decision}", id=puzzle_id, opened=version, note="良" * 1000)
+
+
 def send_puzzles():
     generator = random.Random(1)
     for _ in range(COUNT):
         picture = " ".join("".join(generator.choices("##.", k=20)) for _ in range(20))
-        puzzle_id = call("authoring/create", design={"title": "絵" * 60, "picture": picture})
-        call("authoring/send", id=puzzle_id, revision=1)
+        send(picture)
 
 
 def check_grades(grades):
     """These figures came from a separate solver, which tried every placing of each line's runs."""
     scores = [grade["solved"][0] for grade in grades if "solved" in grade]
     open_counts = [grade["stuck"] for grade in grades if "stuck" in grade]
-    assert (len(scores), sum(scores), max(scores)) == (233, 72475, 369)
+    assert (len(scores), sum(scores), max(scores)) == (233, 43804, 282)
     assert (len(open_counts), sum(open_counts)) == (67, 2879)
     assert scores == sorted(scores)
 
@@ -57,19 +68,25 @@ def accept_hardest():
     assert len(tray["rows"]) == COUNT
     check_grades([row["grade"] for row in tray["rows"]])
     hardest = [row for row in tray["rows"] if "solved" in row["grade"]][-1]
-    version = call("puzzles/one", id=hardest["id"])["version"]
-    call("desk/accept", id=hardest["id"], opened=version, note="良" * 1000)
+    decide("accept", hardest["id"])
     assert call("trays/list", tray="accepted", query={})["rows"] == [hardest]
 
 
-with tempfile.TemporaryDirectory() as folder:
-    settings = {"DATA": f"{folder}/data", "ADMIN_EMAIL": "eri@example.com", "ADMIN_PASSWORD": "a-password"}
-    server = subprocess.Popen([os.environ["PROGRAM"]], env=os.environ | settings)
-    try:
-        wait_for_server()
-        call("account/sign_in", email="eri@example.com", password="a-password")
+@contextlib.contextmanager
+def signed_in_as_editor():
+    with tempfile.TemporaryDirectory() as folder:
+        settings = {"DATA": f"{folder}/data", "ADMIN_EMAIL": "eri@example.com", "ADMIN_PASSWORD": "a-password"}
+        server = subprocess.Popen([os.environ["PROGRAM"]], env=os.environ | settings)
+        try:
+            wait_for_server()
+            call("account/sign_in", email="eri@example.com", password="a-password")
+            yield
+        finally:
+            server.terminate()
+            server.wait()
+
+
+if __name__ == "__main__":
+    with signed_in_as_editor():
         send_puzzles()
         accept_hardest()
-    finally:
-        server.terminate()
-        server.wait()
