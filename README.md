@@ -34,6 +34,7 @@ A proof is about calls that return, so it doesn't rule out a panic. It trusts St
 - No mutation can accept a puzzle that the allowed deductions don't settle, or change or delete an accepted one.
 - An acceptance saves the house rules in force. From then on, the puzzle is graded by those in its author's list, and by the function that makes a tray's row, and its own screen is sent them.
 - No mutation lets anyone but its author change a puzzle, apart from an editor's decision on a waiting one. Only an editor can decide, or change the house rules.
+- No mutation can change a puzzle that was sent back and leave it in that tray. The function that edits one makes it a draft and keeps its note, or changes nothing if it's saved as it was.
 - The functions in src/puzzle.stet that edit a waiting puzzle, or send it again, keep the time at which it joined the queue.
 
 **Seeing a puzzle.**

@@ -6,11 +6,10 @@ import ../share/house_rules { HouseRules }
 import ../share/rulebook { can_be_settled }
 import ./puzzle { Puzzle, Version }
 
-// An author may do anything but decide.
+// An author may do anything but decide, or rework a puzzle where editors see it as sent back.
 pub fn is_authors_work(was: Puzzle?, now: Puzzle?) -> Bool {
   changed = now else return true
-  changed.decision == was?.decision
-    and (changed.status is :draft | :waiting or changed.status == was?.status)
+  changed.decision == was?.decision and (changed.status is :draft | :waiting or now == was)
 }
 
 // A decision answers a waiting puzzle, under the rules in force, and leaves the rest of it alone.

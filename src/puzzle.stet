@@ -37,11 +37,14 @@ pub fn Puzzle.new(design: Design, now: Moment) -> Puzzle {
 }
 
 pub fn Puzzle.revise(edit self, design: Design, now: Moment) {
-  // It keeps its status, its place in the queue and its note. Saving it as it was isn't a change.
+  // It keeps its note, and a waiting one keeps its place in the queue. One that was sent back
+  // becomes a draft. Saving it as it was isn't a change.
   claim succeeds == any row in design.picture.rows { row.has(true) }
   claim self
     == if fails or design == old @design {
       old self
+    } else if old @status is :returned {
+      Puzzle { ..old self, design, revision: @revision, edited_at: now, status: :draft, sent_at: none }
     } else {
       Puzzle { ..old self, design, revision: @revision, edited_at: now }
     }
@@ -51,6 +54,7 @@ pub fn Puzzle.revise(edit self, design: Design, now: Moment) {
   @design = design
   @revision += 1
   @edited_at = now
+  if @status is :returned { @withdraw() }
 }
 
 fn check_is_drawn(design: Design) {

@@ -43,7 +43,10 @@ fn Model.apply(edit self, action: Action) -> Bool {
   match action {
     :accept if is_as_opened => @status = Status.accepted
     :send_back if is_as_opened => @status = Status.returned
-    :edit_design if is_open and not @is_edited => @is_edited = true
+    :edit_design if is_open and not @is_edited => {
+      @is_edited = true
+      if @status is some(:returned) { @status = Status.draft }
+    }
     :withdraw if is_open => @status = Status.draft
     :send if is_open and not @is_edited => @status = Status.waiting
     :send_edited if is_open and @is_edited => @status = Status.waiting

@@ -69,6 +69,13 @@ test "only an editor decides, in their own name, on a waiting puzzle as it is" {
   )
 }
 
+test "a puzzle that was sent back can't be reworked in the editors' sight" {
+  returned = decided(waiting(), :returned)
+  reworked = Puzzle { ..returned, design: design("Step", diagonal), revision: 2 }
+  expect not may_change("ann", returned, reworked)
+  expect may_change("ann", returned, Puzzle { ..reworked, status: :draft })
+}
+
 test "a puzzle that gets stuck can be sent back, but not accepted" {
   expect may_change("eri", waiting(diagonal), decided(waiting(diagonal), :returned))
   expect not may_change("eri", waiting(diagonal), decided(waiting(diagonal), :accepted))

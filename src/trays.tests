@@ -4,7 +4,7 @@ import server/scenarios { becomes_true, kill, start, wait }
 import ../share/grading { carp, torii }
 import ../share/house_rules { scoring }
 import ./account { joined, signed_in }
-import ./authoring { diagonal, drafted, redraw, sent }
+import ./authoring { diagonal, drafted, redraw, sent, step }
 import ./desk { acceptance, sending_back }
 import ./house { change_rules }
 import ./main { play }
@@ -35,6 +35,42 @@ test "each tray has its own puzzles, oldest first, and no drafts" with test_tabs
     tab.click("Accepted 1")
     tab.click("Stair")
     expect tab.is_visible("Accepted by Admin")
+  })
+}
+
+test "a puzzle that was sent back leaves the trays once its author changes it" with test_tabs {
+  is_renamed = each(false, true)
+  play(() => {
+    (ann, bo, editor) = (joined("ann"), joined("bo"), signed_in("admin"))
+    id = sent(ann, "Stair")
+    wait(1m)
+    _ = sent(bo, "Hook")
+    editor.send(sending_back(editor, id, "Too plain"))
+    (authors, desk) = (ann.open_tab("/puzzles/{id}/edit"), editor.open_tab("/desk?tray=returned"))
+    authors.click("Save")
+    redraw(ann, id, step)
+    wait(15s)
+    expect desk.texts(css(".entry")) == ["Stair"]
+
+    authors.visit("/puzzles/{id}/edit")
+    if is_renamed {
+      authors.type("Title", "Step")
+    } else {
+      authors.press_in("Row 1, column 2", "space")
+    }
+
+    authors.click("Save")
+    wait(15s)
+    expect desk.texts(css("[role=tab]")) == ["Waiting 1", "Sent back 0", "Accepted 0"]
+    (hidden, missing) = (editor.open_tab("/puzzles/{id}"), editor.open_tab("/puzzles/none"))
+    expect hidden.texts(css("body")) == missing.texts(css("body"))
+    expect editor.send(Server.puzzles.one(id)) fails e and e.kind is :not_found
+    expect authors.is_visible("Draft") and authors.is_visible("Too plain")
+
+    authors.click("Send to the editor")
+    expect authors.is_visible("Waiting") and authors.is_visible("Too plain")
+    queue = editor.send(Server.trays.list(:waiting, Query {})).rows
+    expect queue.size == 2 and queue[1].id == id
   })
 }
 
