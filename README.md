@@ -36,9 +36,10 @@ A proof is about calls that return, so it doesn't rule out a panic. It trusts St
 - No mutation lets anyone but its author change a puzzle, apart from an editor's decision on a waiting one. Only an editor can decide, or change the house rules.
 - No mutation can change a puzzle that was sent back and leave it in that tray. The function that edits one makes it a draft and keeps its note, or changes nothing if it's saved as it was.
 - The functions in src/puzzle.stet that edit a waiting puzzle, or send it again, keep the time at which it joined the queue.
+- No mutation takes anyone past 20 waiting puzzles or 500 that aren't accepted, or further past if they're over already. Sending is refused for the limit only if it would be a 21st, and the check on a new puzzle only refuses a 501st. These go by the counts of two indexes, and which puzzles those count is only tested.
 
 **Seeing a puzzle.**
-- Apart from the store's rules and its index of statuses, one function opens saved puzzles. It always gives a puzzle to its author, and to an editor unless it's a draft, and never to anyone else.
+- Apart from the store's rules and its indexes of statuses, one function opens saved puzzles. It always gives a puzzle to its author, and to an editor unless it's a draft, and never to anyone else.
 - "My puzzles" shows only the user's own. The functions that fetch a user's puzzles, and a tray's, leave none out. That the lists then show them all is only tested.
 - Reading, editing, sending, withdrawing, deleting, opening or deciding on a hidden puzzle gets the same refusal as if it didn't exist. That covers the ten exports that src/privacy.stet lists, and not how long they take.
 
@@ -53,12 +54,12 @@ A proof is about calls that return, so it doesn't rule out a panic. It trusts St
 - That an unsaved drawing can be got back, that every link leads to a screen, and all else that the page shows.
 - Searching, sorting, counting and paging lists.
 - That no list, count or id gives away someone else's draft, acceptance, note or withdrawn puzzle.
-- Races. An acceptance is raced with each other change to its puzzle and with new house rules, and with all of them at once, in a sample of orders. Every sequence of three such calls before an acceptance is tried too. A model checks each outcome.
+- Races. An acceptance is raced with each other change to its puzzle and with new house rules, and with all of them at once, in a sample of orders. Every sequence of three such calls before an acceptance is tried too. A model checks each outcome. Sends and saves are raced at each limit.
 - Accounts, lost replies and restarts.
 
 ## Finding your way
 - share/ is the solver, which both the page and the server run. Read grading.stet, solver.stet and then deductions.stet. rulebook.stet and any_order.stet are only for proofs.
-- src/ is the server. state.stet has the saved data and its rules, puzzle.stet a puzzle's life, and access.stet who may see and do what. The .tests files there open the page as several people.
+- src/ is the server. state.stet has the saved data and its rules, puzzle.stet a puzzle's life, access.stet who may see and do what, and quota.stet how many puzzles they may have. The .tests files there open the page as several people.
 - site/ is the page, which starts in site/src/app.stet.
 - Run `stet accept` after changing a saved type, and commit saved/.
 

@@ -44,7 +44,14 @@ pub fn Puzzle.revise(edit self, design: Design, now: Moment) {
     == if fails or design == old @design {
       old self
     } else if old @status is :returned {
-      Puzzle { ..old self, design, revision: @revision, edited_at: now, status: :draft, sent_at: none }
+      Puzzle {
+        ..old self,
+        design,
+        revision: @revision,
+        edited_at: now,
+        status: :draft,
+        sent_at: none,
+      }
     } else {
       Puzzle { ..old self, design, revision: @revision, edited_at: now }
     }

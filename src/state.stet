@@ -8,6 +8,7 @@ import ../share/house_rules { HouseRules, usual_rules }
 import ./puzzle { Puzzle, Version }
 import ./roles { Role }
 import ./changes
+import ./quota
 
 // A form shows the message that follows each `where`.
 pub type UserName = Text
@@ -25,13 +26,20 @@ pub type State {
   pub openings: store.Table<(Text, Text), Version> = store.Table(),
 }
 
-pub data PuzzleIndexes { author: store.Index<Text>, status: store.Index<Text> }
+pub data PuzzleIndexes {
+  author: store.Index<Text>,
+  status: store.Index<Text>,
+  waiting_author: store.Index<Text>,
+  unaccepted_author: store.Index<Text>,
+}
 
 pub PuzzleIndexes is store.Indexes<Text, Private<Puzzle>> {
   fn add_keys(edit self, _id: Text, stored: Private<Puzzle>) {
     @author.add(stored.owner)
     status = stored.read_for_index(@status).status
     @status.add(status.name)
+    if status is :waiting { @waiting_author.add(stored.owner) }
+    if status is not :accepted { @unaccepted_author.add(stored.owner) }
   }
 }
 
@@ -115,6 +123,14 @@ pub State is saved_state.Stored {
     kept_as_opened =
       tx.keeps_rule("an editor decides only on the version that they opened", are_as_opened)
     proved require kept_as_opened
+
+    are_within_quota = puzzles.all_changes(before.puzzles, (_, old_row, new_row) => {
+      stored = new_row else return true
+      quota.is_kept(after, stored.owner, contents(old_row)?.status, contents(new_row)?.status)
+    })
+
+    kept_quota = tx.keeps_rule("nobody gets past a limit on their puzzles", are_within_quota)
+    proved require kept_quota
 
     were_open = puzzles.all_old_rows(before.puzzles, row => contents(row)?.status != :accepted)
     kept_accepted = tx.keeps_rule("an accepted puzzle never changes", were_open)

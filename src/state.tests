@@ -116,3 +116,28 @@ test "an accepted puzzle never changes" {
   expect not may_change("ann", accepted, none)
   expect not may_change("ann", accepted, Puzzle { ..accepted, status: :draft })
 }
+
+// Ann's puzzles have the ids 0, 1 and so on, and the waiting ones come first.
+pub fn holding(waiting_count: Int, draft_count: Int) -> State {
+  var desk = State {}
+  for id in 0..waiting_count + draft_count {
+    status = if id < waiting_count { Status.waiting } else { Status.draft }
+    desk.puzzles.put("{id}", Private("ann", Puzzle { ..waiting(), status }))
+  }
+
+  desk
+}
+
+test "nobody gets past a limit, or further past it" {
+  (waiting_count, draft_count, status, has_room) = each(
+    (19, 480, Status.waiting, true),
+    (20, 0, Status.waiting, false),
+    (25, 0, Status.waiting, false),
+    (25, 474, Status.draft, true),
+    (1, 499, Status.draft, false),
+    (0, 600, Status.draft, false),
+  )
+  added = Private("ann", Puzzle { ..waiting(), status })
+  expect is_allowed("ann", holding(waiting_count, draft_count), it => it.puzzles.put("new", added))
+    == has_room
+}

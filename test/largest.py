@@ -49,7 +49,7 @@ def send_puzzles():
     generator = random.Random(1)
     for _ in range(COUNT):
         picture = " ".join("".join(generator.choices("##.", k=20)) for _ in range(20))
-        send(picture)
+        decide("send_back", send(picture))  # Only 20 of them could wait at once.
 
 
 def check_grades(grades):
@@ -63,13 +63,16 @@ def check_grades(grades):
 
 def accept_hardest():
     started = time.monotonic()
-    tray = call("trays/list", tray="waiting", query={"sort": "grade", "page_size": COUNT})
+    tray = call("trays/list", tray="returned", query={"sort": "grade", "page_size": COUNT})
     print(f"Sorting and listing {COUNT} puzzles took {time.monotonic() - started:.1f} s.")
     assert len(tray["rows"]) == COUNT
     check_grades([row["grade"] for row in tray["rows"]])
     hardest = [row for row in tray["rows"] if "solved" in row["grade"]][-1]
+    call("authoring/send", id=hardest["id"], revision=1)
+    waiting = call("trays/list", tray="waiting", query={})["rows"]
+    assert [row | {"sent_at": hardest["sent_at"]} for row in waiting] == [hardest]
     decide("accept", hardest["id"])
-    assert call("trays/list", tray="accepted", query={})["rows"] == [hardest]
+    assert call("trays/list", tray="accepted", query={})["rows"] == waiting
 
 
 @contextlib.contextmanager
