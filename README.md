@@ -52,6 +52,7 @@ A proof is about calls that return, so it doesn't rule out a panic. It trusts St
 - That the page's JavaScript gives those three pictures the server's grades, and that a picture reads back from its saved text.
 - That the page has an editor's opening saved before it shows them a puzzle or a proof, and that it warns them of a change. The server can't tell what they saw, so this is half of the rule that a changed puzzle can't be accepted. A model checks it for two editors on many devices.
 - That an unsaved drawing can be got back, that every link leads to a screen, and all else that the page shows.
+- That editors are shown each author's own address, that a proof has none, and that no contributor is given anyone else's.
 - Searching, sorting, counting and paging lists.
 - That no list, count or id gives away someone else's draft, acceptance, note or withdrawn puzzle.
 - Races. An acceptance is raced with each other change to its puzzle and with new house rules, and with all of them at once, in a sample of orders. Every sequence of three such calls before an acceptance is tried too. A model checks each outcome. Sends and saves are raced at each limit.

@@ -7,7 +7,14 @@ import ../share/rulebook { can_be_settled }
 import ./access { Found, may_see, saved_puzzle }
 import ./puzzle { Decision, Note, Puzzle, Version }
 import ./roles { Role }
-import ./state { State }
+import ./state { State, database }
+
+// Returns these authors' email addresses, by id. It's a query of its own since one that reads the
+// puzzles can't read the accounts, and so that nothing a contributor may call has an address in it.
+export query addresses(_: Staff, author_ids: List<Text>) -> Map<Text, Text> {
+  accounts = database.members()
+  Map.of(author_ids.filter_map(id => accounts.get(id)), member => (member.id, member.name))
+}
 
 // Remembers the version that an editor is about to be shown, on its screen or as a proof, unless
 // their tab knows of one that they saw before.

@@ -50,6 +50,7 @@ pub data Details {
   opened: Version?,  // The version that this editor has looked at.
   status: Status,
   author: Text,
+  author_id: Text,
   edited_at: Moment,
   reply: Reply?,
   may_change: Bool,
@@ -87,6 +88,7 @@ export query one(user: User, db: State, id: Text) -> Details {
     opened,
     status: saved.status,
     author: account.name_of(db, found.author_id),
+    author_id: found.author_id,
     edited_at: saved.edited_at,
     reply: saved.decision.map(decision => Reply {
       editor: account.name_of(db, decision.editor_id),

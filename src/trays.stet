@@ -22,6 +22,7 @@ pub data Entry {
   title: Text,
   picture: Picture,
   author: Text,
+  author_id: Text,
   grade: Grade,
   sent_at: Moment?,
 }
@@ -77,6 +78,7 @@ fn entry(db: State, found: Found) -> Entry {
     title: found.puzzle.design.title,
     picture: found.puzzle.design.picture,
     author: name_of(db, found.author_id),
+    author_id: found.author_id,
     grade: found.puzzle.grade(db.house_rules),
     sent_at: found.puzzle.sent_at,
   }

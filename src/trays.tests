@@ -27,8 +27,8 @@ test "each tray has its own puzzles, oldest first, and no drafts" with test_tabs
     tab = editor.open_tab("/desk")
     expect tab.texts(css("[role=tab]")) == ["Waiting 2", "Sent back 1", "Accepted 1"]
     expect tab.texts(css("tbody tr")) == [
-      "Hook bo 4 × 2 ★☆☆☆☆ Gentle · 8 pts 2 minutes ago",
-      "Slope ann 2 × 2 Stuck, 4 squares open now",
+      "Hook bo bo@example.com 4 × 2 ★☆☆☆☆ Gentle · 8 pts 2 minutes ago",
+      "Slope ann ann@example.com 2 × 2 Stuck, 4 squares open now",
     ]
     tab.click("Sent back 1")
     expect tab.texts(css(".entry")) == ["Corner"]

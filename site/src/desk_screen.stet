@@ -1,8 +1,11 @@
 // The editors' desk, with a tray each for the puzzles that are waiting, sent back and accepted.
+import calls
 import extra/data_table { Query }
 import widgets/relative_time { RelativeTime }
 import widgets/tabs
+import ../../src/desk
 import ../../src/trays { Entry, Tray }
+import ./authors { Author }
 import ./badges { GradeLine, Thumbnail }
 import ./layout { Shell }
 
@@ -26,6 +29,9 @@ view DeskScreen(
     page: @page,
     page_size: @page_size,
   })
+
+  live latest_addresses = Server.desk.addresses(@found.rows.map(entry => entry.author_id))
+  live addresses = calls.keep_previous(@latest_addresses)
 
   live columns = [
     data_table.column("title", "Puzzle", cell_class: "wrap"),
@@ -64,7 +70,11 @@ view DeskScreen(
     view label(shown) { <TrayLabel tray={shown}/> }
   </tabs.Tabs>
   <tabs.Panel id="trays" class="stack">
-    <data_table.Table table={@table} label="Puzzles" empty={tray_words(@tray).1} cell={EntryCell}/>
+    <data_table.Table table={@table} label="Puzzles" empty={tray_words(@tray).1}>
+      view cell(entry, field) {
+        <EntryCell entry={entry} field={field} address={@addresses.value?.get(entry.author_id)}/>
+      }
+    </data_table.Table>
     if @found.total > 0 { <data_table.Footer table={@table}/> }
   </tabs.Panel>
 }
@@ -76,13 +86,13 @@ view TrayLabel(tray: Tray) {
   if @count is some(number) { <span class="badge">"{number}"</span> }
 }
 
-view EntryCell(entry: Entry, field: Text) {
+view EntryCell(entry: Entry, field: Text, address: Text?) {
   match field {
     "title" => <a class="row-link entry" href="/puzzles/{entry.id}">
       <span class="mount"><Thumbnail picture={entry.picture}/></span>
       {entry.title}
     </a>
-    "author" => "{entry.author}"
+    "author" => <Author name={entry.author} address={address}/>
     "size" => "{entry.picture.width} × {entry.picture.height}"
     "grade" => <GradeLine grade={entry.grade}/>
     else => if entry.sent_at is some(sent_at) { <RelativeTime at={sent_at} is_past={true}/> }

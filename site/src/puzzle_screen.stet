@@ -7,9 +7,11 @@ import widgets/relative_time { RelativeTime }
 import widgets/toasts
 import ../../share/clues { Clues }
 import ../../share/solver
+import ../../src/account
 import ../../src/authoring
 import ../../src/puzzle { Status }
 import ../../src/puzzles { Details, Reply }
+import ./authors { AuthorWithAddress }
 import ./badges { StatusBadge }
 import ./decision_form { DecisionForm }
 import ./grade_card { GradeCard }
@@ -19,6 +21,7 @@ import ./walkthrough { Walkthrough }
 
 view PuzzleScreen(id: Text) at "/puzzles/{id}" in Shell {
   live details = await Server.puzzles.one(id)
+  live is_editor = await Server.account.is_editor()
   live picture = @details.design.picture
   live rules = @details.version.rules
   live attempt = solver.solve(Clues.of(@picture), @rules)
@@ -34,7 +37,13 @@ view PuzzleScreen(id: Text) at "/puzzles/{id}" in Shell {
       <h1>{@details.design.title}</h1>
       <p>
         <StatusBadge status={@details.status}/>
-        " {@picture.width} × {@picture.height}, by {@details.author}, edited "
+        " {@picture.width} × {@picture.height}, by "
+        if @is_editor {
+          <AuthorWithAddress name={@details.author} author_id={@details.author_id}/>
+        } else {
+          {@details.author}
+        }
+        ", edited "
         <RelativeTime at={@details.edited_at} is_past={true}/>
       </p>
     </hgroup>
