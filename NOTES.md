@@ -17,7 +17,7 @@ A **visitor** can only join, sign in or reset a password. A **contributor** draw
 9. The same picture and house rules always give the same score.
 10. An accepted puzzle never changes and is never deleted.
 11. Only an editor can change the house rules.
-12. Nobody, not even an editor, can send a puzzle while they have 20 waiting, or save a new one while they have 500 that aren't accepted. That holds for calls made at the same moment too.
+12. Nobody, not even an editor, can send another puzzle while they have 20 waiting, or save a new one while they have 500 that aren't accepted. That holds for calls made at the same moment too.
 13. A contributor is never given anyone else's email address.
 
 ## Other rules
@@ -32,8 +32,8 @@ A **visitor** can only join, sign in or reset a password. A **contributor** draw
 - A score earns one to five stars. The editor sets how many points each further star takes, which is 60 at first.
 - A puzzle that gets stuck has no score. It can still be sent, since the editor may change the rules.
 - A waiting puzzle can be edited, and stays in its place in the queue. Saving it as it was isn't a change, but changing it and changing it back is.
-- An editor may accept a puzzle that they drew.
-- A decision is also refused if the house rules differ from those that the editor saw, since the score may too.
+- An editor may accept a puzzle that they drew. They're warned of their own changes as of anyone's.
+- A decision is also refused if the house rules differ from those that the editor saw, since the score may too. Rules that were changed and then changed back don't differ.
 - If a puzzle or the house rules change after an editor has opened it, they're warned, and can neither accept it nor send it back until they say that they've looked again. Opening its proof counts as opening it, but seeing it in a tray doesn't.
 - What an editor has opened is remembered for them alone, in every tab and on every device, through signing out and restarts, and even if the puzzle is withdrawn or sent back. They aren't shown a puzzle until that's been saved, unless it's accepted.
 - Sending a puzzle back takes a note, of up to 1,000 characters. Its author sees the note until the next decision.

@@ -59,7 +59,7 @@ A proof is about calls that return, so it doesn't rule out a panic. It trusts St
 - Accounts, lost replies and restarts.
 
 ## Finding your way
-- share/ is the solver, which both the page and the server run. Read grading.stet, solver.stet and then deductions.stet. rulebook.stet and any_order.stet are only for proofs.
+- share/ is the solver, which both the page and the server run. Read grading.stet, solver.stet and then deductions.stet. findings.stet is only for speed, and rulebook.stet and any_order.stet are only for proofs.
 - src/ is the server. state.stet has the saved data and its rules, puzzle.stet a puzzle's life, access.stet who may see and do what, and quota.stet how many puzzles they may have. The .tests files there open the page as several people.
 - site/ is the page, which starts in site/src/app.stet.
 - Run `stet accept` after changing a saved type, and commit saved/.
