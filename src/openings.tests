@@ -33,6 +33,18 @@ test "a puzzle isn't shown to an editor until its opening has been saved" with t
   })
 }
 
+test "an editor is warned of what was reworked in private after they sent it back" with test_tabs {
+  play(() => {
+    (ann, editor) = (joined("ann"), signed_in("admin"))
+    id = sent(ann, "Stair")
+    editor.open_tab("/puzzles/{id}/proof").close()
+    editor.send(sending_back(editor, id, "Too plain"))
+    redraw(ann, id, "## #.")
+    ann.send(Server.authoring.send(id, Seen.of(2)))
+    expect is_warned(editor.open_tab("/puzzles/{id}", browser: "phone"))
+  })
+}
+
 test "looking again counts only for the version that was shown" {
   play(() => {
     (ann, editor) = (joined("ann"), signed_in("admin"))
