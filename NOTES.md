@@ -4,7 +4,7 @@
 None.
 
 ## Rules that always hold
-A **visitor** can only join, sign in or reset a password. A **contributor** draws puzzles, sends them to the desk and reads the house rules, which say what deductions are allowed and what each scores. An **editor** can also see what's been sent, accept it or send it back, set the house rules, and invite or disable contributors. An **admin** is an editor who also gives out roles.
+A **visitor** can only join, sign in or reset a password. A **contributor** draws puzzles, sends them to the desk and reads the house rules, which say what deductions are allowed and what each scores. An **editor** can also see what's been sent, accept it or send it back, set the house rules, make up the magazine's issues, and invite or disable contributors. An **admin** is an editor who also gives out roles.
 
 1. A contributor sees only their own puzzles.
 2. Nobody else sees a draft, not even an editor.
@@ -19,6 +19,10 @@ A **visitor** can only join, sign in or reset a password. A **contributor** draw
 11. Only an editor can change the house rules.
 12. Nobody, not even an editor, can send another puzzle while they have 20 waiting, or save a new one while they have 500 that aren't accepted. That holds for calls made at the same moment too.
 13. A contributor is never given anyone else's email address.
+14. No picture is ever in the issues twice, even by calls made at the same moment. Two pictures are the same if one is the other turned or mirrored, leaving out the empty rows and columns around its edge.
+15. An issue that has gone to press is never changed or deleted, and its pages always read the same.
+16. Only editors see or change issues. A contributor learns only where their own puzzles were printed.
+17. When two editors work on an issue at once, a change may be refused, but is never silently lost or made to the wrong puzzle.
 
 ## Other rules
 - A picture has 2 to 20 squares a side, and needs a filled square to be saved. A title has up to 60 characters.
@@ -42,4 +46,16 @@ A **visitor** can only join, sign in or reset a password. A **contributor** draw
 - A refusal for having too many puzzles gives the limit, and the drawing isn't lost. Sending a puzzle that's already waiting isn't one more. Someone who's over a limit keeps their puzzles, and can still edit, withdraw and delete them.
 - Anyone may join. A name needn't be unique and can't be changed, and the first admin's is "Admin". So editors are shown the author's email address beside the name, in the trays and on the puzzle's screen. A proof shows only the name.
 - A drawing that isn't saved stays on its device, and "My puzzles" links to it. If its puzzle is accepted or deleted meanwhile, it can be saved as a new one. That's called "Untitled", unless a new title had been typed.
-- New house rules regrade every puzzle but the accepted ones, which keep the rules that they were accepted under.
+- New house rules regrade every puzzle but the accepted ones, which keep the rules that they were accepted under, except in an issue.
+
+### Issues
+- An issue has a number from 1 to 9,999 that no other has. The list has the highest first. Until an issue goes to press, any editor can change its number or puzzles, or delete it, which frees its puzzles.
+- An issue holds up to 100 puzzles, all accepted, numbered from 1 with no gaps. A new one goes at the end, and any can be taken out or moved to any place. "Easiest first" sorts them by score, and equals keep their order.
+- A puzzle can't be added while the same picture is in any issue, and the refusal says which issue and number. It can still be accepted.
+- The accepted tray gives each puzzle's issue and number, or those of the same picture. It can be narrowed to the unused puzzles, whose picture is in no issue. An editor chooses an issue there, and adds puzzles to it without opening them.
+- An issue grades its puzzles by the current house rules until it goes to press, and keeps the grades that they had at that moment. A puzzle that gets stuck is flagged, sorts last and has no stars. Outside the issue, an accepted puzzle keeps its own grade.
+- Moving, sorting, deleting and going to press are refused if the issue's number, its puzzles, their order or the house rules differ from what the editor was shown. For going to press, that's what they were shown when asked to confirm. What was changed and then changed back doesn't differ.
+- Going to press can't be undone. It's also refused if the issue is empty or has a stuck puzzle.
+- An issue prints on A4 in two parts, and every page is headed with its number, and marked "Not final" until it goes to press. The puzzle pages give each puzzle's number, author's name, size, stars, clues and empty grid, and no title, picture, score or address. The answer pages give its number, title, author's name and picture.
+- A puzzle is printed as it was drawn, with any empty rows and columns. It takes a quarter of a page if it's up to 10 × 10, half if it has up to 15 rows, and otherwise a whole one. Answers are twelve to a page.
+- Once its issue has gone to press, a puzzle's screen and "My puzzles" say "Printed in issue 12, no. 3". Until then they only say that it's accepted, and so they do if it's another puzzle with the same picture that was printed.
