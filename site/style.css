@@ -28,6 +28,10 @@ h1 { overflow-wrap: anywhere }
 .tagline { text-align: center; text-wrap: balance }
 .full-width { max-width: none }
 
+/* An issue's number, with its button beside it. */
+.number-form { display: grid; grid-template-columns: 6rem max-content; align-items: end; gap: 0.5rem }
+.number-form > :not(div:has(input), button) { grid-column: 1 / -1 }
+
 .sign-in { width: 100%; max-width: 24rem; margin-inline: auto }
 .signed-out { visibility: hidden }
 .sign-in-again { width: 26rem; border: 0; background: none; box-shadow: none }

@@ -3,6 +3,7 @@ import test_tabs { css }
 import server/scenarios
 import ./account { joined, signed_in }
 import ./authoring { sent }
+import ./issues { started }
 import ./main { play }
 
 with scenarios
@@ -23,7 +24,9 @@ test "every link on every screen leads to a screen" with test_tabs {
     puzzle = "/puzzles/{sent(user, "Step")}"
     var screens: List<Text> = ["/", "/new", "/rules", "/account"]
     screens += [puzzle, "{puzzle}/edit", "{puzzle}/proof"]
-    if is_editor { screens += ["/desk", "/people"] }
+    if is_editor {
+      screens += ["/desk", "/people", "/issues", "/issues/{started(user, 12)}"]
+    }
 
     tab = user.open_tab("/")
     to_a_screen = screens.map(screen => "[href='{screen}']").join(", ")

@@ -6,6 +6,7 @@ import ./account_mail
 import ./authoring
 import ./desk
 import ./house
+import ./issues
 import ./people
 import ./puzzles
 import ./reset
@@ -24,6 +25,7 @@ pub fn add(edit router: backend.Router) {
   authoring.add_routes(edit router)
   desk.add_routes(edit router)
   house.add_routes(edit router)
+  issues.add_routes(edit router)
   people.add_routes(edit router)
   puzzles.add_routes(edit router)
   reset.add_routes(edit router)

@@ -5,6 +5,7 @@ import server/private_rows { Private }
 import server/saved_state
 import server/store
 import ../share/house_rules { HouseRules, usual_rules }
+import ./issue { Issue }
 import ./puzzle { Puzzle, Version }
 import ./roles { Role }
 import ./changes
@@ -24,6 +25,9 @@ pub type State {
 
   // By puzzle id and editor's id. It's the version that they first opened, or last looked at again.
   pub openings: store.Table<(Text, Text), Version> = store.Table(),
+
+  // By id. Only editors may be shown these.
+  pub issues: store.Table<Text, Issue, store.InMemory, IssueIndexes> = store.Table(),
 }
 
 pub data PuzzleIndexes {
@@ -41,6 +45,12 @@ pub PuzzleIndexes is store.Indexes<Text, Private<Puzzle>> {
     if status is :waiting { @waiting_author.add(stored.owner) }
     if status is not :accepted { @unaccepted_author.add(stored.owner) }
   }
+}
+
+pub data IssueIndexes { number: store.Index<Int> }
+
+pub IssueIndexes is store.Indexes<Text, Issue> {
+  fn add_keys(edit self, _id: Text, saved: Issue) { @number.add_unique(saved.number) }
 }
 
 pub State is store.Tables
@@ -66,7 +76,7 @@ pub State is saved_state.Stored {
   // This runs after every change, whichever mutation, job or sign-up made it. If a rule is broken,
   // nothing is saved.
   fn rules(before: State, after: State, edit tx: saved_state.Tx) {
-    State { names, puzzles, house_rules: new_rules, openings } = after
+    State { names, puzzles, house_rules: new_rules, openings, issues } = after
     is_editor = tx.role >= Role.editor.rank()
 
     only_own_name = names.all_changes(before.names, (member_id, _, _) => member_id == tx.user_id)
@@ -135,6 +145,10 @@ pub State is saved_state.Stored {
     were_open = puzzles.all_old_rows(before.puzzles, row => contents(row)?.status != :accepted)
     kept_accepted = tx.keeps_rule("an accepted puzzle never changes", were_open)
     proved require kept_accepted
+
+    are_untouched = issues.all_changes(before.issues, (_, _, _) => false)
+    kept_issues = tx.keeps_rule("only an editor can change an issue", is_editor or are_untouched)
+    proved require kept_issues
   }
 }
 

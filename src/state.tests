@@ -141,3 +141,13 @@ test "nobody gets past a limit, or further past it" {
   expect is_allowed("ann", holding(waiting_count, draft_count), it => it.puzzles.put("new", added))
     == has_room
 }
+
+test "only an editor can start, change or delete an issue" {
+  var before = State {}
+  before.issues.put("a", Issue { number: 12 })
+  user_id = each("ann", "eri")
+  is_editor = user_id == "eri"
+  expect is_allowed(user_id, before, it => it.issues.put(each("a", "b"), Issue { number: 13 }))
+    == is_editor
+  expect is_allowed(user_id, before, it => { it.issues.remove("a") }) == is_editor
+}

@@ -6,6 +6,8 @@ import ./layout { Doorway, Layout }
 import ./account_screen
 import ./desk_screen
 import ./drawing_screens
+import ./issue_screen
+import ./issues_screen
 import ./my_puzzles_screen
 import ./people_screen
 import ./proof_screen

@@ -49,7 +49,10 @@ pub view Shell(children: view()) in Layout {
     <header>
       <a class="brand" href="/"><Logo/>"Masume"</a>
       <nav>
-        if @is_editor { <DeskLink/> }
+        if @is_editor {
+          <DeskLink/>
+          <NavLink to="/issues"><Icon name={icons.newspaper}/>"Issues"</NavLink>
+        }
         <NavLink to="/"><Icon name={icons.grid_3x3}/>"My puzzles"</NavLink>
         <NavLink to="/rules"><Icon name={icons.scale}/>"House rules"</NavLink>
         if @is_editor {
