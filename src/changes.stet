@@ -4,6 +4,7 @@ import ../share/clues { Clues }
 import ../share/grading { is_solvable }
 import ../share/house_rules { HouseRules }
 import ../share/rulebook { can_be_settled }
+import ./issue { Feature }
 import ./puzzle { Puzzle, Version }
 
 // An author may do anything but decide, or rework a puzzle where editors see it as sent back.
@@ -45,4 +46,8 @@ pub fn counts_revisions(was: Puzzle?, now: Puzzle?) -> Bool {
   (some(earlier), some(later)) = (was, now) else return true
   later.revision > earlier.revision
     or (later.revision == earlier.revision and later.design == earlier.design)
+}
+
+pub fn is_accepted_copy(feature: Feature, original: Puzzle?) -> Bool {
+  original is some(saved) and saved.status is :accepted and saved.design == feature.design
 }

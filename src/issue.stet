@@ -1,5 +1,49 @@
 // An issue of the magazine as it's saved, and what can happen to it.
+import calls
+import ../share/grading { Grade }
+import ../share/house_rules { HouseRules }
+import ../share/shape { shape_of }
+import ./puzzle { Design }
+
+const max_features = 100
 
 pub type IssueNumber = Int where 1 <= it <= 9_999, "Choose a number from 1 to 9,999."
 
-pub data Issue { number: IssueNumber }
+// A puzzle in an issue. An accepted puzzle never changes, so this copy of it can't go out of date.
+pub data Feature { puzzle_id: Text, design: Design, author: Text, shape: Text }
+  where shape == shape_of(design.picture)
+
+pub fn Feature.new(puzzle_id: Text, design: Design, author: Text) -> Feature {
+  Feature { puzzle_id, design, author, shape: shape_of(design.picture) }
+}
+
+// A puzzle's number is its position in `features`, counting from 1.
+pub data Issue { number: IssueNumber, features: List<Feature> = [] }
+  where features.size <= max_features
+
+// All that an editor's decision about an issue depends on.
+pub data Makeup { number: IssueNumber, puzzle_ids: List<Text>, rules: HouseRules }
+
+pub fn Issue.makeup(self, rules: HouseRules) -> Makeup {
+  Makeup { number: @number, puzzle_ids: @features.map(feature => feature.puzzle_id), rules }
+}
+
+// Readers compare an issue's stars, so it grades all of its puzzles by the same rules.
+pub fn Issue.grades(self, current: HouseRules) -> List<Grade> {
+  @features.map(feature => grading.grade(feature.design.picture, current))
+}
+
+pub fn Issue.add(edit self, feature: Feature) {
+  if @features.size >= max_features {
+    fail calls.invalid("An issue can have at most {max_features} puzzles.")
+  }
+
+  @features.push(feature)
+}
+
+pub fn Issue.take_out(edit self, puzzle_id: Str) { _ = @features.remove(@position_of(puzzle_id)) }
+
+fn Issue.position_of(self, puzzle_id: Str) -> Size {
+  @features.find_where(feature => feature.puzzle_id == puzzle_id)
+    else fail calls.invalid("That puzzle isn't in this issue any more.")
+}

@@ -3,27 +3,39 @@
 import calls { Edit, Seen }
 import codec
 import fields
-import server/backend { After, Staff }
-import ./issue { Issue, IssueNumber }
+import server/backend { After, Staff, User }
+import ../share/grading { Grade }
+import ./access
+import ./account { name_of }
+import ./issue { Feature, Issue, IssueNumber, Makeup }
+import ./placings
+import ./puzzle { Design }
 import ./state { State }
 
-pub data Listing { key id: Text, number: Int }
+pub data Listing { key id: Text, number: Int, puzzle_count: Int }
 pub Listing is fields.Fields
 
 // The highest number comes first.
 export query list(_: Staff, db: State) -> List<Listing> {
   db.issues.all_by(it => it.number).reversed().map(row => {
-    row.read(saved => Listing { id: row.key(), number: saved.number })
+    row.read(saved => Listing { id: row.key(), number: saved.number, puzzle_count: saved.features.size })
   })
 }
 
-// All that an editor's decision about an issue depends on.
-pub data Makeup { number: IssueNumber }
+// One of an issue's puzzles, with its grade there.
+pub data Item { key id: Text, design: Design, author: Text, grade: Grade }
 
-pub data Contents { makeup: Makeup }
+pub data Contents { makeup: Makeup, items: List<Item> }
 
 export query one(_: Staff, db: State, id: Text) -> Contents {
-  Contents { makeup: Makeup { number: saved_issue(db, id).number } }
+  saved = saved_issue(db, id)
+  grades = saved.grades(db.house_rules)
+  items = List.filled_by(saved.features.size, at => {
+    feature = saved.features[at]
+    Item { id: feature.puzzle_id, design: feature.design, author: feature.author, grade: grades[at] }
+  })
+
+  Contents { makeup: saved.makeup(db.house_rules), items }
 }
 
 // The id is random, since one from the store's counter would tell how much others have saved.
@@ -60,9 +72,31 @@ fn check_is_free(db: State, number: IssueNumber) {
   }
 }
 
+// allow(mass-assignment): The rules in `shown` are only compared.
 export mutation delete(_: Staff, edit db: State, id: Text, shown: Seen<Makeup>) {
-  shown.check_unchanged(Makeup { number: saved_issue(db, id).number })
+  shown.check_unchanged(saved_issue(db, id).makeup(db.house_rules))
   db.issues.remove(id)
+}
+
+export mutation add(editor: Staff, edit db: State, id: Text, puzzle_id: Text) {
+  var saved = saved_issue(db, id)
+  found = access.to_read(db, User.of_staff(editor), puzzle_id)
+  if found.puzzle.status is not :accepted {
+    fail calls.invalid("Only an accepted puzzle can go in an issue.")
+  }
+
+  if placings.of_picture(db, found.puzzle.design.picture)?.place is some(place) {
+    fail calls.invalid("That picture is already in issue {place.issue}, no. {place.number}.")
+  }
+
+  saved.add(Feature(puzzle_id, found.puzzle.design, name_of(db, found.author_id)))
+  db.issues.put(id, saved)
+}
+
+export mutation take_out(_: Staff, edit db: State, id: Text, puzzle_id: Text) {
+  var saved = saved_issue(db, id)
+  saved.take_out(puzzle_id)
+  db.issues.put(id, saved)
 }
 
 fn saved_issue(db: State, id: Str) -> Issue {

@@ -47,10 +47,13 @@ pub PuzzleIndexes is store.Indexes<Text, Private<Puzzle>> {
   }
 }
 
-pub data IssueIndexes { number: store.Index<Int> }
+pub data IssueIndexes { number: store.Index<Int>, shape: store.Index<Text> }
 
 pub IssueIndexes is store.Indexes<Text, Issue> {
-  fn add_keys(edit self, _id: Text, saved: Issue) { @number.add_unique(saved.number) }
+  fn add_keys(edit self, _id: Text, saved: Issue) {
+    @number.add_unique(saved.number)
+    for feature in saved.features { @shape.add_unique(feature.shape) }
+  }
 }
 
 pub State is store.Tables
@@ -149,6 +152,17 @@ pub State is saved_state.Stored {
     are_untouched = issues.all_changes(before.issues, (_, _, _) => false)
     kept_issues = tx.keeps_rule("only an editor can change an issue", is_editor or are_untouched)
     proved require kept_issues
+
+    are_accepted = issues.all_changes(before.issues, (_, old_issue, new_issue) => {
+      changed = new_issue else return true
+      changed.features.all(feature => {
+        old_issue?.features.has(feature) == true
+          or changes.is_accepted_copy(feature, contents(puzzles.get(feature.puzzle_id)))
+      })
+    })
+
+    kept_copies = tx.keeps_rule("only an accepted puzzle goes in an issue", are_accepted)
+    proved require kept_copies
   }
 }
 

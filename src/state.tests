@@ -2,6 +2,7 @@
 // would notice if a rule were weakened or removed.
 import ../share/house_rules { scoring }
 import ./authoring { design, diagonal, step }
+import ./issue { Feature }
 import ./puzzle { Decision, Status }
 
 // Ann and Bo are contributors, and Eri is an editor.
@@ -150,4 +151,13 @@ test "only an editor can start, change or delete an issue" {
   expect is_allowed(user_id, before, it => it.issues.put(each("a", "b"), Issue { number: 13 }))
     == is_editor
   expect is_allowed(user_id, before, it => { it.issues.remove("a") }) == is_editor
+}
+
+test "only an accepted puzzle goes in an issue, and just as it was accepted" {
+  (status, id, picture) = (each(Status.all), each("1", "2"), each(step, diagonal))
+  var before = State {}
+  before.puzzles.put("1", Private("ann", decided(waiting(), status)))
+  added = Issue { number: 12, features: [Feature(id, design("Step", picture), "Ann")] }
+  expect is_allowed("eri", before, it => it.issues.put("a", added))
+    == (status is :accepted and id == "1" and picture == step)
 }

@@ -4,9 +4,10 @@ import editing { Draft }
 import icons { Icon }
 import router
 import widgets/dialog
-import ../../src/issue { IssueNumber }
-import ../../src/issues { Makeup }
+import ../../src/issue { IssueNumber, Makeup }
+import ../../src/issues
 import ./layout { Field, Shell }
+import ./running_order { RunningOrder, StarCounts }
 
 view IssueScreen(id: Text) at "/issues/{id}" in Shell {
   live contents = await Server.issues.one(id)
@@ -14,10 +15,29 @@ view IssueScreen(id: Text) at "/issues/{id}" in Shell {
 
   <title>"Issue {@number}"</title>
   <header>
-    <h1>"Issue {@number}"</h1>
+    <hgroup>
+      <h1>"Issue {@number}"</h1>
+      <p>{@contents.items.size.with_noun("puzzle", "puzzles")}</p>
+    </hgroup>
     <div class="row"><DeleteButton id={id} makeup={@contents.makeup}/></div>
   </header>
-  <NumberForm id={id} number={@number}/>
+  <div class="workbench">
+    <div class="stack">
+      if @contents.items.is_empty() {
+        <p class="empty">"This issue has no puzzles yet."</p>
+      } else {
+        <RunningOrder id={id} contents={@contents}/>
+      }
+    </div>
+    <div class="stack">
+      <div class="card stack">
+        <h2>"Stars"</h2>
+        <StarCounts items={@contents.items}/>
+        <small class="muted">"Graded by the current house rules."</small>
+      </div>
+      <div class="card"><NumberForm id={id} number={@number}/></div>
+    </div>
+  </div>
 }
 
 view DeleteButton(id: Text, makeup: Makeup) {

@@ -7,7 +7,7 @@ import ./layout { Field, Shell }
 
 view IssuesScreen() at "/issues" in Shell {
   live listings = await Server.issues.list()
-  live columns = [data_table.column("number", "Issue")]
+  live columns = [data_table.column("number", "Issue"), data_table.column("puzzle_count", "Puzzles")]
   live table = data_table.table(@listings, listing => listing.id, @columns, default_sort: "-number")
 
   <title>"Issues"</title>
@@ -35,6 +35,7 @@ view IssuesScreen() at "/issues" in Shell {
 
 view ListingCell(listing: Listing, field: Text) {
   match field {
-    else => <a class="row-link" href="/issues/{listing.id}">"Issue {listing.number}"</a>
+    "number" => <a class="row-link" href="/issues/{listing.id}">"Issue {listing.number}"</a>
+    else => "{listing.puzzle_count}"
   }
 }

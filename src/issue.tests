@@ -1,0 +1,174 @@
+// Scenes in which editors choose an issue's puzzles.
+import tasks
+import test_tabs { BrowserTab, css }
+import server/scenarios { TestClient, becomes_true }
+import ../share/house_rules { scoring }
+import ./account { joined, signed_in }
+import ./authoring { drafted, sent }
+import ./desk { acceptance, sending_back }
+import ./house { change_rules }
+import ./issues { as_shown, started }
+import ./main { play }
+import ./people { invited }
+import ./puzzle { Title }
+
+with scenarios
+
+// The ids of Ann's accepted puzzles, whose scores are 11, 20, 8, 8 and 6.
+pub data Stock { stair: Text, heart: Text, plus: Text, tee: Text, block: Text }
+
+pub fn stocked(ann: TestClient, editor: TestClient) -> Stock {
+  Stock {
+    stair: accepted(ann, editor, "Stair", "#.. ##. ###"),
+    heart: accepted(ann, editor, "Heart", ".#.#. ##### ##### .###. ..#.."),
+    plus: accepted(ann, editor, "Plus", ".#. ### .#."),
+    tee: accepted(ann, editor, "Tee", "### .#. .#."),
+    block: accepted(ann, editor, "Block", "## ##"),
+  }
+}
+
+// These two return the new id.
+pub fn accepted(author: TestClient, editor: TestClient, title: Title, picture: Str) -> Text {
+  id = sent(author, title, picture)
+  editor.send(acceptance(editor, id))
+  id
+}
+
+pub fn made_up(editor: TestClient, number: IssueNumber, puzzle_ids: [Text]) -> Text {
+  id = started(editor, number)
+  for puzzle_id in puzzle_ids { editor.send(Server.issues.add(id, puzzle_id)) }
+  id
+}
+
+pub fn titles_in(editor: TestClient, id: Str) -> List<Text> {
+  editor.send(Server.issues.one(id)).items.map(item => item.design.title)
+}
+
+pub fn titles_on(tab: BrowserTab) -> List<Text> { tab.texts(css(".item a")) }
+
+test "an issue numbers its puzzles as they're added, and closes a gap" with test_tabs {
+  play(() => {
+    editor = signed_in("admin")
+    stock = stocked(joined("ann"), editor)
+    id = made_up(editor, 12, [stock.heart, stock.tee, stock.stair])
+    editor.send(Server.issues.add(id, accepted(joined("bo"), editor, "Gate", "#.# #.#")))
+    tab = editor.open_tab("/issues")
+    expect tab.texts(css("tbody td:nth-child(2)")) == ["4"]
+    tab.click("Issue 12")
+    tab.click("Take out Tee")
+    expect tab.texts(css(".item")) == [
+      "1 Heart 5 × 5, by ann ★☆☆☆☆ Gentle · 20 pts",
+      "2 Stair 3 × 3, by ann ★☆☆☆☆ Gentle · 11 pts",
+      "3 Gate 3 × 2, by bo ★☆☆☆☆ Gentle · 7 pts",
+    ]
+    expect tab.count(css(".item .thumbnail rect")) == 16 + 6 + 4
+    expect editor.send(Server.issues.take_out(id, stock.tee)) fails e
+      and e.message == "That puzzle isn't in this issue any more."
+  })
+}
+
+test "an issue follows the house rules, counts its stars and flags what's stuck" with test_tabs {
+  play(() => {
+    editor = signed_in("admin")
+    stock = stocked(joined("ann"), editor)
+    id = made_up(editor, 12, [stock.stair, stock.block, stock.heart, stock.tee, stock.plus])
+    tab = editor.open_tab("/issues/{id}")
+    expect tab.texts(css(".star-counts b")) == ["5", "0", "0", "0", "0"]
+    change_rules(editor, HouseRules { ..scoring(1, 2, 3), points_per_star: 4 })
+    expect becomes_true(15s, () => tab.texts(css(".star-counts b")) == ["0", "1", "3", "0", "1"])
+
+    change_rules(editor, scoring(none, 2, 3))
+    expect becomes_true(15s, () => tab.texts(css(".star-counts .danger")) == ["Stuck 4"])
+    expect tab.texts(css(".star-counts b")) == ["1", "0", "0", "0", "0", "4"]
+    expect tab.texts(css(".item"))[0].contains("Stair 3 × 3, by ann Stuck")
+  })
+}
+
+test "only an accepted puzzle can be added, and a draft is refused as if it were missing" {
+  play(() => {
+    (ann, editor) = (joined("ann"), signed_in("admin"))
+    (id, returned) = (started(editor, 12), sent(ann, "Returned"))
+    editor.send(sending_back(editor, returned, "Too plain"))
+    for puzzle_id in [sent(ann, "Waiting"), returned, drafted(editor, "Own draft")] {
+      expect editor.send(Server.issues.add(id, puzzle_id)) fails e
+        and e.message == "Only an accepted puzzle can go in an issue."
+    }
+
+    for puzzle_id in [drafted(ann, "Secret"), "missing"] {
+      expect editor.send(Server.issues.add(id, puzzle_id)) fails e
+        and e.kind is :not_found
+        and e.message == "That puzzle isn't here. It may have been withdrawn or deleted."
+    }
+  })
+}
+
+test "an issue takes a 100th puzzle, but not a 101st, even if they come together" {
+  set_time_limit(2m)
+  play(() => {
+    (ann, editor) = (joined("ann"), signed_in("admin"))
+    var ids = List<Text>()
+    for width in 2..=15 {
+      for height in 2..=width {
+        ids.push(accepted(ann, editor, "Slab", "{"#".repeat(width)} ".repeat(height)))
+      }
+    }
+
+    id = made_up(editor, 12, ids[..99])
+    replies = simulate(only: [], () => {
+      tasks.map(ids[99..101], puzzle_id => editor.post_call(Server.issues.add(id, puzzle_id)))
+    })
+
+    expect replies.map(reply => reply.status()).sorted() == [200, 400]
+    expect editor.send(Server.issues.add(id, ids[101])) fails e
+      and e.message == "An issue can have at most 100 puzzles."
+    expect titles_in(editor, id).size == 100
+  })
+}
+
+test "a picture that's in an issue can be accepted again, but not added until it's freed" {
+  is_deleted = each(false, true)
+  play(() => {
+    (bo, editor) = (joined("bo"), signed_in("admin"))
+    stock = stocked(joined("ann"), editor)
+    (first, second) =
+      (made_up(editor, 12, [stock.block, stock.tee, stock.stair]), started(editor, 13))
+    twins = ["..# .## ###", ".... #... ##.. ###."].map(it => accepted(bo, editor, "Twin", it))
+    for id in [first, second] {
+      for puzzle_id in twins + [stock.stair] {
+        expect editor.send(Server.issues.add(id, puzzle_id)) fails e
+          and e.message == "That picture is already in issue 12, no. 3."
+      }
+    }
+
+    editor.send(Server.issues.add(second, accepted(bo, editor, "Gate", "#.# #.#")))
+    if is_deleted {
+      editor.send(Server.issues.delete(first, as_shown(editor, first)))
+    } else {
+      editor.send(Server.issues.take_out(first, stock.stair))
+    }
+
+    editor.send(Server.issues.add(second, twins[1]))
+    expect titles_in(editor, second) == ["Gate", "Twin"]
+  })
+}
+
+test "when two editors add the same picture at once, exactly one succeeds" {
+  (racers, is_same_issue) = (each([0, 1], [1, 0]), each(false, true))
+  play(() => {
+    (editor, (colleague, _)) = (signed_in("admin"), invited("eri", :editor))
+    heart = stocked(joined("ann"), editor).heart
+    turned = accepted(joined("bo"), editor, "On its side", ".##.. ####. .#### ####. .##..")
+    (first, second) = (started(editor, 12), started(editor, 13))
+    simulate(only: [], () => {
+      replies = tasks.map(racers, racer => match racer {
+        0 => editor.post_call(Server.issues.add(first, turned))
+        else =>
+          colleague.post_call(Server.issues.add(if is_same_issue { first } else { second }, heart))
+      })
+
+      expect replies.map(reply => reply.status()).sorted() == [200, 400]
+      expect replies.any(reply => reply.contains("already in issue"))
+      expect (titles_in(editor, first) + titles_in(editor, second)).size == 1
+    })
+  })
+}

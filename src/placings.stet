@@ -1,0 +1,21 @@
+// Where a picture is in the issues.
+import ../share/picture { Picture }
+import ../share/shape { shape_of }
+import ./state { State }
+
+pub data Place { issue: Int, number: Int }
+
+// The puzzle that has a picture in the issues, which may be turned, and may be anyone's.
+pub data Placing { place: Place, puzzle_id: Text }
+
+// Only an editor may be told this.
+pub fn of_picture(db: State, picture: Picture) -> Placing? {
+  shape = shape_of(picture)
+  (_, holder) = try db.issues.find(it => it.shape, shape)
+  at = holder.features.find_where(feature => feature.shape == shape)
+    else panic("the index has only an issue's own shapes")
+  Placing {
+    place: Place { issue: holder.number, number: at + 1 },
+    puzzle_id: holder.features[at].puzzle_id,
+  }
+}
