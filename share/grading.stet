@@ -40,6 +40,14 @@ pub fn Grade.of(attempt: Attempt, rules: HouseRules) -> Grade {
   :solved(total, rules.stars(total))
 }
 
+// What puzzles are sorted by. The stuck ones come last.
+pub fn Grade.difficulty(self) -> Int {
+  match self {
+    :solved(score, _) => score
+    :stuck(_) => Int.max_value()
+  }
+}
+
 pub fn score(steps: [Step], rules: HouseRules) -> Int {
   steps.sum(step => Int(rules.points(step.deduction)))
 }

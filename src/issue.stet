@@ -43,6 +43,20 @@ pub fn Issue.add(edit self, feature: Feature) {
 
 pub fn Issue.take_out(edit self, puzzle_id: Str) { _ = @features.remove(@position_of(puzzle_id)) }
 
+// `place` is the number that the puzzle is to have.
+pub fn Issue.move(edit self, puzzle_id: Str, place: Int) {
+  from = @position_of(puzzle_id)
+  if not 1 <= place <= @features.size { fail calls.invalid("This issue has no no. {place}.") }
+  moved = @features.remove(from)
+  @features.insert(place - 1, moved)
+}
+
+pub fn Issue.put_easiest_first(edit self, rules: HouseRules) {
+  grades = @grades(rules)
+  positions = List.filled_by(grades.size, at => at).sorted_by(at => grades[at].difficulty())
+  @features = positions.map(at => @features[at])
+}
+
 fn Issue.position_of(self, puzzle_id: Str) -> Size {
   @features.find_where(feature => feature.puzzle_id == puzzle_id)
     else fail calls.invalid("That puzzle isn't in this issue any more.")

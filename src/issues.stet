@@ -74,7 +74,7 @@ fn check_is_free(db: State, number: IssueNumber) {
 
 // allow(mass-assignment): The rules in `shown` are only compared.
 export mutation delete(_: Staff, edit db: State, id: Text, shown: Seen<Makeup>) {
-  shown.check_unchanged(saved_issue(db, id).makeup(db.house_rules))
+  _ = issue_as_shown(db, id, shown)
   db.issues.remove(id)
 }
 
@@ -97,6 +97,35 @@ export mutation take_out(_: Staff, edit db: State, id: Text, puzzle_id: Text) {
   var saved = saved_issue(db, id)
   saved.take_out(puzzle_id)
   db.issues.put(id, saved)
+}
+
+// allow(mass-assignment): The rules in `shown` are only compared.
+export mutation move(
+  _: Staff,
+  edit db: State,
+  id: Text,
+  shown: Seen<Makeup>,
+  puzzle_id: Text,
+  place: Int,
+) {
+  var saved = issue_as_shown(db, id, shown)
+  saved.move(puzzle_id, place)
+  db.issues.put(id, saved)
+}
+
+// allow(mass-assignment): The rules in `shown` are only compared.
+export mutation put_easiest_first(_: Staff, edit db: State, id: Text, shown: Seen<Makeup>) {
+  var saved = issue_as_shown(db, id, shown)
+  saved.put_easiest_first(db.house_rules)
+  db.issues.put(id, saved)
+}
+
+// A change to the whole issue could otherwise undo another editor's, which this one hadn't seen.
+fn issue_as_shown(db: State, id: Str, shown: Seen<Makeup>) -> Issue {
+  saved = saved_issue(db, id)
+  message = "This issue or the house rules have changed. Look at it again, and then try again."
+  shown.check_unchanged(saved.makeup(db.house_rules), message: message)
+  saved
 }
 
 fn saved_issue(db: State, id: Str) -> Issue {

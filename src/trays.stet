@@ -62,11 +62,7 @@ export query list(editor: Staff, db: State, tray: Tray, query: Query) -> ServerP
 
 // The stuck ones come last.
 fn easiest_first(db: State, puzzles: [Found]) -> List<Found> {
-  scores = puzzles.map(found => match found.puzzle.grade(db.house_rules) {
-    :solved(score, _) => score
-    :stuck(_) => Int.max_value()
-  })
-
+  scores = puzzles.map(found => found.puzzle.grade(db.house_rules).difficulty())
   List.filled_by(puzzles.size, at => at).sorted_by(at => scores[at]).map(at => puzzles[at])
 }
 

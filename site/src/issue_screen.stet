@@ -7,7 +7,7 @@ import widgets/dialog
 import ../../src/issue { IssueNumber, Makeup }
 import ../../src/issues
 import ./layout { Field, Shell }
-import ./running_order { RunningOrder, StarCounts }
+import ./running_order { EasiestFirstButton, RunningOrder, StarCounts }
 
 view IssueScreen(id: Text) at "/issues/{id}" in Shell {
   live contents = await Server.issues.one(id)
@@ -23,6 +23,7 @@ view IssueScreen(id: Text) at "/issues/{id}" in Shell {
   </header>
   <div class="workbench">
     <div class="stack">
+      <div class="row"><EasiestFirstButton id={id} makeup={@contents.makeup}/></div>
       if @contents.items.is_empty() {
         <p class="empty">"This issue has no puzzles yet."</p>
       } else {

@@ -1,17 +1,52 @@
 // An issue's puzzles in their order, and how hard they are.
+import calls { Seen }
 import icons { Icon }
+import extra/sortable { Sortable }
 import ../../share/house_rules { max_stars }
+import ../../src/issue { Makeup }
 import ../../src/issues { Contents, Item }
 import ./badges { GradeLine, Rating, Thumbnail }
 
 pub view RunningOrder(id: Text, contents: Contents) {
-  <ul class="running-order" aria-label="Puzzles">
-    for at, item in contents.items {
-      <li>
-        <ItemRow item={item} number={at + 1}><TakeOutButton id={id} item={item}/></ItemRow>
-      </li>
+  // A move shows at once, so the next one goes on from it.
+  live items = match Server.issues.move.pending_for(id) {
+    some(call) => after_move(contents.items, call.shown.value.puzzle_ids, call.puzzle_id, call.place)
+    none => contents.items
+  }
+
+  live makeup = Makeup { ..contents.makeup, puzzle_ids: @items.map(item => item.id) }
+
+  <Sortable
+    class="running-order"
+    label="Puzzles"
+    items={@items}
+    id={item => item.id}
+    name={item => item.design.title}
+    on.move={Server.issues.move(id, Seen.of(@makeup), value.id, value.to.index + 1)}
+  >
+    view row(item) {
+      <ItemRow item={item} number={(@makeup.puzzle_ids.find(item.id) else 0) + 1}>
+        <TakeOutButton id={id} item={item}/>
+      </ItemRow>
     }
-  </ul>
+  </Sortable>
+}
+
+fn after_move(items: [Item], order_before: [Text], moved_id: Text, place: Int) -> List<Item> {
+  var order = order_before.filter(puzzle_id => puzzle_id != moved_id)
+  order.insert(place - 1, moved_id)
+  items.sorted_by(item => order.find(item.id) else order.size)
+}
+
+pub view EasiestFirstButton(id: Text, makeup: Makeup) {
+  live decision = calls.deciding_on(makeup)
+
+  <button
+    disabled={makeup.puzzle_ids.size < 2}
+    on.click={await Server.issues.put_easiest_first(id, @decision.seen)}
+  >
+    <Icon name={icons.arrow_down_narrow_wide}/>"Easiest first"
+  </button>
 }
 
 view ItemRow(item: Item, number: Int, children: view()) {
