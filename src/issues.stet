@@ -18,7 +18,11 @@ pub Listing is fields.Fields
 // The highest number comes first.
 export query list(_: Staff, db: State) -> List<Listing> {
   db.issues.all_by(it => it.number).reversed().map(row => {
-    row.read(saved => Listing { id: row.key(), number: saved.number, puzzle_count: saved.features.size })
+    row.read(saved => Listing {
+      id: row.key(),
+      number: saved.number,
+      puzzle_count: saved.features.size,
+    })
   })
 }
 
@@ -32,7 +36,12 @@ export query one(_: Staff, db: State, id: Text) -> Contents {
   grades = saved.grades(db.house_rules)
   items = List.filled_by(saved.features.size, at => {
     feature = saved.features[at]
-    Item { id: feature.puzzle_id, design: feature.design, author: feature.author, grade: grades[at] }
+    Item {
+      id: feature.puzzle_id,
+      design: feature.design,
+      author: feature.author,
+      grade: grades[at],
+    }
   })
 
   Contents { makeup: saved.makeup(db.house_rules), items }

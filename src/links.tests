@@ -25,7 +25,9 @@ test "every link on every screen leads to a screen" with test_tabs {
     var screens: List<Text> = ["/", "/new", "/rules", "/account"]
     screens += [puzzle, "{puzzle}/edit", "{puzzle}/proof"]
     if is_editor {
-      screens += ["/desk", "/people", "/issues", "/issues/{started(user, 12)}"]
+      id = started(user, 12)
+      screens += ["/desk", "/people", "/issues", "/issues/{id}"]
+      screens += ["/desk?tray=accepted&unused=true&issue={id}"]
     }
 
     tab = user.open_tab("/")

@@ -8,7 +8,11 @@ pub data Place { issue: Int, number: Int }
 // The puzzle that has a picture in the issues, which may be turned, and may be anyone's.
 pub data Placing { place: Place, puzzle_id: Text }
 
-// Only an editor may be told this.
+// Only an editor may be told what these two return.
+pub fn is_unused(db: State, picture: Picture) -> Bool {
+  db.issues.count_by(it => it.shape, shape_of(picture)) == 0
+}
+
 pub fn of_picture(db: State, picture: Picture) -> Placing? {
   shape = shape_of(picture)
   (_, holder) = try db.issues.find(it => it.shape, shape)

@@ -8,6 +8,7 @@ import ../share/grading { Grade }
 import ../share/picture { Picture }
 import ./access { Found }
 import ./account { name_of }
+import ./placings { Placing }
 import ./puzzle { Status }
 import ./state { State }
 
@@ -25,6 +26,7 @@ pub data Entry {
   author_id: Text,
   grade: Grade,
   sent_at: Moment?,
+  placing: Placing?,  // Only an accepted puzzle is given this.
 }
 
 pub Entry is fields.Fields
@@ -33,7 +35,8 @@ export query count(_: Staff, db: State, tray: Tray) -> Int {
   db.puzzles.count_by(it => it.status, tray.status.name)
 }
 
-// Only the page's puzzles are solved, unless the order is by grade.
+// Only the page's puzzles are solved, unless the order is by grade. The filter "unused" leaves out
+// those whose picture is in an issue.
 export query list(editor: Staff, db: State, tray: Tray, query: Query) -> ServerPage<Entry> {
   var puzzles = access.with_status(db, User.of_staff(editor), tray.status)
   words = query.search_words()
@@ -41,6 +44,10 @@ export query list(editor: Staff, db: State, tray: Tray, query: Query) -> ServerP
     searched = "{found.puzzle.design.title} {name_of(db, found.author_id)}"
     words.all(word => text_search.contains(searched, word))
   })
+
+  if query.filter_value("unused") != "" {
+    puzzles.retain(found => placings.is_unused(db, found.puzzle.design.picture))
+  }
 
   order = query.order("sent_at")
   puzzles.sort_by(found => found.puzzle.sent_at else found.puzzle.edited_at)
@@ -77,5 +84,10 @@ fn entry(db: State, found: Found) -> Entry {
     author_id: found.author_id,
     grade: found.puzzle.grade(db.house_rules),
     sent_at: found.puzzle.sent_at,
+    placing: if found.puzzle.status is :accepted {
+      placings.of_picture(db, found.puzzle.design.picture)
+    } else {
+      none
+    },
   }
 }

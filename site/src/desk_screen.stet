@@ -4,9 +4,11 @@ import extra/data_table { Query }
 import widgets/relative_time { RelativeTime }
 import widgets/tabs
 import ../../src/desk
+import ../../src/issues
 import ../../src/trays { Entry, Tray }
 import ./authors { Author }
 import ./badges { GradeLine, Thumbnail }
+import ./choosing { IssueChoice, PlacingCell }
 import ./layout { Shell }
 
 table tray_words(tray: Tray) -> (Str, Str) {
@@ -15,20 +17,38 @@ table tray_words(tray: Tray) -> (Str, Str) {
   :accepted => ("Accepted", "No puzzle has been accepted yet.")
 }
 
+fn filter_for(tray: Tray, unused: Bool) -> Text {
+  if tray is :accepted and unused { "unused:yes" } else { "" }
+}
+
 view DeskScreen(
   edit tray: Tray = :waiting,
   edit search: Text = "",
   edit sort: Text = "",
   edit page: Int = 1,
   edit page_size: Int = 25,
+  edit unused: Bool = false,
+  edit issue: Text = "",  // The id of the one that puzzles are added to.
 ) at "/desk" in Shell {
-  live query = Query { search: @search, sort: @sort, page: @page, page_size: @page_size }
+  live query = Query {
+    search: @search,
+    filter: filter_for(@tray, @unused),
+    sort: @sort,
+    page: @page,
+    page_size: @page_size,
+  }
+
   live found = await Server.trays.list(@tray, Query {
     search: @search,
+    filter: filter_for(@tray, @unused),
     sort: @sort,
     page: @page,
     page_size: @page_size,
   })
+
+  live listings = Server.issues.list()
+  live open_issues = @listings else []
+  live chosen_issue = @open_issues.first_where(listing => listing.id == @issue)
 
   live latest_addresses = Server.desk.addresses(@found.rows.map(entry => entry.author_id))
   live addresses = calls.keep_previous(@latest_addresses)
@@ -39,6 +59,7 @@ view DeskScreen(
     data_table.column("size", "Size", has_data: false),
     data_table.column("grade", "Grade"),
     data_table.column("sent_at", "Sent"),
+    data_table.column("issue", "Issue", hidden: @tray is not :accepted, has_data: false),
   ]
   live table = data_table.table(
     @found.rows,
@@ -48,8 +69,9 @@ view DeskScreen(
     default_sort: "sent_at",
     server_total: @found.total,
     is_loading: @found.query != @query,
-    on.query: (@search, @sort, @page, @page_size) =
-      (value.search, value.sort, value.page, value.page_size),
+    own_filters: ["unused"],
+    on.query: (@search, @sort, @page, @page_size, @unused) =
+      (value.search, value.sort, value.page, value.page_size, value.filter != ""),
   )
 
   <title>"Desk"</title>
@@ -70,9 +92,22 @@ view DeskScreen(
     view label(shown) { <TrayLabel tray={shown}/> }
   </tabs.Tabs>
   <tabs.Panel id="trays" class="stack">
+    if @tray is :accepted {
+      <div class="row">
+        <label>
+          <input type="checkbox" checked={@unused} on.change={(@unused, @page) = (checked, 1)}/>
+          "Unused only"
+        </label>
+        <IssueChoice listings={@open_issues} id={edit @issue}/>
+      </div>
+    }
     <data_table.Table table={@table} label="Puzzles" empty={tray_words(@tray).1}>
       view cell(entry, field) {
-        <EntryCell entry={entry} field={field} address={@addresses.value?.get(entry.author_id)}/>
+        if field == "issue" {
+          <PlacingCell entry={entry} chosen={@chosen_issue}/>
+        } else {
+          <EntryCell entry={entry} field={field} address={@addresses.value?.get(entry.author_id)}/>
+        }
       }
     </data_table.Table>
     if @found.total > 0 { <data_table.Footer table={@table}/> }

@@ -23,7 +23,12 @@ view IssueScreen(id: Text) at "/issues/{id}" in Shell {
   </header>
   <div class="workbench">
     <div class="stack">
-      <div class="row"><EasiestFirstButton id={id} makeup={@contents.makeup}/></div>
+      <div class="row">
+        <a class="button" href="/desk?tray=accepted&unused=true&issue={id}">
+          <Icon name={icons.plus}/>"Add puzzles"
+        </a>
+        <EasiestFirstButton id={id} makeup={@contents.makeup}/>
+      </div>
       if @contents.items.is_empty() {
         <p class="empty">"This issue has no puzzles yet."</p>
       } else {

@@ -7,7 +7,10 @@ import ./layout { Field, Shell }
 
 view IssuesScreen() at "/issues" in Shell {
   live listings = await Server.issues.list()
-  live columns = [data_table.column("number", "Issue"), data_table.column("puzzle_count", "Puzzles")]
+  live columns = [
+    data_table.column("number", "Issue"),
+    data_table.column("puzzle_count", "Puzzles"),
+  ]
   live table = data_table.table(@listings, listing => listing.id, @columns, default_sort: "-number")
 
   <title>"Issues"</title>

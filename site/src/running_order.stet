@@ -10,11 +10,15 @@ import ./badges { GradeLine, Rating, Thumbnail }
 pub view RunningOrder(id: Text, contents: Contents) {
   // A move shows at once, so the next one goes on from it.
   live items = match Server.issues.move.pending_for(id) {
-    some(call) => after_move(contents.items, call.shown.value.puzzle_ids, call.puzzle_id, call.place)
+    some(call) =>
+      after_move(contents.items, call.shown.value.puzzle_ids, call.puzzle_id, call.place)
     none => contents.items
   }
 
-  live makeup = Makeup { ..contents.makeup, puzzle_ids: @items.map(item => item.id) }
+  live order = @items.map(item => item.id)
+
+  // allow(unchecked-edit): A puzzle is dragged through the list as it's drawn at that moment.
+  live shown = Seen.of(Makeup { ..contents.makeup, puzzle_ids: @order })
 
   <Sortable
     class="running-order"
@@ -22,10 +26,10 @@ pub view RunningOrder(id: Text, contents: Contents) {
     items={@items}
     id={item => item.id}
     name={item => item.design.title}
-    on.move={Server.issues.move(id, Seen.of(@makeup), value.id, value.to.index + 1)}
+    on.move={Server.issues.move(id, @shown, value.id, value.to.index + 1)}
   >
     view row(item) {
-      <ItemRow item={item} number={(@makeup.puzzle_ids.find(item.id) else 0) + 1}>
+      <ItemRow item={item} number={(@order.find(item.id) else 0) + 1}>
         <TakeOutButton id={id} item={item}/>
       </ItemRow>
     }
