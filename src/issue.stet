@@ -17,9 +17,18 @@ pub fn Feature.new(puzzle_id: Text, design: Design, author: Text) -> Feature {
   Feature { puzzle_id, design, author, shape: shape_of(design.picture) }
 }
 
-// A puzzle's number is its position in `features`, counting from 1.
-pub data Issue { number: IssueNumber, features: List<Feature> = [] }
+pub data Issue {
+  number: IssueNumber,
+  features: List<Feature> = [],  // A puzzle's number is its position here, counting from 1.
+
+  // These are set as it goes to press. Saving the house rules instead wouldn't keep its pages the
+  // same, since a later release may score differently by them.
+  printed_grades: List<Grade>? = none,
+}
   where features.size <= max_features
+    and (printed_grades is none or printed_grades?.size == features.size)
+
+pub fn Issue.is_printed(self) -> Bool { @printed_grades is not none }
 
 // All that an editor's decision about an issue depends on.
 pub data Makeup { number: IssueNumber, puzzle_ids: List<Text>, rules: HouseRules }
@@ -30,7 +39,7 @@ pub fn Issue.makeup(self, rules: HouseRules) -> Makeup {
 
 // Readers compare an issue's stars, so it grades all of its puzzles by the same rules.
 pub fn Issue.grades(self, current: HouseRules) -> List<Grade> {
-  @features.map(feature => grading.grade(feature.design.picture, current))
+  @printed_grades else @features.map(feature => grading.grade(feature.design.picture, current))
 }
 
 pub fn Issue.add(edit self, feature: Feature) {
@@ -55,6 +64,16 @@ pub fn Issue.put_easiest_first(edit self, rules: HouseRules) {
   grades = @grades(rules)
   positions = List.filled_by(grades.size, at => at).sorted_by(at => grades[at].difficulty())
   @features = positions.map(at => @features[at])
+}
+
+pub fn Issue.go_to_press(edit self, rules: HouseRules) {
+  if @features.is_empty() { fail calls.invalid("An empty issue can't go to press.") }
+  grades = @grades(rules)
+  if grades.find_where(grade => grade is :stuck(_)) is some(at) {
+    fail calls.invalid("No. {at + 1} gets stuck under the house rules, so this can't go to press.")
+  }
+
+  @printed_grades = grades
 }
 
 fn Issue.position_of(self, puzzle_id: Str) -> Size {

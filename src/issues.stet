@@ -12,7 +12,7 @@ import ./placings
 import ./puzzle { Design }
 import ./state { State }
 
-pub data Listing { key id: Text, number: Int, puzzle_count: Int }
+pub data Listing { key id: Text, number: Int, puzzle_count: Int, is_printed: Bool }
 pub Listing is fields.Fields
 
 // The highest number comes first.
@@ -22,6 +22,7 @@ export query list(_: Staff, db: State) -> List<Listing> {
       id: row.key(),
       number: saved.number,
       puzzle_count: saved.features.size,
+      is_printed: saved.is_printed(),
     })
   })
 }
@@ -29,7 +30,7 @@ export query list(_: Staff, db: State) -> List<Listing> {
 // One of an issue's puzzles, with its grade there.
 pub data Item { key id: Text, design: Design, author: Text, grade: Grade }
 
-pub data Contents { makeup: Makeup, items: List<Item> }
+pub data Contents { makeup: Makeup, items: List<Item>, is_printed: Bool }
 
 export query one(_: Staff, db: State, id: Text) -> Contents {
   saved = saved_issue(db, id)
@@ -44,7 +45,7 @@ export query one(_: Staff, db: State, id: Text) -> Contents {
     }
   })
 
-  Contents { makeup: saved.makeup(db.house_rules), items }
+  Contents { makeup: saved.makeup(db.house_rules), items, is_printed: saved.is_printed() }
 }
 
 // The id is random, since one from the store's counter would tell how much others have saved.
@@ -68,7 +69,7 @@ export mutation renumber(
   id: Text,
   change: Edit<IssueNumber>,
 ) -> IssueNumber {
-  saved = saved_issue(db, id)
+  saved = open_issue(db, id)
   number = change.over(saved.number)
   if number != saved.number { check_is_free(db, number) }
   db.issues.put(id, Issue { ..saved, number })
@@ -88,7 +89,7 @@ export mutation delete(_: Staff, edit db: State, id: Text, shown: Seen<Makeup>) 
 }
 
 export mutation add(editor: Staff, edit db: State, id: Text, puzzle_id: Text) {
-  var saved = saved_issue(db, id)
+  var saved = open_issue(db, id)
   found = access.to_read(db, User.of_staff(editor), puzzle_id)
   if found.puzzle.status is not :accepted {
     fail calls.invalid("Only an accepted puzzle can go in an issue.")
@@ -103,7 +104,7 @@ export mutation add(editor: Staff, edit db: State, id: Text, puzzle_id: Text) {
 }
 
 export mutation take_out(_: Staff, edit db: State, id: Text, puzzle_id: Text) {
-  var saved = saved_issue(db, id)
+  var saved = open_issue(db, id)
   saved.take_out(puzzle_id)
   db.issues.put(id, saved)
 }
@@ -129,11 +130,27 @@ export mutation put_easiest_first(_: Staff, edit db: State, id: Text, shown: See
   db.issues.put(id, saved)
 }
 
+// allow(mass-assignment): The rules in `shown` are only compared.
+export mutation go_to_press(_: Staff, edit db: State, id: Text, shown: Seen<Makeup>) {
+  var saved = issue_as_shown(db, id, shown)
+  saved.go_to_press(db.house_rules)
+  db.issues.put(id, saved)
+}
+
 // A change to the whole issue could otherwise undo another editor's, which this one hadn't seen.
 fn issue_as_shown(db: State, id: Str, shown: Seen<Makeup>) -> Issue {
-  saved = saved_issue(db, id)
+  saved = open_issue(db, id)
   message = "This issue or the house rules have changed. Look at it again, and then try again."
   shown.check_unchanged(saved.makeup(db.house_rules), message: message)
+  saved
+}
+
+fn open_issue(db: State, id: Str) -> Issue {
+  saved = saved_issue(db, id)
+  if saved.is_printed() {
+    fail calls.invalid("Issue {saved.number} has gone to press, so it can't be changed.")
+  }
+
   saved
 }
 

@@ -1,12 +1,13 @@
 // Where a picture is in the issues.
 import ../share/picture { Picture }
 import ../share/shape { shape_of }
+import ./access { Found }
 import ./state { State }
 
 pub data Place { issue: Int, number: Int }
 
 // The puzzle that has a picture in the issues, which may be turned, and may be anyone's.
-pub data Placing { place: Place, puzzle_id: Text }
+pub data Placing { place: Place, puzzle_id: Text, is_printed: Bool }
 
 // Only an editor may be told what these two return.
 pub fn is_unused(db: State, picture: Picture) -> Bool {
@@ -21,5 +22,13 @@ pub fn of_picture(db: State, picture: Picture) -> Placing? {
   Placing {
     place: Place { issue: holder.number, number: at + 1 },
     puzzle_id: holder.features[at].puzzle_id,
+    is_printed: holder.is_printed(),
   }
+}
+
+// This is all that an author may learn about the issues.
+pub fn where_printed(db: State, found: Found) -> Place? {
+  if found.puzzle.status is not :accepted { return none }
+  placing = try of_picture(db, found.puzzle.design.picture)
+  if placing.is_printed and placing.puzzle_id == found.id { placing.place } else { none }
 }

@@ -3,12 +3,20 @@ import server/backend { User }
 import ../share/grading { Grade }
 import ./access { Found, may_see, saved_puzzle }
 import ./account
+import ./placings { Place }
 import ./puzzle { Design, Status, Version }
 import ./roles { Role }
 import ./state { State }
 
 // A puzzle in a list.
-pub data Summary { key id: Text, design: Design, status: Status, grade: Grade, edited_at: Moment }
+pub data Summary {
+  key id: Text,
+  design: Design,
+  status: Status,
+  grade: Grade,
+  edited_at: Moment,
+  printed_in: Place?,
+}
 
 fn Summary.of(db: State, found: Found) -> Summary {
   saved = found.puzzle
@@ -18,6 +26,7 @@ fn Summary.of(db: State, found: Found) -> Summary {
     status: saved.status,
     grade: saved.grade(db.house_rules),
     edited_at: saved.edited_at,
+    printed_in: placings.where_printed(db, found),
   }
 }
 
@@ -53,6 +62,7 @@ pub data Details {
   author_id: Text,
   edited_at: Moment,
   reply: Reply?,
+  printed_in: Place?,
   may_change: Bool,
   may_decide: Bool,
   needs_opening: Bool,  // The page calls `desk.open` before it shows the puzzle.
@@ -95,6 +105,7 @@ export query one(user: User, db: State, id: Text) -> Details {
       at: decision.at,
       note: decision.note,
     }),
+    printed_in: placings.where_printed(db, found),
     may_change: access.change_refusal(user, found) is none,
     may_decide: access.is_editor(user) and saved.status is :waiting,
     needs_opening: access.is_editor(user) and saved.status is not :accepted and opened is none,

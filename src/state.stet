@@ -163,6 +163,10 @@ pub State is saved_state.Stored {
 
     kept_copies = tx.keeps_rule("only an accepted puzzle goes in an issue", are_accepted)
     proved require kept_copies
+
+    were_unprinted = issues.all_old_rows(before.issues, saved => not saved.is_printed())
+    kept_printed = tx.keeps_rule("an issue that has gone to press never changes", were_unprinted)
+    proved require kept_printed
   }
 }
 

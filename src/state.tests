@@ -161,3 +161,17 @@ test "only an accepted puzzle goes in an issue, and just as it was accepted" {
   expect is_allowed("eri", before, it => it.issues.put("a", added))
     == (status is :accepted and id == "1" and picture == step)
 }
+
+test "an issue that has gone to press never changes" {
+  feature = Feature("1", design("Step", step), "Ann")
+  printed = Issue { number: 12, features: [feature], printed_grades: [:solved(7, 1)] }
+  var before = State {}
+  before.issues.put("a", printed)
+  changed = each(
+    Issue { ..printed, number: 13 },
+    Issue { ..printed, printed_grades: none },
+    Issue { ..printed, printed_grades: [:solved(7, 2)] },
+  )
+  expect not is_allowed("eri", before, it => it.issues.put("a", changed))
+  expect not is_allowed("eri", before, it => { it.issues.remove("a") })
+}

@@ -2,3 +2,4 @@
 .rating { white-space: nowrap }
 .stars { color: var(--gold) }
 .unearned { color: var(--muted-foreground); opacity: 0.6 }
+.printed { color: var(--vermilion); font-weight: 600 }

@@ -2,6 +2,7 @@
 import ../../share/grading { Grade }
 import ../../share/house_rules { Stars, max_stars }
 import ../../share/picture { Picture }
+import ../../src/placings { Place }
 import ../../src/puzzle { Status }
 
 pub view Thumbnail(picture: Picture) {
@@ -29,6 +30,16 @@ pub view StatusBadge(status: Status) {
     class.success={status is :accepted}
   >
     {status_label(status)}
+  </span>
+}
+
+pub view PrintedLine(place: Place) {
+  <p class="printed">"Printed in issue {place.issue}, no. {place.number}"</p>
+}
+
+pub view PressBadge(is_printed: Bool) {
+  <span class="badge" class.success={is_printed}>
+    if is_printed { "Gone to press" } else { "Being made up" }
   </span>
 }
 

@@ -47,7 +47,7 @@ view DeskScreen(
   })
 
   live listings = Server.issues.list()
-  live open_issues = @listings else []
+  live open_issues = @listings?.filter(listing => not listing.is_printed) else []
   live chosen_issue = @open_issues.first_where(listing => listing.id == @issue)
 
   live latest_addresses = Server.desk.addresses(@found.rows.map(entry => entry.author_id))

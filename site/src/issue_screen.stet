@@ -5,44 +5,71 @@ import icons { Icon }
 import router
 import widgets/dialog
 import ../../src/issue { IssueNumber, Makeup }
-import ../../src/issues
+import ../../src/issues { Contents }
+import ./badges { PressBadge }
 import ./layout { Field, Shell }
-import ./running_order { EasiestFirstButton, RunningOrder, StarCounts }
+import ./press_button { PressButton }
+import ./running_order { EasiestFirstButton, FinalOrder, RunningOrder, StarCounts }
 
 view IssueScreen(id: Text) at "/issues/{id}" in Shell {
   live contents = await Server.issues.one(id)
   live number = @contents.makeup.number
+  live is_printed = @contents.is_printed
 
   <title>"Issue {@number}"</title>
   <header>
     <hgroup>
       <h1>"Issue {@number}"</h1>
-      <p>{@contents.items.size.with_noun("puzzle", "puzzles")}</p>
+      <p>
+        <PressBadge is_printed={@is_printed}/>
+        " {@contents.items.size.with_noun("puzzle", "puzzles")}"
+      </p>
     </hgroup>
-    <div class="row"><DeleteButton id={id} makeup={@contents.makeup}/></div>
+    if not @is_printed {
+      <div class="row">
+        <DeleteButton id={id} makeup={@contents.makeup}/>
+        <PressButton id={id} contents={@contents}/>
+      </div>
+    }
   </header>
   <div class="workbench">
-    <div class="stack">
-      <div class="row">
-        <a class="button" href="/desk?tray=accepted&unused=true&issue={id}">
-          <Icon name={icons.plus}/>"Add puzzles"
-        </a>
-        <EasiestFirstButton id={id} makeup={@contents.makeup}/>
-      </div>
-      if @contents.items.is_empty() {
-        <p class="empty">"This issue has no puzzles yet."</p>
-      } else {
-        <RunningOrder id={id} contents={@contents}/>
-      }
-    </div>
+    if @is_printed {
+      <FinalOrder items={@contents.items}/>
+    } else {
+      <MakingUp id={id} contents={@contents}/>
+    }
     <div class="stack">
       <div class="card stack">
         <h2>"Stars"</h2>
         <StarCounts items={@contents.items}/>
-        <small class="muted">"Graded by the current house rules."</small>
+        <small class="muted">
+          if @is_printed {
+            "Graded by the house rules that were in force when it went to press."
+          } else {
+            "Graded by the current house rules."
+          }
+        </small>
       </div>
-      <div class="card"><NumberForm id={id} number={@number}/></div>
+      if not @is_printed {
+        <div class="card"><NumberForm id={id} number={@number}/></div>
+      }
     </div>
+  </div>
+}
+
+view MakingUp(id: Text, contents: Contents) {
+  <div class="stack">
+    <div class="row">
+      <a class="button" href="/desk?tray=accepted&unused=true&issue={id}">
+        <Icon name={icons.plus}/>"Add puzzles"
+      </a>
+      <EasiestFirstButton id={id} makeup={contents.makeup}/>
+    </div>
+    if contents.items.is_empty() {
+      <p class="empty">"This issue has no puzzles yet."</p>
+    } else {
+      <RunningOrder id={id} contents={contents}/>
+    }
   </div>
 }
 

@@ -3,6 +3,7 @@ import icons { Icon }
 import router
 import extra/data_table
 import ../../src/issues { Listing }
+import ./badges { PressBadge }
 import ./layout { Field, Shell }
 
 view IssuesScreen() at "/issues" in Shell {
@@ -10,6 +11,7 @@ view IssuesScreen() at "/issues" in Shell {
   live columns = [
     data_table.column("number", "Issue"),
     data_table.column("puzzle_count", "Puzzles"),
+    data_table.column("is_printed", "Status"),
   ]
   live table = data_table.table(@listings, listing => listing.id, @columns, default_sort: "-number")
 
@@ -39,6 +41,7 @@ view IssuesScreen() at "/issues" in Shell {
 view ListingCell(listing: Listing, field: Text) {
   match field {
     "number" => <a class="row-link" href="/issues/{listing.id}">"Issue {listing.number}"</a>
-    else => "{listing.puzzle_count}"
+    "puzzle_count" => "{listing.puzzle_count}"
+    else => <PressBadge is_printed={listing.is_printed}/>
   }
 }

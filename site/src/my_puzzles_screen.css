@@ -12,4 +12,4 @@
 
 .caption { display: grid; grid-template-columns: 1fr auto; align-items: start; gap: 0.25rem 0.5rem; padding: 1rem }
 .caption h2 { font-size: 1.1rem; overflow-wrap: anywhere }
-.caption p, .caption small { grid-column: 1 / -1 }
+.caption :global(p), .caption small { grid-column: 1 / -1 }

@@ -3,7 +3,7 @@ import icons { Icon }
 import extra/data_table/pagination { Pagination }
 import widgets/relative_time { RelativeTime }
 import ../../src/puzzles { Summary }
-import ./badges { GradeLine, StatusBadge, Thumbnail }
+import ./badges { GradeLine, PrintedLine, StatusBadge, Thumbnail }
 import ./layout { Shell }
 import ./unsaved_drawings { UnsavedDrawingLinks }
 
@@ -41,6 +41,7 @@ view PuzzleCard(summary: Summary) {
         <h2>{summary.design.title}</h2>
         <StatusBadge status={summary.status}/>
         <p><GradeLine grade={summary.grade}/></p>
+        if summary.printed_in is some(place) { <PrintedLine place={place}/> }
         <small class="muted">"Edited " <RelativeTime at={summary.edited_at} is_past={true}/></small>
       </div>
     </a>

@@ -12,7 +12,7 @@ import ../../src/authoring
 import ../../src/puzzle { Status }
 import ../../src/puzzles { Details, Reply }
 import ./authors { AuthorWithAddress }
-import ./badges { StatusBadge }
+import ./badges { PrintedLine, StatusBadge }
 import ./decision_form { DecisionForm }
 import ./grade_card { GradeCard }
 import ./layout { Shell }
@@ -46,6 +46,7 @@ view PuzzleScreen(id: Text) at "/puzzles/{id}" in Shell {
         ", edited "
         <RelativeTime at={@details.edited_at} is_past={true}/>
       </p>
+      if @details.printed_in is some(place) { <PrintedLine place={place}/> }
     </hgroup>
     if @details.may_change {
       <AuthorButtons details={@details} is_solved={@attempt.board.is_settled()}/>

@@ -72,7 +72,9 @@ view RulesForm(rules: HouseRules) {
     </div>
     <div class="row">
       <button class="primary">"Save the rules"</button>
-      <span class="muted">"This regrades every puzzle that hasn't been accepted."</span>
+      <span class="muted">
+        "This regrades every puzzle that hasn't been accepted, and every issue that hasn't gone to press."
+      </span>
     </div>
   </form>
 }

@@ -36,6 +36,13 @@ pub view RunningOrder(id: Text, contents: Contents) {
   </Sortable>
 }
 
+// The same, for an issue that has gone to press.
+pub view FinalOrder(items: [Item]) {
+  <ul class="list" aria-label="Puzzles">
+    for at, item in items { <li><ItemRow item={item} number={at + 1}/></li> }
+  </ul>
+}
+
 fn after_move(items: [Item], order_before: [Text], moved_id: Text, place: Int) -> List<Item> {
   var order = order_before.filter(puzzle_id => puzzle_id != moved_id)
   order.insert(place - 1, moved_id)
@@ -53,7 +60,7 @@ pub view EasiestFirstButton(id: Text, makeup: Makeup) {
   </button>
 }
 
-view ItemRow(item: Item, number: Int, children: view()) {
+view ItemRow(item: Item, number: Int, children: view() = view() {}) {
   live picture = item.design.picture
 
   <div class="item">
