@@ -72,3 +72,8 @@ fieldset[name=code] { display: contents }
 .square.fresh { color: var(--vermilion); font-weight: 700 }
 .square.is-filled.fresh { background: var(--vermilion) }
 .square:is(.intended, .is-filled.unsettled)::after { content: ""; width: 36%; height: 36%; border-radius: 50%; background: var(--vermilion) }
+
+/* The magazine's pages set their own margins. */
+@media print {
+  :is(body, .shell, .shell > main):has(.printout) { display: block; max-width: none; min-height: 0; margin: 0; padding: 0 }
+}

@@ -139,7 +139,7 @@ fn set_up_users(name: Str) -> Customer {
     staff: [copy admin, copy clerk],  // They may see every user's data.
     staff_only: [
       "/_calls/people/*", "/_calls/desk/*", "/_calls/trays/*", "/_calls/issues/*",
-      "/_calls/house/set_rules",
+      "/_calls/pages/*", "/_calls/house/set_rules",
     ],
     refused: [(signed_out, "/_calls/account/my_name"), (clerk, only_for_admins)],
     leavers: [(leaver, admin.new_call(Server.people.set_disabled(leaver_id, true)))],

@@ -154,6 +154,6 @@ fn open_issue(db: State, id: Str) -> Issue {
   saved
 }
 
-fn saved_issue(db: State, id: Str) -> Issue {
+pub fn saved_issue(db: State, id: Str) -> Issue {
   db.issues.get(id) else fail calls.not_found("That issue isn't here. It may have been deleted.")
 }

@@ -27,6 +27,7 @@ test "every link on every screen leads to a screen" with test_tabs {
     if is_editor {
       id = started(user, 12)
       screens += ["/desk", "/people", "/issues", "/issues/{id}"]
+      screens += ["/issues/{id}/puzzles", "/issues/{id}/answers"]
       screens += ["/desk?tray=accepted&unused=true&issue={id}"]
     }
 

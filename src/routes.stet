@@ -7,6 +7,7 @@ import ./authoring
 import ./desk
 import ./house
 import ./issues
+import ./pages
 import ./people
 import ./puzzles
 import ./reset
@@ -26,6 +27,7 @@ pub fn add(edit router: backend.Router) {
   desk.add_routes(edit router)
   house.add_routes(edit router)
   issues.add_routes(edit router)
+  pages.add_routes(edit router)
   people.add_routes(edit router)
   puzzles.add_routes(edit router)
   reset.add_routes(edit router)

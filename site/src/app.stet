@@ -9,6 +9,7 @@ import ./drawing_screens
 import ./issue_screen
 import ./issues_screen
 import ./my_puzzles_screen
+import ./pages_screens
 import ./people_screen
 import ./proof_screen
 import ./puzzle_screen

@@ -50,6 +50,8 @@ view IssueScreen(id: Text) at "/issues/{id}" in Shell {
           }
         </small>
       </div>
+      <a class="button" href="/issues/{id}/puzzles"><Icon name={icons.printer}/>"Puzzle pages"</a>
+      <a class="button" href="/issues/{id}/answers"><Icon name={icons.printer}/>"Answer pages"</a>
       if not @is_printed {
         <div class="card"><NumberForm id={id} number={@number}/></div>
       }

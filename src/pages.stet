@@ -1,0 +1,46 @@
+// The two parts in which an issue is printed. Each has only what's on its pages.
+import server/backend { Staff }
+import ../share/clues { Clues }
+import ../share/house_rules { Stars }
+import ../share/picture { Picture }
+import ./issue { Issue }
+import ./issues { saved_issue }
+import ./state { State }
+
+pub data Heading { issue: Int, is_final: Bool }
+
+fn Heading.of(saved: Issue) -> Heading {
+  Heading { issue: saved.number, is_final: saved.is_printed() }
+}
+
+// A puzzle as readers get it. It has no stars if it gets stuck.
+pub data Teaser { key number: Int, author: Text, stars: Stars?, clues: Clues }
+pub data PuzzlePages { heading: Heading, teasers: List<Teaser> }
+
+export query puzzles(_: Staff, db: State, id: Text) -> PuzzlePages {
+  saved = saved_issue(db, id)
+  grades = saved.grades(db.house_rules)
+  teasers = List.filled_by(saved.features.size, at => Teaser {
+    number: at + 1,
+    author: saved.features[at].author,
+    stars: if grades[at] is :solved(_, stars) { stars } else { none },
+    clues: Clues.of(saved.features[at].design.picture),
+  })
+
+  PuzzlePages { heading: Heading.of(saved), teasers }
+}
+
+pub data Answer { key number: Int, title: Text, author: Text, picture: Picture }
+pub data AnswerPages { heading: Heading, answers: List<Answer> }
+
+export query answers(_: Staff, db: State, id: Text) -> AnswerPages {
+  saved = saved_issue(db, id)
+  in_order = List.filled_by(saved.features.size, at => Answer {
+    number: at + 1,
+    title: saved.features[at].design.title,
+    author: saved.features[at].author,
+    picture: saved.features[at].design.picture,
+  })
+
+  AnswerPages { heading: Heading.of(saved), answers: in_order }
+}
