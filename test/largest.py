@@ -13,9 +13,8 @@ import uuid
 
 URL = os.environ["URL"].rstrip("/")
 COUNT = 300
-browser = urllib.request.build_opener(
-    urllib.request.ProxyHandler({}), urllib.request.HTTPCookieProcessor(http.cookiejar.CookieJar())
-)
+cookies = http.cookiejar.CookieJar()
+browser = urllib.request.build_opener(urllib.request.ProxyHandler({}), urllib.request.HTTPCookieProcessor(cookies))
 
 
 def call(export, **arguments):
