@@ -29,7 +29,9 @@ h1 { overflow-wrap: anywhere }
 .full-width { max-width: none }
 
 /* An issue's number, with its button beside it. */
-.number-form { display: grid; grid-template-columns: 6rem max-content; align-items: end; gap: 0.5rem }
+.number-form { display: grid; grid-template-columns: 10rem max-content; gap: 0.5rem }
+.number-form label { display: flex; align-items: center; gap: 0.5rem; white-space: nowrap }
+.number-form input { min-width: 0 }
 .number-form > :not(div:has(input), button) { grid-column: 1 / -1 }
 
 .sign-in { width: 100%; max-width: 24rem; margin-inline: auto }

@@ -9,11 +9,11 @@ import ./layout { Field, Shell }
 view IssuesScreen() at "/issues" in Shell {
   live listings = await Server.issues.list()
   live columns = [
-    data_table.column("number", "Issue"),
-    data_table.column("puzzle_count", "Puzzles"),
-    data_table.column("is_printed", "Status"),
+    data_table.column("issue", "Issue", has_data: false),
+    data_table.column("puzzle_count", "Puzzles", sortable: false),
+    data_table.column("is_printed", "Status", sortable: false),
   ]
-  live table = data_table.table(@listings, listing => listing.id, @columns, default_sort: "-number")
+  live table = data_table.table(@listings, listing => listing.id, @columns)
 
   <title>"Issues"</title>
   <header>
@@ -40,7 +40,7 @@ view IssuesScreen() at "/issues" in Shell {
 
 view ListingCell(listing: Listing, field: Text) {
   match field {
-    "number" => <a class="row-link" href="/issues/{listing.id}">"Issue {listing.number}"</a>
+    "issue" => <a class="row-link" href="/issues/{listing.id}">"Issue {listing.number}"</a>
     "puzzle_count" => "{listing.puzzle_count}"
     else => <PressBadge is_printed={listing.is_printed}/>
   }
