@@ -1,0 +1,208 @@
+// Editors at work on two issues, from screens that may be out of date, compared with a plain model
+// of the ticket.
+import calls { Edit, Seen }
+import random
+import tasks
+import server/scenarios { TestClient }
+import ../share/grading { Grade, grade }
+import ../share/house_rules { HouseRules, scoring, usual_rules }
+import ../share/picture { sketch }
+import ./account { joined, signed_in }
+import ./house
+import ./issue { IssueNumber, Makeup, accepted }
+import ./issues { started }
+import ./main { play }
+import ./press { steep_rules }
+
+with scenarios
+
+// Those with the same family have the same picture.
+table Sample | picture: Str  | family: Int {
+  stair      | "#.. ##. ###" | 1
+  mirrored   | "..# .## ###" | 1
+  block      | "## ##"       | 2
+  framed     | "... .## .##" | 2
+  tee        | "### .#. .#." | 3
+  plus       | ".#. ### .#." | 4
+}
+
+const all_rules: List<HouseRules> = [usual_rules, steep_rules, scoring(none, 2, 3)]
+
+type Action =
+  | add(Sample)
+  | take_out(Sample)
+  | move(Sample, Int)
+  | sort
+  | renumber(IssueNumber)
+  | delete
+  | press
+  | change_rules(HouseRules)
+
+data Plan { number: IssueNumber, samples: List<Sample> = [], final_rules: HouseRules? = none }
+
+// A plan is none once its issue has been deleted.
+data Model { plans: List<Plan?>, rules: HouseRules = usual_rules }
+
+// `shown` and `shown_rules` are what the caller's screen has.
+data Call { at: Size, action: Action, shown: Plan, shown_rules: HouseRules }
+
+fn score(sample: Sample, rules: HouseRules) -> Int? {
+  if grade(sketch(sample.picture), rules) is :solved(points, _) { points } else { none }
+}
+
+// Returns whether the call goes through.
+fn Model.apply(edit self, call: Call) -> Bool {
+  if call.action is :change_rules(rules) {
+    if @rules != call.shown_rules { return false }
+    @rules = rules
+    return true
+  }
+
+  var plan = @plans[call.at] else return false
+  if plan.final_rules is not none { return false }
+  is_as_shown = plan == call.shown and @rules == call.shown_rules
+  used = @plans.flat_map(it => it?.samples else []).map(it => it.family)
+  match call.action {
+    :add(sample) if not used.has(sample.family) => plan.samples.push(sample)
+    :take_out(sample) if plan.samples.has(sample) => plan.samples.retain(it => it != sample)
+    :move(sample, place)
+        if is_as_shown and plan.samples.has(sample) and place <= plan.samples.size => {
+      others = plan.samples.filter(it => it != sample)
+      plan.samples = others[..place - 1] + [sample] + others[place - 1..]
+    }
+    :sort if is_as_shown => plan.samples.sort_by(it => score(it, @rules) else 1_000)
+    :renumber(number)
+      if plan.number == call.shown.number and @plans[1 - call.at]?.number != number =>
+        plan.number = number
+    :delete if is_as_shown => {
+      @plans[call.at] = none
+      return true
+    }
+    :press if is_as_shown and not plan.samples.is_empty() => {
+      if plan.samples.any(it => score(it, @rules) is none) { return false }
+      plan.final_rules = @rules
+    }
+    else => return false
+  }
+
+  @plans[call.at] = plan
+  true
+}
+
+// An issue's number, whether it's printed, and its puzzles' titles and grades.
+type Reading = (Int, Bool, List<(Text, Grade)>)
+
+fn Model.readings(self) -> List<Reading?> {
+  @plans.map(kept => kept.map(plan => {
+    rules = plan.final_rules else @rules
+    rows = plan.samples.map(it => (Text(it.name), grade(sketch(it.picture), rules)))
+    (Int(plan.number), plan.final_rules is not none, rows)
+  }))
+}
+
+data Desk { editor: TestClient, issue_ids: List<Text>, puzzle_ids: List<Text> }
+
+fn set_up() -> (Desk, Model) {
+  (ann, editor) = (joined("ann"), signed_in("admin"))
+  puzzle_ids = Sample.all.map(it => accepted(ann, editor, it.name, it.picture))
+  desk = Desk { editor, issue_ids: [started(editor, 1), started(editor, 2)], puzzle_ids }
+  (desk, Model { plans: [Plan { number: 1 }, Plan { number: 2 }] })
+}
+
+fn Desk.readings(self) -> List<Reading?> {
+  @issue_ids.map(id => {
+    contents = @editor.send(Server.issues.one(id)) catch _ { return none }
+    rows = contents.items.map(item => (Text(item.design.title), item.grade))
+    some((Int(contents.makeup.number), contents.is_printed, rows))
+  })
+}
+
+fn Desk.post(self, call: Call) -> Bool {
+  id = @issue_ids[call.at]
+  puzzle_ids = call.shown.samples.map(it => @puzzle_ids[Int(it)])
+  shown = Seen.of(Makeup { number: call.shown.number, puzzle_ids, rules: call.shown_rules })
+  reply = match call.action {
+    :add(sample) => @editor.post_call(Server.issues.add(id, @puzzle_ids[Int(sample)]))
+    :take_out(sample) => @editor.post_call(Server.issues.take_out(id, @puzzle_ids[Int(sample)]))
+    :move(sample, place) =>
+      @editor.post_call(Server.issues.move(id, shown, @puzzle_ids[Int(sample)], place))
+    :sort => @editor.post_call(Server.issues.put_easiest_first(id, shown))
+    :renumber(number) =>
+      @editor.post_call(Server.issues.renumber(id, Edit.of(call.shown.number, number)))
+    :delete => @editor.post_call(Server.issues.delete(id, shown))
+    :press => @editor.post_call(Server.issues.go_to_press(id, shown))
+    :change_rules(rules) =>
+      @editor.post_call(Server.house.set_rules(Edit.of(call.shown_rules, rules)))
+  }
+
+  expect reply.status() < 500
+  reply.status() == 200
+}
+
+// Of the 20 choices, those from 18 on end an issue's making up.
+fn any_call(edit generator: random.Rng, screen: Model, choice: Int) -> Call {
+  (at, sample) = (generator.below(2), Sample.all[generator.below(Sample.all.size)])
+  shown = screen.plans[at] else Plan { number: 1 }
+  listed = shown.samples.get(generator.below(max(1, shown.samples.size))) else sample
+  action: Action = match choice {
+    0..=6 => :add(sample)
+    7 | 8 => :take_out(listed)
+    9..=12 => :move(listed, 1 + generator.below(3))
+    13 | 14 => :sort
+    15 => :renumber(1 + generator.below(3))
+    16 | 17 => :change_rules(all_rules[generator.below(3)])
+    18 => :press
+    else => :delete
+  }
+
+  Call { at, action, shown, shown_rules: screen.rules }
+}
+
+test "calls from screens of any age do what the model does" (seed: u32) {
+  set_time_limit(5m)
+  play(() => {
+    (desk, first) = set_up()
+    var generator = random.new(seed), history: List<Model> = [first]
+    for turn in 0..30 {
+      age = if generator.below(3) == 0 { generator.below(history.size) } else { 0 }
+      choice = generator.below(if turn < 15 { 18 } else { 20 })
+      call = any_call(edit generator, history[history.size - 1 - age], choice)
+      var model = copy history[history.size - 1]
+      expect desk.post(call) == model.apply(call)
+      expect desk.readings() == model.readings()
+      history.push(model)
+    }
+  })
+}
+
+// Whether the model gives these replies, in some order, and then ends with these readings.
+fn is_explained(model: Model, replies: [(Call, Bool)], readings: [Reading?]) -> Bool {
+  if replies.is_empty() { return model.readings() == readings }
+  for at, (call, went_through) in replies {
+    var next = copy model
+    if next.apply(call) == went_through
+        and is_explained(next, replies[..at] + replies[at + 1..], readings) {
+      return true
+    }
+  }
+
+  false
+}
+
+test "calls that race end as if they had come in turn" (seed: u32) {
+  set_time_limit(5m)
+  play(() => {
+    (desk, first) = set_up()
+    var generator = random.new(seed), model = copy first
+    for _ in 0..4 {
+      adding = any_call(edit generator, model, 0)
+      expect desk.post(adding) == model.apply(adding)
+    }
+
+    racers = [0, 0, 7, 9, 13, 15, 16, 18, 19].filter(_ => generator.below(3) > 0)
+    var calls = racers.map(choice => any_call(edit generator, model, choice))
+    generator.shuffle(edit calls)
+    replies = simulate(only: [], () => tasks.map(calls, call => (call, desk.post(call))))
+    expect is_explained(model, replies, desk.readings())
+  })
+}
