@@ -5,8 +5,11 @@ import server/two_worlds
 import ./account { joined, signed_in }
 import ./authoring { design, diagonal, drafted, redraw, sent, step }
 import ./desk { acceptance, sending_back }
+import ./issue { Makeup, accepted, made_up }
+import ./issues { as_shown, started }
 import ./main { play }
 import ./people { invited }
+import ./puzzles
 
 // This fails if a user can see or change what's another's, or use what's only for staff. It finds
 // each export by itself.
@@ -105,11 +108,58 @@ test "not even an editor can tell what Ann does with a puzzle that she has withd
     })
 
     for decision in decisions { _ = editor.post_call(decision) }
+    _ = editor.post_call(Server.issues.add(started(editor, 12), id))
     for outsider in [bo, editor] {
       try_to_change(outsider, id)
       redraw(outsider, sent(outsider, "Step"), diagonal)
     }
   })
+}
+
+test "an author can't tell that their puzzle is in an issue that hasn't gone to press"
+    with scenarios {
+  set_time_limit(5m)
+  two_worlds.run(play, worlds => {
+    (ann, editor) = (joined("ann"), signed_in("admin"))
+    (id, puzzle_id) = (started(editor, 12), accepted(ann, editor, "Step", step))
+    shown = as_shown(editor, id)
+    _ = worlds.secretly(owner: editor, outsiders: [ann, anonymous()], () => {
+      editor.post_call(Server.issues.add(id, puzzle_id))
+    })
+
+    _ = ann.send(Server.puzzles.one(puzzle_id))
+    for outsider in [copy ann, anonymous()] { try_to_make_up(outsider, id, shown, puzzle_id) }
+    _ = accepted(ann, editor, "Step again", step)
+  })
+}
+
+test "an author can't tell that someone else's puzzle was printed, even with the same picture"
+    with scenarios {
+  set_time_limit(5m)
+  two_worlds.run(play, worlds => {
+    (ann, bo, editor) = (joined("ann"), joined("bo"), signed_in("admin"))
+    twin = accepted(ann, editor, "Twin", step)
+    id = made_up(editor, 12, [accepted(bo, editor, "Step", step)])
+    shown = as_shown(editor, id)
+    _ = worlds.secretly(owner: editor, outsiders: [ann, anonymous()], () => {
+      editor.post_call(Server.issues.go_to_press(id, shown))
+    })
+
+    _ = ann.send(Server.puzzles.one(twin))
+    for outsider in [copy ann, anonymous()] { try_to_make_up(outsider, id, shown, twin) }
+  })
+}
+
+fn try_to_make_up(outsider: TestClient, id: Str, shown: Seen<Makeup>, puzzle_id: Str) {
+  changes = [
+    Server.issues.add(id, puzzle_id),
+    Server.issues.move(id, shown, puzzle_id, 1),
+    Server.issues.take_out(id, puzzle_id),
+    Server.issues.put_easiest_first(id, shown),
+    Server.issues.go_to_press(id, shown),
+    Server.issues.delete(id, shown),
+  ]
+  for change in changes { _ = outsider.post_call(change) }
 }
 
 // The writes that `two_worlds` makes up wouldn't have both the right id and the right version.
