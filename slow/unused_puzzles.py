@@ -1,0 +1,52 @@
+#!/usr/bin/env python3
+"""Fails if listing the unused puzzles, or adding one, takes two seconds with 5,000 accepted.
+
+That's a promise about the optimized server, so run this by hand, after `stet build`:
+
+    PROGRAM=tmp/main PORT=8390 URL=http://127.0.0.1:8390 slow/unused_puzzles.py
+"""
+import pathlib
+import random
+import sys
+import time
+
+sys.path.append(str(pathlib.Path(__file__).resolve().parents[1] / "test"))
+from largest import call, decide, send, signed_in_as_editor
+
+
+def accept_puzzles(count):
+    generator, ids = random.Random(3), []
+    while len(ids) < count:
+        puzzle_id = send(" ".join("".join(generator.choices("###.", k=20)) for _ in range(20)))
+        if "solved" in call("trays/list", tray="waiting", query={})["rows"][0]["grade"]:
+            decide("accept", puzzle_id)
+            ids.append(puzzle_id)
+        else:
+            call("authoring/delete", id=puzzle_id, revision=1)
+    return ids
+
+
+def timed(name, export, **arguments):
+    started = time.monotonic()
+    reply = call(export, **arguments)
+    seconds = time.monotonic() - started
+    print(f"{name} took {seconds:.2f} s.")
+    assert seconds < 2
+    return reply
+
+
+with signed_in_as_editor():
+    ids = accept_puzzles(5000)
+    for number in range(1, 26):
+        issue_id = call("issues/start", number=number)
+        for _ in range(100 if number < 25 else 99):
+            call("issues/add", id=issue_id, puzzle_id=ids.pop(0))
+
+    timed("Adding a 100th puzzle", "issues/add", id=issue_id, puzzle_id=ids.pop(0))
+    for query in [{}, {"sort": "title", "search": "絵"}, {"sort": "-author", "page_size": 100}]:
+        tray = timed(f"Listing the unused with {query}", "trays/list", tray="accepted", query=query | {"filter": "unused:yes"})
+        assert tray["total"] == 2500
+    timed("Listing 100 that are used", "trays/list", tray="accepted", query={"page_size": 100})
+    for export in ["issues/put_easiest_first", "issues/go_to_press"]:
+        timed(export, export, id=issue_id, shown=timed("Reading the issue", "issues/one", id=issue_id)["makeup"])
+    timed("Its puzzle pages", "pages/puzzles", id=issue_id)
