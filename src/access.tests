@@ -120,7 +120,7 @@ test "an author can't tell that their puzzle is in an issue that hasn't gone to 
     with scenarios {
   set_time_limit(5m)
   two_worlds.run(play, worlds => {
-    (ann, editor) = (joined("ann"), signed_in("admin"))
+    (ann, (editor, _)) = (joined("ann"), invited("eri", :editor))
     (id, puzzle_id) = (started(editor, 12), accepted(ann, editor, "Step", step))
     shown = as_shown(editor, id)
     _ = worlds.secretly(owner: editor, outsiders: [ann, anonymous()], () => {
@@ -137,7 +137,7 @@ test "an author can't tell that someone else's puzzle was printed, even with the
     with scenarios {
   set_time_limit(5m)
   two_worlds.run(play, worlds => {
-    (ann, bo, editor) = (joined("ann"), joined("bo"), signed_in("admin"))
+    (ann, bo, (editor, _)) = (joined("ann"), joined("bo"), invited("eri", :editor))
     twin = accepted(ann, editor, "Twin", step)
     id = made_up(editor, 12, [accepted(bo, editor, "Step", step)])
     shown = as_shown(editor, id)
