@@ -10,8 +10,8 @@ const max_features = 100
 pub type IssueNumber = Int where 1 <= it <= 9_999, "Choose a number from 1 to 9,999."
 
 // A puzzle in an issue. An accepted puzzle never changes, so this copy of it can't go out of date.
+// Its shape is saved so that finding a picture in an issue needn't work out a hundred of them.
 pub data Feature { puzzle_id: Text, design: Design, author: Text, shape: Text }
-  where shape == shape_of(design.picture)
 
 pub fn Feature.new(puzzle_id: Text, design: Design, author: Text) -> Feature {
   Feature { puzzle_id, design, author, shape: shape_of(design.picture) }
@@ -39,10 +39,24 @@ pub fn Issue.makeup(self, rules: HouseRules) -> Makeup {
 
 // Readers compare an issue's stars, so it grades all of its puzzles by the same rules.
 pub fn Issue.grades(self, current: HouseRules) -> List<Grade> {
+  claim result.size == @features.size
+  claim if @printed_grades is some(printed) {
+    result == printed
+  } else {
+    every at, feature in @features { result[at] == grading.grade(feature.design.picture, current) }
+  }
+
   @printed_grades else @features.map(feature => grading.grade(feature.design.picture, current))
 }
 
 pub fn Issue.add(edit self, feature: Feature) {
+  require not @is_printed()
+
+  claim succeeds == (old @features.size < 100)
+  claim if succeeds {
+    @features == old @features + [feature] and @is_like(old self)
+  }
+
   if @features.size >= max_features {
     fail calls.invalid("An issue can have at most {max_features} puzzles.")
   }
@@ -50,10 +64,38 @@ pub fn Issue.add(edit self, feature: Feature) {
   @features.push(feature)
 }
 
-pub fn Issue.take_out(edit self, puzzle_id: Str) { _ = @features.remove(@position_of(puzzle_id)) }
+pub fn Issue.take_out(edit self, puzzle_id: Str) {
+  require not @is_printed()
+
+  claim succeeds == any feature in old @features { feature.puzzle_id == puzzle_id }
+  claim if succeeds {
+    @is_like(old self) and any at, feature in old @features {
+      feature.puzzle_id == puzzle_id and @features == without(old @features, at)
+    }
+  }
+
+  _ = @features.remove(@position_of(puzzle_id))
+}
 
 // `place` is the number that the puzzle is to have.
 pub fn Issue.move(edit self, puzzle_id: Str, place: Int) {
+  require not @is_printed()
+
+  claim succeeds
+    == (1 <= place <= old @features.size
+      and any feature in old @features { feature.puzzle_id == puzzle_id })
+
+  // It lands at that number, and the others keep their order.
+  claim if succeeds {
+    @is_like(old self)
+      and @features.size == old @features.size
+      and any at, feature in old @features {
+        feature.puzzle_id == puzzle_id
+          and @features[place - 1] == feature
+          and without(@features, place - 1) == without(old @features, at)
+      }
+  }
+
   from = @position_of(puzzle_id)
   if not 1 <= place <= @features.size { fail calls.invalid("This issue has no no. {place}.") }
   moved = @features.remove(from)
@@ -61,12 +103,28 @@ pub fn Issue.move(edit self, puzzle_id: Str, place: Int) {
 }
 
 pub fn Issue.put_easiest_first(edit self, rules: HouseRules) {
-  grades = @grades(rules)
-  positions = List.filled_by(grades.size, at => at).sorted_by(at => grades[at].difficulty())
-  @features = positions.map(at => @features[at])
+  require not @is_printed()
+
+  claim is_permutation(@features, old @features) and @is_like(old self)
+  claim every at in 1..@features.size {
+    grading.grade(@features[at - 1].design.picture, rules).difficulty()
+      <= grading.grade(@features[at].design.picture, rules).difficulty()
+  }
+
+  ranked = @features.map(it => (grading.grade(it.design.picture, rules).difficulty(), it))
+  spec unsorted = ranked
+  sorted = ranked.sorted_by(it => it.0)
+  proof permutation_map(sorted, unsorted, it => it.1)
+  prove unsorted.map(it => it.1) == @features
+  @features = sorted.map(it => it.1)
 }
 
 pub fn Issue.go_to_press(edit self, rules: HouseRules) {
+  require not @is_printed()
+
+  claim succeeds == old @is_fit_to_print(rules)
+  claim if succeeds { @is_printing_of(old self, rules) }
+
   if @features.is_empty() { fail calls.invalid("An empty issue can't go to press.") }
   grades = @grades(rules)
   if grades.find_where(grade => grade is :stuck(_)) is some(at) {
@@ -79,4 +137,33 @@ pub fn Issue.go_to_press(edit self, rules: HouseRules) {
 fn Issue.position_of(self, puzzle_id: Str) -> Size {
   @features.find_where(feature => feature.puzzle_id == puzzle_id)
     else fail calls.invalid("That puzzle isn't in this issue any more.")
+}
+
+// ## What the proofs go by
+
+spec fn without(features: [Feature], at: Int) -> [Feature] {
+  require 0 <= at < features.size
+
+  features[..at] + features[at + 1..]
+}
+
+spec fn Issue.is_like(self, earlier: Issue) -> Bool {
+  @number == earlier.number and @printed_grades == earlier.printed_grades
+}
+
+pub spec fn Issue.is_fit_to_print(self, rules: HouseRules) -> Bool {
+  @features.size > 0 and every feature in @features {
+    grading.grade(feature.design.picture, rules) is :solved(_, _)
+  }
+}
+
+pub spec fn Issue.is_printing_of(self, earlier: Issue, rules: HouseRules) -> Bool {
+  grades = @printed_grades else return false
+  (@number, @features) == (earlier.number, earlier.features) and every at, feature in @features {
+    grades[at] == grading.grade(feature.design.picture, rules)
+  }
+}
+
+pub spec fn Issue.has_shape(self, shape: Text) -> Bool {
+  any feature in @features { feature.shape == shape }
 }

@@ -5,11 +5,13 @@ import codec
 import fields
 import server/backend { After, Staff, User }
 import ../share/grading { Grade }
-import ./access
+import ../share/shape { shape_of }
+import ./access { saved_puzzle }
 import ./account { name_of }
 import ./issue { Feature, Issue, IssueNumber, Makeup }
 import ./placings
 import ./puzzle { Design }
+import ./roles { Role }
 import ./state { State }
 
 pub data Listing { key id: Text, number: Int, puzzle_count: Int, is_printed: Bool }
@@ -84,11 +86,22 @@ fn check_is_free(db: State, number: IssueNumber) {
 
 // allow(mass-assignment): The rules in `shown` are only compared.
 export mutation delete(_: Staff, edit db: State, id: Text, shown: Seen<Makeup>) {
+  claim succeeds == is_open_as_shown(old db, id, shown.value)
+
   _ = issue_as_shown(db, id, shown)
   db.issues.remove(id)
 }
 
 export mutation add(editor: Staff, edit db: State, id: Text, puzzle_id: Text) {
+  claim if User.of_staff(editor).role > Role.contributor.rank() {
+    succeeds == can_be_added(old db, id, puzzle_id)
+  }
+
+  claim if succeeds {
+    ((old db).issues.row(id), db.issues.row(id)) is (some(was), some(now))
+      and now.features.map(it => it.puzzle_id) == was.features.map(it => it.puzzle_id) + [puzzle_id]
+  }
+
   var saved = open_issue(db, id)
   found = access.to_read(db, User.of_staff(editor), puzzle_id)
   if found.puzzle.status is not :accepted {
@@ -118,6 +131,8 @@ export mutation move(
   puzzle_id: Text,
   place: Int,
 ) {
+  claim if succeeds { is_open_as_shown(old db, id, shown.value) }
+
   var saved = issue_as_shown(db, id, shown)
   saved.move(puzzle_id, place)
   db.issues.put(id, saved)
@@ -125,6 +140,8 @@ export mutation move(
 
 // allow(mass-assignment): The rules in `shown` are only compared.
 export mutation put_easiest_first(_: Staff, edit db: State, id: Text, shown: Seen<Makeup>) {
+  claim succeeds == is_open_as_shown(old db, id, shown.value)
+
   var saved = issue_as_shown(db, id, shown)
   saved.put_easiest_first(db.house_rules)
   db.issues.put(id, saved)
@@ -132,6 +149,15 @@ export mutation put_easiest_first(_: Staff, edit db: State, id: Text, shown: See
 
 // allow(mass-assignment): The rules in `shown` are only compared.
 export mutation go_to_press(_: Staff, edit db: State, id: Text, shown: Seen<Makeup>) {
+  claim succeeds
+    == (is_open_as_shown(old db, id, shown.value)
+      and (old db).issues.row(id) is some(was)
+      and was.is_fit_to_print((old db).house_rules))
+  claim if succeeds {
+    ((old db).issues.row(id), db.issues.row(id)) is (some(was), some(printed))
+      and printed.is_printing_of(was, (old db).house_rules)
+  }
+
   var saved = issue_as_shown(db, id, shown)
   saved.go_to_press(db.house_rules)
   db.issues.put(id, saved)
@@ -139,6 +165,11 @@ export mutation go_to_press(_: Staff, edit db: State, id: Text, shown: Seen<Make
 
 // A change to the whole issue could otherwise undo another editor's, which this one hadn't seen.
 fn issue_as_shown(db: State, id: Str, shown: Seen<Makeup>) -> Issue {
+  claim succeeds == is_open_as_shown(db, id, shown.value)
+  claim if succeeds {
+    db.issues.row(id) is some(stored) and identical(stored, result)
+  }
+
   saved = open_issue(db, id)
   message = "This issue or the house rules have changed. Look at it again, and then try again."
   shown.check_unchanged(saved.makeup(db.house_rules), message: message)
@@ -146,6 +177,11 @@ fn issue_as_shown(db: State, id: Str, shown: Seen<Makeup>) -> Issue {
 }
 
 fn open_issue(db: State, id: Str) -> Issue {
+  claim succeeds == (db.issues.row(id) is some(stored) and stored.printed_grades is none)
+  claim if succeeds {
+    db.issues.row(id) is some(stored) and identical(stored, result)
+  }
+
   saved = saved_issue(db, id)
   if saved.is_printed() {
     fail calls.invalid("Issue {saved.number} has gone to press, so it can't be changed.")
@@ -155,5 +191,28 @@ fn open_issue(db: State, id: Str) -> Issue {
 }
 
 pub fn saved_issue(db: State, id: Str) -> Issue {
+  claim succeeds == (db.issues.row(id) is not none)
+  claim if succeeds {
+    db.issues.row(id) is some(stored) and identical(stored, result)
+  }
+
   db.issues.get(id) else fail calls.not_found("That issue isn't here. It may have been deleted.")
+}
+
+// ## What the proofs go by
+
+spec fn is_open_as_shown(db: State, id: Str, shown: Makeup) -> Bool {
+  saved = db.issues.row(id) else return false
+  saved.printed_grades is none
+    and saved.number == shown.number
+    and saved.features.map(feature => feature.puzzle_id) == shown.puzzle_ids
+    and db.house_rules == shown.rules
+}
+
+spec fn can_be_added(db: State, id: Str, puzzle_id: Str) -> Bool {
+  (some(saved), some(chosen)) = (db.issues.row(id), saved_puzzle(db, puzzle_id)) else return false
+  saved.printed_grades is none
+    and saved.features.size < 100
+    and chosen.status is :accepted
+    and not db.has_shape(shape_of(chosen.design.picture))
 }

@@ -18,6 +18,23 @@ pub data Teaser { key number: Int, author: Text, stars: Stars?, clues: Clues }
 pub data PuzzlePages { heading: Heading, teasers: List<Teaser> }
 
 export query puzzles(_: Staff, db: State, id: Text) -> PuzzlePages {
+  // Once it has gone to press, nothing here comes from anywhere but the issue's own row.
+  claim if succeeds {
+    db.issues.row(id) is some(stored)
+      and result.heading
+        == Heading { issue: stored.number, is_final: stored.printed_grades is not none }
+      and result.teasers.size == stored.features.size
+      and every at, feature in stored.features {
+        teaser = result.teasers[at]
+        (teaser.number, teaser.author) == (at + 1, feature.author)
+          and teaser.clues == Clues.of(feature.design.picture)
+          and match stored.grades(db.house_rules)[at] {
+            :solved(_, stars) => teaser.stars == stars
+            :stuck(_) => teaser.stars is none
+          }
+      }
+  }
+
   saved = saved_issue(db, id)
   grades = saved.grades(db.house_rules)
   teasers = List.filled_by(saved.features.size, at => Teaser {
@@ -34,6 +51,18 @@ pub data Answer { key number: Int, title: Text, author: Text, picture: Picture }
 pub data AnswerPages { heading: Heading, answers: List<Answer> }
 
 export query answers(_: Staff, db: State, id: Text) -> AnswerPages {
+  claim if succeeds {
+    db.issues.row(id) is some(stored)
+      and result.heading
+        == Heading { issue: stored.number, is_final: stored.printed_grades is not none }
+      and result.answers.size == stored.features.size
+      and every at, feature in stored.features {
+        answer = result.answers[at]
+        (answer.number, answer.author) == (at + 1, feature.author)
+          and (answer.title, answer.picture) == (feature.design.title, feature.design.picture)
+      }
+  }
+
   saved = saved_issue(db, id)
   in_order = List.filled_by(saved.features.size, at => Answer {
     number: at + 1,

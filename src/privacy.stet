@@ -5,6 +5,8 @@ import server/backend { Now, Staff, Tx, User }
 import ./access { may_see }
 import ./authoring
 import ./desk
+import ./issue { Makeup }
+import ./issues
 import ./puzzle { Design, Note, Version }
 import ./puzzles { Details }
 import ./state { State }
@@ -23,6 +25,9 @@ pub type DeskRequest =
   | look_again(Seen<Version>)
   | accept(Seen<Version>, Note)
   | send_back(Seen<Version>, Note)
+  | add_to_issue(Text)
+  | take_out_of_issue(Text)
+  | move_in_issue(Text, Seen<Makeup>, Int)
 
 type Reply = details(Details) | design(Design) | done
 type Outcome<T, E> = replied(T) | refused(E)
@@ -89,6 +94,10 @@ fn answer_editor(
     :look_again(shown) => desk.look_again(editor, edit db, edit tx, id, shown)
     :accept(opened, note) => desk.accept(editor, edit db, edit tx, id, opened, note)
     :send_back(opened, note) => desk.send_back(editor, edit db, edit tx, id, opened, note)
+    :add_to_issue(issue_id) => issues.add(editor, edit db, issue_id, id)
+    :take_out_of_issue(issue_id) => issues.take_out(editor, edit db, issue_id, id)
+    :move_in_issue(issue_id, shown, place) =>
+      issues.move(editor, edit db, issue_id, shown, id, place)
   }
 
   :done

@@ -5,6 +5,7 @@ import server/private_rows { Private }
 import server/saved_state
 import server/store
 import ../share/house_rules { HouseRules, usual_rules }
+import ../share/shape { shape_of }
 import ./issue { Issue }
 import ./puzzle { Puzzle, Version }
 import ./roles { Role }
@@ -51,8 +52,25 @@ pub data IssueIndexes { number: store.Index<Int>, shape: store.Index<Text> }
 
 pub IssueIndexes is store.Indexes<Text, Issue> {
   fn add_keys(edit self, _id: Text, saved: Issue) {
+    claim every number: Int {
+      @number.has(number) == (old @number.has(number) or number == saved.number)
+    }
+
+    claim every shape: Text {
+      @shape.has(shape) == (old @shape.has(shape) or saved.has_shape(shape))
+    }
+
     @number.add_unique(saved.number)
-    for feature in saved.features { @shape.add_unique(feature.shape) }
+    spec numbered = @number
+    for at, feature in saved.features {
+      invariant identical(@number, numbered)
+      invariant every shape: Text {
+        @shape.has(shape)
+          == (old @shape.has(shape) or any done in saved.features[..at] { done.shape == shape })
+      }
+
+      @shape.add_unique(feature.shape)
+    }
   }
 }
 
@@ -167,6 +185,25 @@ pub State is saved_state.Stored {
     were_unprinted = issues.all_old_rows(before.issues, saved => not saved.is_printed())
     kept_printed = tx.keeps_rule("an issue that has gone to press never changes", were_unprinted)
     proved require kept_printed
+
+    // No picture is in the issues twice. As it runs, the index of shapes also refuses a second
+    // issue that has one.
+    if not tx.skips_proof {
+      proved require if before.has_no_repeats() { after.has_no_repeats() }
+    }
+  }
+
+  // This runs after every change too, and on all the rows when a release that changes it starts.
+  fn invariants(before: State, after: State, edit checks: saved_state.Checks) {
+    have_own_shapes = after.issues.all_new_values(
+      before.issues,
+      saved => saved.features,
+      features => {
+        features.all(feature => feature.shape == shape_of(feature.design.picture))
+      },
+    )
+
+    checks.guard_rule("a puzzle in an issue has its picture's shape", have_own_shapes)
   }
 }
 
@@ -175,3 +212,34 @@ fn contents(row: Private<Puzzle>?) -> Puzzle? {
   stored = try row
   stored.read(private_rows.read_as(stored.owner))
 }
+
+// ## What the proofs go by
+
+pub spec fn State.has_shape(self, shape: Text) -> Bool {
+  any id: Text { @issues.row(id) is some(saved) and saved.has_shape(shape) }
+}
+
+spec fn repeats_no_shape(saved: Issue) -> Bool {
+  every at, feature in saved.features {
+    every other_at, other in saved.features { at == other_at or feature.shape != other.shape }
+  }
+}
+
+spec fn share_no_shape(one: Issue, other: Issue) -> Bool {
+  every feature in one.features {
+    every other_feature in other.features { feature.shape != other_feature.shape }
+  }
+}
+
+spec fn State.has_no_repeats(self) -> Bool {
+  (every id: Text {
+    if @issues.row(id) is some(saved) { repeats_no_shape(saved) }
+  })
+    and (every id: Text, other_id: Text {
+      if id != other_id and @issues.row(id) is some(one) and @issues.row(other_id) is some(other) {
+        share_no_shape(one, other)
+      }
+    })
+}
+
+pub proof fn a_new_desk_has_no_repeats() { claim State {}.has_no_repeats() }
