@@ -4,13 +4,14 @@ A puzzle magazine's submission desk for nonograms. *Masume* (升目) are the squ
 
 - **Contributors** tick squares to draw a picture, and see its clues and its score as they go. If the solver gets stuck, the app shows where, and looks for one square to change. They send the puzzle in, and read the editor's answer.
 - **Editors** choose which of three deductions are allowed, and what each scores. They follow a solution step by step, accept the puzzle or send it back with a note, and print a proof.
+- **Editors also make up the magazine's issues** from the accepted puzzles, with no picture twice. They put an issue in order, print its puzzle pages and its answer pages on A4, and send it to press. Its authors then see where they were printed.
 
 NOTES.md has the rules, and what was decided where SPEC.md is silent.
 
 Turning or mirroring a picture can still move its score, since a tie between lines goes by their position. The tests' carp scores 165 upright, 167 mirrored and 191 on its side.
 
 ## Starting it
-It's written in Stet. Its tests and `stet run --watch` need Node 22.15 or later, and one script needs Python 3.
+It's written in Stet. Its tests and `stet run --watch` need Node 22.15 or later, the scripts need Python 3, and the tests of an issue's screen need Chromium.
 
     ADMIN_EMAIL=you@example.com ADMIN_PASSWORD=… stet run --watch   # http://127.0.0.1:8081
     stet prove --thorough && stet test --thorough --scripts
@@ -38,14 +39,24 @@ A proof is about calls that return, so it doesn't rule out a panic. It trusts St
 - The functions in src/puzzle.stet that edit a waiting puzzle, or send it again, keep the time at which it joined the queue.
 - No mutation takes anyone past 20 waiting puzzles or 500 that aren't accepted, or further past if they're over already. Sending is refused for the limit only if it would be a 21st, and the check on a new puzzle only refuses a 501st. These go by the counts of two indexes, and which puzzles those count is only tested.
 
+**Making up an issue.** These too are about this build's changes.
+- No mutation puts a picture in the issues twice. That goes by each picture's saved *shape*, and two pictures have the same shape if one's filled squares can be laid on the other's by turning, mirroring and sliding. That different pictures have different shapes is only tested.
+- An editor can add a puzzle if and only if it's accepted, its shape is in no issue, and the issue has room and hasn't gone to press. It goes at the end. No mutation can put anything in an issue but an accepted puzzle's own title and picture.
+- No mutation lets anyone but an editor change an issue, or anyone at all change or delete one that has gone to press.
+- The functions in src/issue.stet take out or move just the puzzle that's named, and leave the others in order. Sorting loses none, and puts them in order of `Grade.difficulty`. That equals keep their order and stuck ones come last is only tested.
+- Moving, sorting, deleting and going to press are refused unless the call has the issue's current number, puzzles and order, and the current house rules. Given those, an issue goes to press if and only if it hasn't already, isn't empty and has no stuck puzzle. It's saved with the grades that those rules give.
+- What the server sends for both sets of pages is the issue's own puzzles, numbered in order. Their stars go by the current rules until it goes to press, and from then on all of it comes from the issue as it was saved.
+- The function that tells an author where a puzzle was printed only names a place that has that very puzzle, in an issue that has gone to press.
+
 **Seeing a puzzle.**
 - Apart from the store's rules and its indexes of statuses, one function opens saved puzzles. It always gives a puzzle to its author, and to an editor unless it's a draft, and never to anyone else.
 - "My puzzles" shows only the user's own. The functions that fetch a user's puzzles, and a tray's, leave none out. That the lists then show them all is only tested.
-- Reading, editing, sending, withdrawing, deleting, opening or deciding on a hidden puzzle gets the same refusal as if it didn't exist. That covers the ten exports that src/privacy.stet lists, and not how long they take.
+- Reading, editing, sending, withdrawing, deleting, opening or deciding on a hidden puzzle, or naming one in a change to an issue, gets the same refusal as if it didn't exist. That covers the thirteen exports that src/privacy.stet lists, and not how long they take.
 
 ## What's checked as it runs
 - That only an editor can set someone else's name. The store refuses any other such change. It checks its proved rules again too.
-- The limits on a picture's size, a title, a note and points, as each call is read.
+- The limits on a picture's size, a title, a note, points and an issue's number, as each call is read.
+- That no two issues have the same number, and that a puzzle in an issue is saved with its picture's shape.
 
 ## What's only tested
 - That the rulebook says what was meant. Grades are compared with examples that were worked by hand, and with a slow model on lines and pictures of up to 20 squares a side. Those of three large pictures are pinned, and so are the totals for 300 more on the built server.
@@ -56,17 +67,23 @@ A proof is about calls that return, so it doesn't rule out a panic. It trusts St
 - Searching, sorting, counting and paging lists.
 - That no list, count or id gives away someone else's draft, acceptance, note or withdrawn puzzle.
 - Races. An acceptance is raced with each other change to its puzzle and with new house rules, and with all of them at once, in a sample of orders. Every sequence of three such calls before an acceptance is tried too. A model checks each outcome. Sends and saves are raced at each limit.
+- Editors at work on two issues, from screens of any age and in races, against a model. The same picture is raced into two issues, and two puzzles into the last place.
+- Which puzzles are listed as unused, and that an author is told once theirs is printed. Shapes are compared with a slow model for every 3 × 4 picture, and for a sample of larger ones.
+- That only editors can read issues, and that a contributor can't tell what's in one, apart from their own printed puzzles.
+- That going to press sends the issue as the question showed it, and all that the printed pages show. test/printing.py prints 100 puzzles in Chromium, and checks that the pages are A4, that each puzzle fits on one and that the heavy lines are heavier. No other browser has been tried.
 - Accounts, lost replies and restarts.
 
 ## Finding your way
-- share/ is the solver, which both the page and the server run. Read grading.stet, solver.stet and then deductions.stet. findings.stet is only for speed, and rulebook.stet and any_order.stet are only for proofs.
-- src/ is the server. state.stet has the saved data and its rules, puzzle.stet a puzzle's life, access.stet who may see and do what, and quota.stet how many puzzles they may have. The .tests files there open the page as several people.
+- share/ is the solver, which both the page and the server run. Read grading.stet, solver.stet and then deductions.stet. shape.stet says when two pictures are the same. findings.stet is only for speed, and rulebook.stet and any_order.stet are only for proofs.
+- src/ is the server. state.stet has the saved data and its rules, puzzle.stet a puzzle's life, access.stet who may see and do what, and quota.stet how many puzzles they may have. issue.stet has an issue's life, issues.stet the editors' calls, and placings.stet where a picture is used. The .tests files there open the page as several people.
 - site/ is the page, which starts in site/src/app.stet.
 - Run `stet accept` after changing a saved type, and commit saved/.
 
-The page uses Stet's look, data table, tabs, dialogs, toasts, tooltips, shortcuts and undo. It leaves two parts that might have fitted. The canvas isn't extra/data_table's grid, which edits records' text, though it has that part's keys. Nor is it in extra/zoomable, since a drag has to paint, and a whole grid fits the screen.
+The page uses Stet's look, data table, sortable list, tabs, dialogs, toasts, tooltips, shortcuts and undo. It leaves two parts that might have fitted. An issue's puzzles aren't in extra/data_table, since extra/sortable can't drag a table's rows. The canvas isn't extra/data_table's grid, which edits records' text, though it has that part's keys. Nor is it in extra/zoomable, since a drag has to paint, and a whole grid fits the screen.
 
 Lists solve their puzzles on each call, which takes about 2 ms for a hard 20 × 20. That's only for the page that's shown, unless an editor sorts a tray by grade, which solves the whole tray. That takes about 2 seconds with 1,000 such puzzles, and the server gives up at 30 seconds. Other calls are answered meanwhile. slow/sort_by_grade.py, which you run by hand, checks that 1,000 of the hardest picture that we could find take under ten seconds. They take about 3.
+
+Listing the unused puzzles works out each accepted picture's shape, and solves only the page that's shown. slow/unused_puzzles.py, which you also run by hand, checks that listing them and adding one each take under two seconds with 5,000 of 20 × 20. They take about 0.2 and 0.01.
 
 ## Putting it online
 Stet's pages are experimental, and `stet doc KNOWN.pages` lists their known bugs.

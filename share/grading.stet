@@ -1,4 +1,4 @@
-// How hard a puzzle is. No grade is saved, so none can differ from what its picture and rules give.
+// How hard a puzzle is. Only a printed issue saves a grade, so no other can go out of date.
 import ./any_order { no_order_gets_further }
 import ./clues { Clues, is_answer }
 import ./house_rules { HouseRules, Stars }
