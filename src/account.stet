@@ -1,6 +1,6 @@
 // Joining, signing in, and a user's own account.
 import calls
-import server/backend { Password, Session, User }
+import server/backend { Password, Session, Tx, User }
 import ../share/joining { anyone_may_join }
 import ./account_mail
 import ./roles { Role }
@@ -11,6 +11,11 @@ pub type UserName = state.UserName
 pub fn name_of(db: State, user_id: Str) -> Text { db.names.get(user_id) else "" }
 
 export query my_name(user: User, db: State) -> Text { name_of(db, user.id) }
+
+// It doesn't take an Edit, since the later of two saves is meant to stand.
+export mutation change_name(_: User, edit db: State, edit tx: Tx, name: UserName) {
+  db.names.put(tx.user_id, name)
+}
 
 export query is_editor(user: User) -> Bool { user.role >= Role.editor.rank() }
 export query is_admin(user: User) -> Bool { user.role >= Role.admin.rank() }

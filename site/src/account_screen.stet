@@ -3,10 +3,38 @@ import ../../src/account
 import ./layout { Field, Shell }
 
 view AccountScreen() at "/account" in Shell {
-  var is_changed = false
+  live name = await Server.account.my_name()
 
   <title>"Your account"</title>
   <h1>"Your account"</h1>
+  <NameForm name={@name}/>
+  <PasswordForm/>
+}
+
+view NameForm(name: Text) {
+  var is_saved = false
+
+  <form
+    class="card"
+    on.submit={
+      @is_saved = false
+      await Server.account.change_name(form)
+      form.reset()  // so that the field follows the saved name again
+      @is_saved = true
+    }
+  >
+    // It isn't `required`, or an empty name would get the browser's message in place of ours.
+    <Field label="Name" name="name" value={name} autocomplete="name" on.input={@is_saved = false}/>
+    <button class="primary">"Save name"</button>
+    <p role="status">
+      if @is_saved { "Your name has been saved." }
+    </p>
+  </form>
+}
+
+view PasswordForm() {
+  var is_changed = false
+
   <form
     class="card"
     on.submit={

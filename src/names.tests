@@ -1,0 +1,110 @@
+// Scenes in which people change their names.
+import json
+import tasks
+import test_tabs { BrowserTab, css, open_tab }
+import server/scenarios { TestClient, anonymous, becomes_true, wait }
+import ./account { UserName, joined, sign_in_by_form, signed_in }
+import ./main { play }
+import ./people { invited }
+
+with scenarios
+
+const saved_message = "Your name has been saved."
+const refusal = "Enter a name of up to 100 characters."
+
+pub fn rename(person: TestClient, name: UserName) { person.send(Server.account.change_name(name)) }
+
+// Returns the editor Flo.
+pub fn flo_joined() -> TestClient {
+  (flo, _) = invited("flo", :editor)
+  rename(flo, "Flo")
+  flo
+}
+
+fn save_name(tab: BrowserTab, name: Str) {
+  tab.type("Name", name)
+  tab.click("Save name")
+}
+
+fn name_at_top(tab: BrowserTab) -> Text { tab.texts(css(".account .wide-only")).join("") }
+
+test "a new name shows at once, and its owner signs in as before" with test_tabs {
+  play(() => {
+    (ann, flo) = (joined("ann", shown_as: "Ann"), flo_joined())
+    (tab, office) = (ann.open_tab("/"), flo.open_tab("/people"))
+    tab.click("Your account")
+    expect tab.value("Name") == "Ann" and not tab.is_visible(saved_message)
+    save_name(tab, "山猫")
+    expect tab.is_visible(saved_message) and tab.value("Name") == "山猫"
+    expect name_at_top(tab) == "山猫"
+    expect becomes_true(15s, () => office.screen().contains("山猫 (ann@example.com)"))
+    expect not ann.send(Server.account.is_editor()) and name_at_top(office) == "Flo"
+
+    tab.type("Name", "Not saved")
+    expect not tab.is_visible(saved_message)
+    tab.click("Sign out")
+    sign_in_by_form(tab, "ann", "a-password")
+    expect name_at_top(tab) == "山猫"
+  })
+}
+
+test "a name has up to 100 characters and isn't blank, and a visitor can't save one"
+    with test_tabs {
+  play(() => {
+    ann = joined("ann", shown_as: "Ann")
+    tab = ann.open_tab("/account")
+    for name in [Text(""), "   ", "\u{3000}", "猫".repeat(101)] {
+      save_name(tab, "Ann")
+      expect tab.is_visible(saved_message) and not tab.is_visible(refusal)
+      save_name(tab, name)
+      expect tab.is_visible(refusal) and not tab.is_visible(saved_message)
+      reply = ann.post("/_calls/account/change_name", json.fill(`{"name": ?}`, name))
+      expect reply.status() == 400 and reply.contains(refusal)
+      expect ann.send(Server.account.my_name()) == "Ann" and name_at_top(tab) == "Ann"
+    }
+
+    save_name(tab, "猫".repeat(100))
+    expect tab.is_visible(saved_message)
+    expect rename(anonymous(), "Nobody") fails e and e.kind is :signed_out
+    expect ann.send(Server.account.my_name()) == "猫".repeat(100)
+  })
+}
+
+test "when two devices save a name, the later one stands" with test_tabs {
+  (later, delay) = (each("Yuki", "Ann"), each(0s, 15s))
+  play(() => {
+    _ = joined("ann", shown_as: "Ann")
+    (laptop, phone) = (open_tab("/account"), open_tab("/account", browser: "phone"))
+    for tab in [laptop, phone] { sign_in_by_form(tab, "ann", "a-password") }
+    phone.type("Name", later)
+    save_name(laptop, "Zelda")
+    wait(delay)
+    phone.click("Save name")
+    expect phone.is_visible(saved_message) and name_at_top(phone) == later
+    expect becomes_true(15s, () => name_at_top(laptop) == later and laptop.value("Name") == later)
+  })
+}
+
+test "a save that's sent again doesn't undo a later one" {
+  play(() => {
+    ann = joined("ann")
+    same_call = ann.with_header("idempotency-key", "k1")
+    rename(same_call, "Zelda")
+    rename(ann, "Yuki")
+    rename(same_call, "Zelda")
+    expect ann.send(Server.account.my_name()) == "Yuki"
+  })
+}
+
+test "people who save names at the same moment each get one of their own" {
+  play(() => {
+    (ann, bo) = (joined("ann"), joined("bo"))
+    saves: List<(TestClient, UserName)> = [(ann, "Zelda"), (bo, "Link"), (ann, "Yuki")]
+    simulate(only: [], () => {
+      replies = tasks.map(saves, save => save.0.post_call(Server.account.change_name(save.1)))
+      expect replies.all(reply => reply.status() == 200)
+      expect ann.send(Server.account.my_name()) is "Zelda" | "Yuki"
+      expect bo.send(Server.account.my_name()) == "Link"
+    })
+  })
+}
