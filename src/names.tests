@@ -4,11 +4,16 @@ import tasks
 import test_tabs { BrowserTab, css, open_tab }
 import server/scenarios { TestClient, anonymous, becomes_true, wait }
 import ./account { UserName, joined, sign_in_by_form, signed_in }
+import ./authoring { sent }
+import ./desk { sending_back }
 import ./main { play }
 import ./people { invited }
+import ./puzzles { grade_on }
 
 with scenarios
 
+const stair = "#.. ##. ###"
+const plus = ".#. ### .#."
 const saved_message = "Your name has been saved."
 const refusal = "Enter a name of up to 100 characters."
 
@@ -106,5 +111,80 @@ test "people who save names at the same moment each get one of their own" {
       expect ann.send(Server.account.my_name()) is "Zelda" | "Yuki"
       expect bo.send(Server.account.my_name()) == "Link"
     })
+  })
+}
+
+fn authors_on(tray: BrowserTab) -> List<Text> { tray.texts(css("tbody td:nth-child(2)")) }
+
+test "a waiting puzzle keeps its place, and is shown, sorted and found by the new name"
+    with test_tabs {
+  play(() => {
+    (ann, bo, flo) = (joined("ann", shown_as: "Ann"), joined("bo", shown_as: "Bo"), flo_joined())
+    id = sent(ann, "Stair", stair)
+    wait(1m)
+    _ = sent(bo, "Plus", plus)
+    (tray, before) = (flo.open_tab("/desk"), ann.send(Server.puzzles.mine(1)))
+    rename(ann, "Zelda")
+    expect becomes_true(15s, () => {
+      authors_on(tray) == ["Zelda ann@example.com", "Bo bo@example.com"]
+    })
+
+    expect tray.texts(css(".entry")) == ["Stair", "Plus"]
+    expect ann.send(Server.puzzles.mine(1)) == before
+    tray.visit("/desk?sort=author")
+    expect tray.texts(css(".entry")) == ["Plus", "Stair"]
+    tray.visit("/desk?search=Zelda")
+    expect tray.texts(css(".entry")) == ["Stair"]
+    tray.visit("/desk?search=Ann")
+    expect tray.count(css(".entry")) == 0
+    expect flo.open_tab("/puzzles/{id}/proof").is_visible("By Zelda")
+  })
+}
+
+test "an editor who has opened a puzzle isn't warned of its author's new name" with test_tabs {
+  play(() => {
+    (ann, flo) = (joined("ann", shown_as: "Ann"), flo_joined())
+    tab = flo.open_tab("/puzzles/{sent(ann, "Stair", stair)}")
+    rename(ann, "Zelda")
+    expect becomes_true(15s, () => tab.has_text(css("hgroup p"), "by Zelda ann@example.com"))
+    expect tab.count(css(".alert")) == 0
+    tab.click("Accept")
+    expect tab.is_visible("Accepted by Flo") and grade_on(tab) == :solved(11, 1)
+  })
+}
+
+test "a decision has its editor's new name, and a puzzle that was sent back stays in that tray"
+    with test_tabs {
+  play(() => {
+    (ann, flo) = (joined("ann", shown_as: "Ann"), flo_joined())
+    id = sent(ann, "Stair", stair)
+    flo.send(sending_back(flo, id, "Too plain"))
+    tab = ann.open_tab("/puzzles/{id}")
+    expect tab.is_visible("Sent back by Flo")
+    rename(flo, "The Desk")
+    expect becomes_true(15s, () => tab.is_visible("Sent back by The Desk"))
+    expect tab.texts(css("blockquote")) == ["Too plain"]
+
+    rename(ann, "Zelda")
+    tray = flo.open_tab("/desk?tray=returned")
+    expect tray.texts(css(".entry")) == ["Stair"] and authors_on(tray) == ["Zelda ann@example.com"]
+  })
+}
+
+test "taking someone else's name takes nothing else of theirs" with test_tabs {
+  play(() => {
+    (ann, bo, flo) = (joined("ann", shown_as: "Ann"), joined("bo", shown_as: "Bo"), flo_joined())
+    anns = sent(ann, "Stair", stair)
+    wait(1m)
+    bos = sent(bo, "Plus", plus)
+    rename(ann, "Bo")
+    for (author, own, others) in [(copy ann, copy anns, copy bos), (copy bo, copy bos, copy anns)] {
+      expect author.send(Server.puzzles.mine(1)).puzzles.map(it => it.id) == [own]
+      expect author.send(Server.puzzles.one(others)) fails e and e.kind is :not_found
+    }
+
+    expect authors_on(flo.open_tab("/desk")) == ["Bo ann@example.com", "Bo bo@example.com"]
+    rename(ann, "Zelda")
+    expect authors_on(flo.open_tab("/desk")) == ["Zelda ann@example.com", "Bo bo@example.com"]
   })
 }
