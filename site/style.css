@@ -22,6 +22,11 @@
 h1 { overflow-wrap: anywhere }
 @media print { .shell > header { display: none } }
 
+/* A long name is cut short, so that the links and "Sign out" keep their room. */
+.shell > header > .row:has(.account) { flex: 1 1 0; justify-content: end; min-width: 9rem }
+.account { flex-wrap: nowrap; min-width: 0 }
+.account .wide-only { overflow: hidden; text-overflow: ellipsis; white-space: nowrap }
+
 .doorway { max-width: 28rem; padding-top: 10vh }
 .doorway .brand { display: flex; align-items: center; justify-content: center; gap: 0.5em; color: inherit; font-size: 2rem; text-decoration: none }
 .doorway h1 { font-size: 1.4rem }
