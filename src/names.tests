@@ -2,13 +2,14 @@
 import json
 import tasks
 import test_tabs { BrowserTab, css, open_tab }
-import server/scenarios { TestClient, anonymous, becomes_true, wait }
-import ./account { UserName, joined, sign_in_by_form, signed_in }
+import server/scenarios { TestClient, anonymous, becomes_true, checkpoint, kill, start, wait }
+import ./account { UserName, joined, mailed_code, sign_in_by_form, signed_in }
 import ./authoring { sent }
 import ./desk { sending_back }
 import ./main { play }
 import ./people { invited }
 import ./puzzles { grade_on }
+import ./reset
 
 with scenarios
 
@@ -186,5 +187,50 @@ test "taking someone else's name takes nothing else of theirs" with test_tabs {
     expect authors_on(flo.open_tab("/desk")) == ["Bo ann@example.com", "Bo bo@example.com"]
     rename(ann, "Zelda")
     expect authors_on(flo.open_tab("/desk")) == ["Zelda ann@example.com", "Bo bo@example.com"]
+  })
+}
+
+test "the first admin keeps a new name, and their role, through a restart" {
+  play(() => {
+    rename(signed_in("admin"), "Kenji")
+    kill()
+    start([])
+    everyone = signed_in("admin").send(Server.people.list())
+    expect everyone.map(it => (it.name, it.role)) == [("Kenji", :admin)]
+  })
+}
+
+test "nobody can rename someone who has joined by inviting them again, or deleting them" {
+  was_invited = each(false, true)
+  play(() => {
+    ann = if was_invited { invited("ann").0 } else { joined("ann") }
+    rename(ann, "Ann")
+    for editor in [flo_joined(), signed_in("admin")] {
+      for address in ["ann@example.com", "Ann@Example.com"] {
+        expect editor.send(Server.people.invite("Other", address, :contributor)) fails e
+          and e.code == "taken"
+      }
+
+      listed = editor.send(Server.people.list()).filter(it => it.email == "ann@example.com")
+      expect editor.post_call(Server.people.withdraw(listed[0].id)).status() == 409
+      expect ann.send(Server.account.my_name()) == "Ann"
+    }
+  })
+}
+
+test "until they've joined, an editor can invite someone under another name, or delete them" {
+  play(() => {
+    flo = flo_joined()
+    flo.send(Server.people.invite("Anne", "ann@example.com", :contributor))
+    flo.send(Server.people.invite("Bo", "bo@example.com", :contributor))
+    wait(1m)
+    since = checkpoint()
+    flo.send(Server.people.invite("Ann", "ann@example.com", :contributor))
+    anonymous().send(Server.reset.set_password(mailed_code("ann", since), "a-password"))
+    for person in flo.send(Server.people.list()) {
+      if person.is_invited { flo.send(Server.people.withdraw(person.id)) }
+    }
+
+    expect flo.send(Server.people.list()).map(it => it.name).sorted() == ["Admin", "Ann", "Flo"]
   })
 }

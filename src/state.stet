@@ -103,6 +103,13 @@ pub State is saved_state.Stored {
     only_own_name = names.all_changes(before.names, (member_id, _, _) => member_id == tx.user_id)
     tx.guard_rule("only an editor can set someone else's name", only_own_name or is_editor)
 
+    // An editor names the people whom they invite, who haven't joined until they choose a password.
+    spares_members = names.all_changes(before.names, (member_id, _, _) => {
+      member_id == tx.user_id or tx.members.get(member_id)?.invited != false
+    })
+
+    tx.guard_rule("once someone has joined, only they can change their name", spares_members)
+
     kept_house_rules = tx.keeps_rule(
       "only an editor can change the house rules",
       is_editor or new_rules == before.house_rules,

@@ -1,5 +1,6 @@
 // These tests break each rule in `State.rules` on purpose. The mutations never do, so nothing else
 // would notice if a rule were weakened or removed.
+import system
 import ../share/house_rules { scoring }
 import ./authoring { design, diagonal, step }
 import ./issue { Feature }
@@ -40,6 +41,27 @@ fn decided(
 test "only an editor can set someone else's name" {
   expect is_allowed(each("ann", "eri"), State {}, current => current.names.put("ann", "Ann"))
   expect not is_allowed("bo", State {}, current => current.names.put("ann", "Ann"))
+}
+
+// Hashing goes by the settings of a store that's open.
+fn a_password_hash() -> members.PasswordHash {
+  with Fs, Disk, FileInfo, FileControl = system.FakeDisk.new() {
+    with saved_state.Store = database.open_in("data", store_options) {
+      members.hash_password("a-password", database)
+    }
+  }
+}
+
+test "an editor can name someone who's invited, but not once they've joined" {
+  has_joined = each(false, true)
+  password = if has_joined { a_password_hash() } else { members.no_password() }
+  var before = State {}, tx = saved_state.fake_tx("eri", Moment.epoch(), Role.editor.rank())
+  ann = members.add_account(edit tx, "ann@example.com", password, database)
+  before.names.put(ann.id, "Ann")
+  var after = copy before
+  if each(false, true) { after.names.remove(ann.id) } else { after.names.put(ann.id, "Other") }
+  saved_state.run_rules(before, after, edit tx)
+  expect (tx.broken_rule is none) == not has_joined
 }
 
 test "only an editor can change the house rules" {
