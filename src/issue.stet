@@ -11,10 +11,19 @@ pub type IssueNumber = Int where 1 <= it <= 9_999, "Choose a number from 1 to 9,
 
 // A puzzle in an issue. An accepted puzzle never changes, so this copy of it can't go out of date.
 // Its shape is saved so that finding a picture in an issue needn't work out a hundred of them.
-pub data Feature { puzzle_id: Text, design: Design, author: Text, shape: Text }
+pub data Feature {
+  puzzle_id: Text,
+  design: Design,
+  author: Text,  // This may be an old name until it goes to press, so show `issues.credits`.
+  shape: Text,
+}
 
 pub fn Feature.new(puzzle_id: Text, design: Design, author: Text) -> Feature {
   Feature { puzzle_id, design, author, shape: shape_of(design.picture) }
+}
+
+pub fn Feature.differs_only_in_credit(self, other: Feature) -> Bool {
+  @puzzle_id == other.puzzle_id and @design == other.design and @shape == other.shape
 }
 
 pub data Issue {
@@ -119,11 +128,14 @@ pub fn Issue.put_easiest_first(edit self, rules: HouseRules) {
   @features = sorted.map(it => it.1)
 }
 
-pub fn Issue.go_to_press(edit self, rules: HouseRules) {
-  require not @is_printed()
+// `credits` has the name to print for each puzzle.
+pub fn Issue.go_to_press(edit self, rules: HouseRules, credits: [Text]) {
+  require not @is_printed() and credits.size == @features.size
 
   claim succeeds == old @is_fit_to_print(rules)
-  claim if succeeds { @is_printing_of(old self, rules) }
+  claim if succeeds {
+    @is_printing_of(old self, rules) and @features.map(it => it.author) == credits
+  }
 
   if @features.is_empty() { fail calls.invalid("An empty issue can't go to press.") }
   grades = @grades(rules)
@@ -131,6 +143,7 @@ pub fn Issue.go_to_press(edit self, rules: HouseRules) {
     fail calls.invalid("No. {at + 1} gets stuck under the house rules, so this can't go to press.")
   }
 
+  @features = List.filled_by(credits.size, at => Feature { ..@features[at], author: credits[at] })
   @printed_grades = grades
 }
 
@@ -159,9 +172,11 @@ pub spec fn Issue.is_fit_to_print(self, rules: HouseRules) -> Bool {
 
 pub spec fn Issue.is_printing_of(self, earlier: Issue, rules: HouseRules) -> Bool {
   grades = @printed_grades else return false
-  (@number, @features) == (earlier.number, earlier.features) and every at, feature in @features {
-    grades[at] == grading.grade(feature.design.picture, rules)
-  }
+  (@number, @features.size) == (earlier.number, earlier.features.size)
+    and every at, feature in @features {
+      feature == Feature { ..earlier.features[at], author: feature.author }
+        and grades[at] == grading.grade(feature.design.picture, rules)
+    }
 }
 
 pub spec fn Issue.has_shape(self, shape: Text) -> Bool {

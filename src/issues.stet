@@ -36,18 +36,28 @@ pub data Contents { makeup: Makeup, items: List<Item>, is_printed: Bool }
 
 export query one(_: Staff, db: State, id: Text) -> Contents {
   saved = saved_issue(db, id)
-  grades = saved.grades(db.house_rules)
+  (grades, authors) = (saved.grades(db.house_rules), credits(db, saved))
   items = List.filled_by(saved.features.size, at => {
     feature = saved.features[at]
     Item {
       id: feature.puzzle_id,
       design: feature.design,
-      author: feature.author,
+      author: authors[at],
       grade: grades[at],
     }
   })
 
   Contents { makeup: saved.makeup(db.house_rules), items, is_printed: saved.is_printed() }
+}
+
+// The name that goes with each of an issue's puzzles. A printed issue always reads the same, so it
+// keeps those that it went to press with.
+pub fn credits(db: State, saved: Issue) -> List<Text> {
+  if saved.is_printed() { return saved.features.map(feature => feature.author) }
+  saved.features.map(feature => {
+    stored = db.puzzles.get(feature.puzzle_id) else panic("an accepted puzzle is never deleted")
+    name_of(db, stored.owner)
+  })
 }
 
 // The id is random, since one from the store's counter would tell how much others have saved.
@@ -156,10 +166,13 @@ export mutation go_to_press(_: Staff, edit db: State, id: Text, shown: Seen<Make
   claim if succeeds {
     ((old db).issues.row(id), db.issues.row(id)) is (some(was), some(printed))
       and printed.is_printing_of(was, (old db).house_rules)
+      and every at, feature in was.features {
+        is_credit(old db, was, feature, printed.features[at].author)
+      }
   }
 
   var saved = issue_as_shown(db, id, shown)
-  saved.go_to_press(db.house_rules)
+  saved.go_to_press(db.house_rules, credits(db, saved))
   db.issues.put(id, saved)
 }
 
@@ -200,6 +213,13 @@ pub fn saved_issue(db: State, id: Str) -> Issue {
 }
 
 // ## What the proofs go by
+
+// An issue credits a puzzle to its author's current name until it goes to press, and then to the
+// name that it saved.
+pub spec fn is_credit(db: State, saved: Issue, feature: Feature, name: Text) -> Bool {
+  if saved.printed_grades is not none { return name == feature.author }
+  db.puzzles.row(feature.puzzle_id) is some(stored) and name == (db.names.row(stored.owner) else "")
+}
 
 spec fn is_open_as_shown(db: State, id: Str, shown: Makeup) -> Bool {
   saved = db.issues.row(id) else return false

@@ -7,7 +7,7 @@ import server/scenarios { TestClient }
 import ../share/grading { Grade, grade }
 import ../share/house_rules { HouseRules, scoring, usual_rules }
 import ../share/picture { sketch }
-import ./account { joined, signed_in }
+import ./account { UserName, joined, signed_in }
 import ./house
 import ./issue { IssueNumber, Makeup, accepted }
 import ./issues { started }
@@ -37,11 +37,17 @@ type Action =
   | delete
   | press
   | change_rules(HouseRules)
+  | rename(UserName)  // The puzzles' author does this.
 
-data Plan { number: IssueNumber, samples: List<Sample> = [], final_rules: HouseRules? = none }
+data Plan {
+  number: IssueNumber,
+  samples: List<Sample> = [],
+  final_rules: HouseRules? = none,
+  final_author: Text? = none,
+}
 
 // A plan is none once its issue has been deleted.
-data Model { plans: List<Plan?>, rules: HouseRules = usual_rules }
+data Model { plans: List<Plan?>, rules: HouseRules = usual_rules, author: Text = "ann" }
 
 // `shown` and `shown_rules` are what the caller's screen has.
 data Call { at: Size, action: Action, shown: Plan, shown_rules: HouseRules }
@@ -55,6 +61,11 @@ fn Model.apply(edit self, call: Call) -> Bool {
   if call.action is :change_rules(rules) {
     if @rules != call.shown_rules { return false }
     @rules = rules
+    return true
+  }
+
+  if call.action is :rename(name) {
+    @author = name
     return true
   }
 
@@ -81,6 +92,7 @@ fn Model.apply(edit self, call: Call) -> Bool {
     :press if is_as_shown and not plan.samples.is_empty() => {
       if plan.samples.any(it => score(it, @rules) is none) { return false }
       plan.final_rules = @rules
+      plan.final_author = @author
     }
     else => return false
   }
@@ -89,30 +101,30 @@ fn Model.apply(edit self, call: Call) -> Bool {
   true
 }
 
-// An issue's number, whether it's printed, and its puzzles' titles and grades.
-type Reading = (Int, Bool, List<(Text, Grade)>)
+// An issue's number, whether it's printed, and its puzzles' titles, credits and grades.
+type Reading = (Int, Bool, List<(Text, Text, Grade)>)
 
 fn Model.readings(self) -> List<Reading?> {
   @plans.map(kept => kept.map(plan => {
-    rules = plan.final_rules else @rules
-    rows = plan.samples.map(it => (Text(it.name), grade(sketch(it.picture), rules)))
+    (rules, author) = (plan.final_rules else @rules, plan.final_author else @author)
+    rows = plan.samples.map(it => (Text(it.name), Text(author), grade(sketch(it.picture), rules)))
     (Int(plan.number), plan.final_rules is not none, rows)
   }))
 }
 
-data Desk { editor: TestClient, issue_ids: List<Text>, puzzle_ids: List<Text> }
+data Desk { ann: TestClient, editor: TestClient, issue_ids: List<Text>, puzzle_ids: List<Text> }
 
 fn set_up() -> (Desk, Model) {
   (ann, editor) = (joined("ann"), signed_in("admin"))
   puzzle_ids = Sample.all.map(it => accepted(ann, editor, it.name, it.picture))
-  desk = Desk { editor, issue_ids: [started(editor, 1), started(editor, 2)], puzzle_ids }
+  desk = Desk { ann, editor, issue_ids: [started(editor, 1), started(editor, 2)], puzzle_ids }
   (desk, Model { plans: [Plan { number: 1 }, Plan { number: 2 }] })
 }
 
 fn Desk.readings(self) -> List<Reading?> {
   @issue_ids.map(id => {
     contents = @editor.send(Server.issues.one(id)) catch _ { return none }
-    rows = contents.items.map(item => (Text(item.design.title), item.grade))
+    rows = contents.items.map(item => (Text(item.design.title), item.author, item.grade))
     some((Int(contents.makeup.number), contents.is_printed, rows))
   })
 }
@@ -133,13 +145,14 @@ fn Desk.post(self, call: Call) -> Bool {
     :press => @editor.post_call(Server.issues.go_to_press(id, shown))
     :change_rules(rules) =>
       @editor.post_call(Server.house.set_rules(Edit.of(call.shown_rules, rules)))
+    :rename(name) => @ann.post_call(Server.account.change_name(name))
   }
 
   expect reply.status() < 500
   reply.status() == 200
 }
 
-// Of the 20 choices, those from 18 on end an issue's making up.
+// Of the 22 choices, those from 20 on end an issue's making up.
 fn any_call(edit generator: random.Rng, screen: Model, choice: Int) -> Call {
   (at, sample) = (generator.below(2), Sample.all[generator.below(Sample.all.size)])
   shown = screen.plans[at] else Plan { number: 1 }
@@ -151,7 +164,9 @@ fn any_call(edit generator: random.Rng, screen: Model, choice: Int) -> Call {
     13 | 14 => :sort
     15 => :renumber(1 + generator.below(3))
     16 | 17 => :change_rules(all_rules[generator.below(3)])
-    18 => :press
+    18 => :rename("Zelda")
+    19 => :rename("Yuki")
+    20 => :press
     else => :delete
   }
 
@@ -165,7 +180,7 @@ test "calls from screens of any age do what the model does" (seed: u32) {
     var generator = random.new(seed), history: List<Model> = [first]
     for turn in 0..30 {
       age = if generator.below(3) == 0 { generator.below(history.size) } else { 0 }
-      choice = generator.below(if turn < 15 { 18 } else { 20 })
+      choice = generator.below(if turn < 15 { 20 } else { 22 })
       call = any_call(edit generator, history[history.size - 1 - age], choice)
       var model = copy history[history.size - 1]
       expect desk.post(call) == model.apply(call)
@@ -199,7 +214,7 @@ test "calls that race end as if they had come in turn" (seed: u32) {
       expect desk.post(adding) == model.apply(adding)
     }
 
-    racers = [0, 0, 7, 9, 13, 15, 16, 18, 19].filter(_ => generator.below(3) > 0)
+    racers = [0, 0, 7, 9, 13, 15, 16, 18, 20, 21].filter(_ => generator.below(3) > 0)
     var calls = racers.map(choice => any_call(edit generator, model, choice))
     generator.shuffle(edit calls)
     replies = simulate(only: [], () => tasks.map(calls, call => (call, desk.post(call))))

@@ -4,7 +4,7 @@ import ../share/clues { Clues }
 import ../share/house_rules { Stars }
 import ../share/picture { Picture }
 import ./issue { Issue }
-import ./issues { saved_issue }
+import ./issues { credits, is_credit, saved_issue }
 import ./state { State }
 
 pub data Heading { issue: Int, is_final: Bool }
@@ -26,7 +26,8 @@ export query puzzles(_: Staff, db: State, id: Text) -> PuzzlePages {
       and result.teasers.size == stored.features.size
       and every at, feature in stored.features {
         teaser = result.teasers[at]
-        (teaser.number, teaser.author) == (at + 1, feature.author)
+        teaser.number == at + 1
+          and is_credit(db, stored, feature, teaser.author)
           and teaser.clues == Clues.of(feature.design.picture)
           and match stored.grades(db.house_rules)[at] {
             :solved(_, stars) => teaser.stars == stars
@@ -36,10 +37,10 @@ export query puzzles(_: Staff, db: State, id: Text) -> PuzzlePages {
   }
 
   saved = saved_issue(db, id)
-  grades = saved.grades(db.house_rules)
+  (grades, authors) = (saved.grades(db.house_rules), credits(db, saved))
   teasers = List.filled_by(saved.features.size, at => Teaser {
     number: at + 1,
-    author: saved.features[at].author,
+    author: authors[at],
     stars: if grades[at] is :solved(_, stars) { stars } else { none },
     clues: Clues.of(saved.features[at].design.picture),
   })
@@ -58,16 +59,18 @@ export query answers(_: Staff, db: State, id: Text) -> AnswerPages {
       and result.answers.size == stored.features.size
       and every at, feature in stored.features {
         answer = result.answers[at]
-        (answer.number, answer.author) == (at + 1, feature.author)
+        answer.number == at + 1
+          and is_credit(db, stored, feature, answer.author)
           and (answer.title, answer.picture) == (feature.design.title, feature.design.picture)
       }
   }
 
   saved = saved_issue(db, id)
+  authors = credits(db, saved)
   in_order = List.filled_by(saved.features.size, at => Answer {
     number: at + 1,
     title: saved.features[at].design.title,
-    author: saved.features[at].author,
+    author: authors[at],
     picture: saved.features[at].design.picture,
   })
 
