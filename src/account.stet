@@ -12,8 +12,13 @@ pub fn name_of(db: State, user_id: Str) -> Text { db.names.get(user_id) else "" 
 
 export query my_name(user: User, db: State) -> Text { name_of(db, user.id) }
 
-// It doesn't take an Edit, since the later of two saves is meant to stand.
 export mutation change_name(_: User, edit db: State, edit tx: Tx, name: UserName) {
+  claim succeeds and db.names.row((old tx).user_id) == name
+
+  // Nobody else's name changes, and nor does any puzzle, opening or issue, or the house rules.
+  claim db.names.differs_only_at((old db).names, (old tx).user_id)
+  claim identical(db, State { ..old db, names: db.names })
+
   db.names.put(tx.user_id, name)
 }
 

@@ -35,16 +35,20 @@ pub data Item { key id: Text, design: Design, author: Text, grade: Grade }
 pub data Contents { makeup: Makeup, items: List<Item>, is_printed: Bool }
 
 export query one(_: Staff, db: State, id: Text) -> Contents {
+  claim if succeeds {
+    db.issues.row(id) is some(stored)
+      and result.items.size == stored.features.size
+      and every at, feature in stored.features {
+        result.items[at].id == feature.puzzle_id
+          and is_credit(db, stored, feature, result.items[at].author)
+      }
+  }
+
   saved = saved_issue(db, id)
   (grades, authors) = (saved.grades(db.house_rules), credits(db, saved))
   items = List.filled_by(saved.features.size, at => {
     feature = saved.features[at]
-    Item {
-      id: feature.puzzle_id,
-      design: feature.design,
-      author: authors[at],
-      grade: grades[at],
-    }
+    Item { id: feature.puzzle_id, design: feature.design, author: authors[at], grade: grades[at] }
   })
 
   Contents { makeup: saved.makeup(db.house_rules), items, is_printed: saved.is_printed() }
@@ -53,6 +57,9 @@ export query one(_: Staff, db: State, id: Text) -> Contents {
 // The name that goes with each of an issue's puzzles. A printed issue always reads the same, so it
 // keeps those that it went to press with.
 pub fn credits(db: State, saved: Issue) -> List<Text> {
+  claim result.size == saved.features.size
+  claim every at, feature in saved.features { is_credit(db, saved, feature, result[at]) }
+
   if saved.is_printed() { return saved.features.map(feature => feature.author) }
   saved.features.map(feature => {
     stored = db.puzzles.get(feature.puzzle_id) else panic("an accepted puzzle is never deleted")

@@ -14,6 +14,7 @@ view AccountScreen() at "/account" in Shell {
 view NameForm(name: Text) {
   var is_saved = false
 
+  // allow(unchecked-edit): Only its owner can change a name, and their later save is meant to stand.
   <form
     class="card"
     on.submit={
