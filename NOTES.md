@@ -62,5 +62,5 @@ A **visitor** can only join, sign in or reset a password. A **contributor** draw
 - Moving, sorting, deleting and going to press are refused if the issue's number, its puzzles, their order or the house rules differ from what the editor was shown. For going to press, that's what they were shown when asked to confirm. What was changed and then changed back doesn't differ.
 - Going to press can't be undone. It's also refused if the issue is empty or has a stuck puzzle.
 - An issue prints on A4 in two parts, and every page is headed with its number, and marked "Not final" until it goes to press. The puzzle pages give each puzzle's number, author's name, size, stars, clues and empty grid, and no title, picture, score or address. The answer pages give its number, title, author's name and picture.
-- A puzzle is printed as it was drawn, with any empty rows and columns. It takes a quarter of a page if it's up to 10 × 10, half if it has up to 15 rows, and otherwise a whole one. Answers are twelve to a page.
+- A puzzle is printed as it was drawn, with any empty rows and columns. It takes a quarter of a page if it's up to 10 × 10, half if it has up to 15 rows, and otherwise a whole one. Answers are twelve to a page, where a name of over 50 characters is in smaller type.
 - Once its issue has gone to press, a puzzle's screen and "My puzzles" say "Printed in issue 12, no. 3". Until then they only say that it's accepted, and so they do if it's another puzzle with the same picture that was printed.

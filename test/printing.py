@@ -18,6 +18,9 @@ import time
 
 from largest import URL, call, cookies, decide, send, signed_in_as_editor
 
+# A W is about as wide as a kanji, and needs no Japanese font.
+LONGEST_NAME = "W" * 100
+
 # Returns each figure's measurements in millimeters, as they are on paper.
 MEASURE = """
 [...document.querySelectorAll("figure")].map(figure => {
@@ -26,6 +29,7 @@ MEASURE = """
     && box(inner).right <= box(outer).right + 1 && box(inner).bottom <= box(outer).bottom + 1
   const stroke = selector => parseFloat(getComputedStyle(figure.querySelector(selector)).strokeWidth)
   return {
+    credit: figure.querySelector(".credit bdi:last-of-type").textContent,
     fits: holds(figure.parentElement, figure)
       && [...figure.querySelectorAll("figcaption, text, line")].every(part => holds(figure, part)),
     square: figure.querySelector("svg").getScreenCTM().a * 10 * mm,
@@ -109,6 +113,7 @@ def check_part(ask, issue_id, part, least_square):
     print(f"The {part} take {len(papers)} pages, and their smallest square is {smallest:.1f} mm.")
     assert papers == [(210, 297)] * evaluate("document.querySelectorAll('.sheet').length")
     assert len(figures) == 100 and smallest >= least_square
+    assert all(figure["credit"] == LONGEST_NAME for figure in figures)
     assert all(figure["fits"] and figure["heavier"] >= 3 for figure in figures)
 
 
@@ -119,6 +124,7 @@ if __name__ == "__main__":
         sys.exit()
     with signed_in_as_editor(), chromium(path) as ask:
         issue_id = make_up_issue()
+        call("account/change_name", name=LONGEST_NAME)
         ask("Network.setCookies", cookies=[{"name": it.name, "value": it.value, "url": URL} for it in cookies])
         check_part(ask, issue_id, "puzzles", least_square=4.5)
         check_part(ask, issue_id, "answers", least_square=1.5)

@@ -30,6 +30,8 @@ figcaption { display: flex; align-items: center; gap: 0.7em; margin: 0; padding-
 .numeral { font-family: var(--font-heading); font-size: 2.2em; line-height: 1 }
 .credit { flex: 1; min-width: 0; overflow-wrap: anywhere }
 .title { display: block; font-size: 1.15em; font-weight: 700 }
+/* In full-size type, the longest names would leave too little room for an answer. */
+.long-name { display: block; font-size: 0.8em }
 .facts { white-space: nowrap }
 .stars { margin-inline-start: 0.3em; font-size: 1.25em }
 

@@ -65,7 +65,8 @@ view AnswerFigure(answer: Answer) {
     <figcaption>
       <b class="numeral">"{answer.number} "</b>
       <span class="credit">
-        <bdi class="title">"{answer.title} "</bdi> "By " <bdi>{answer.author}</bdi>
+        <bdi class="title">"{answer.title} "</bdi>
+        "By " <bdi class.long-name={answer.author.char_count() > 50}>{answer.author}</bdi>
       </span>
     </figcaption>
     <AnswerGrid picture={answer.picture} label={answer.title}/>
