@@ -5,6 +5,7 @@ A puzzle magazine's submission desk for nonograms. *Masume* (升目) are the squ
 - **Contributors** tick squares to draw a picture, and see its clues and its score as they go. If the solver gets stuck, the app shows where, and looks for one square to change. They send the puzzle in, and read the editor's answer.
 - **Editors** choose which of three deductions are allowed, and what each scores. They follow a solution step by step, accept the puzzle or send it back with a note, and print a proof.
 - **Editors also make up the magazine's issues** from the accepted puzzles, with no picture twice. They put an issue in order, print its puzzle pages and its answer pages on A4, and send it to press. Its authors then see where they were printed.
+- **Everyone** can change their own name in "Your account". The new one shows on their earlier work too, except in an issue that has gone to press.
 
 NOTES.md has the rules, and what was decided where SPEC.md is silent.
 
@@ -44,9 +45,12 @@ A proof is about calls that return, so it doesn't rule out a panic. It trusts St
 - An editor can add a puzzle if and only if it's accepted, its shape is in no issue, and the issue has room and hasn't gone to press. It goes at the end. No mutation can put anything in an issue but an accepted puzzle's own title and picture.
 - No mutation lets anyone but an editor change an issue, or anyone at all change or delete one that has gone to press.
 - The functions in src/issue.stet take out or move just the puzzle that's named, and leave the others in order. Sorting loses none, and puts them in order of `Grade.difficulty`. That equals keep their order and stuck ones come last is only tested.
-- Moving, sorting, deleting and going to press are refused unless the call has the issue's current number, puzzles and order, and the current house rules. Given those, an issue goes to press if and only if it hasn't already, isn't empty and has no stuck puzzle. It's saved with the grades that those rules give.
-- What the server sends for both sets of pages is the issue's own puzzles, numbered in order. Their stars go by the current rules until it goes to press, and from then on all of it comes from the issue as it was saved.
+- Moving, sorting, deleting and going to press are refused unless the call has the issue's current number, puzzles and order, and the current house rules. Given those, an issue goes to press if and only if it hasn't already, isn't empty and has no stuck puzzle. It's saved with the grades that those rules give, and its authors' names at that moment.
+- What the server sends for both sets of pages is the issue's own puzzles, numbered in order. Their stars go by the current rules, and their credits by their authors' current names, until it goes to press. From then on all of it comes from the issue as it was saved. The issue's screen is sent the same credits.
 - The function that tells an author where a puzzle was printed only names a place that has that very puzzle, in an issue that has gone to press.
+
+**Changing a name.**
+- The mutation that does it saves the caller's new name, whatever the old one was. It changes nobody else's, and no puzzle, opening or issue, nor the house rules.
 
 **Seeing a puzzle.**
 - Apart from the store's rules and its indexes of statuses, one function opens saved puzzles. It always gives a puzzle to its author, and to an editor unless it's a draft, and never to anyone else.
@@ -54,8 +58,8 @@ A proof is about calls that return, so it doesn't rule out a panic. It trusts St
 - Reading, editing, sending, withdrawing, deleting, opening or deciding on a hidden puzzle, or naming one in a change to an issue, gets the same refusal as if it didn't exist. That covers the thirteen exports that src/privacy.stet lists, and not how long they take.
 
 ## What's checked as it runs
-- That only an editor can set someone else's name. The store refuses any other such change. It checks its proved rules again too.
-- The limits on a picture's size, a title, a note, points and an issue's number, as each call is read.
+- That only an editor can set someone else's name, and only until that person has joined. The store refuses any other such change. It checks its proved rules again too.
+- The limits on a picture's size, a name, a title, a note, points and an issue's number, as each call is read.
 - That no two issues have the same number, and that a puzzle in an issue is saved with its picture's shape.
 
 ## What's only tested
@@ -64,13 +68,14 @@ A proof is about calls that return, so it doesn't rule out a panic. It trusts St
 - That the page has an editor's opening saved before it shows them a puzzle or a proof, and that it warns them of a change. The server can't tell what they saw, so this is half of the rule that a changed puzzle can't be accepted. A model checks it for two editors on many devices.
 - That an unsaved drawing can be got back, that every link leads to a screen, and all else that the page shows.
 - That editors are shown each author's own address, that a proof has none, and that no contributor is given anyone else's.
+- That a new name reaches the header, People, the trays, puzzles, proofs and decisions, that the later of two saves stands, and that its owner's address, password, role and sessions are as they were.
 - Searching, sorting, counting and paging lists.
 - That no list, count or id gives away someone else's draft, acceptance, note or withdrawn puzzle.
 - Races. An acceptance is raced with each other change to its puzzle and with new house rules, and with all of them at once, in a sample of orders. Every sequence of three such calls before an acceptance is tried too. A model checks each outcome. Sends and saves are raced at each limit.
-- Editors at work on two issues, from screens of any age and in races, against a model. The same picture is raced into two issues, and two puzzles into the last place.
+- Editors at work on two issues, from screens of any age and in races, while the author changes their name, against a model. The same picture is raced into two issues, and two puzzles into the last place.
 - Which puzzles are listed as unused, and that an author is told once theirs is printed. Shapes are compared with a slow model for every 3 × 4 picture, and for a sample of larger ones.
 - That only editors can read issues, and that a contributor can't tell what's in one, apart from their own printed puzzles.
-- That going to press sends the issue as the question showed it, and all that the printed pages show. test/printing.py prints 100 puzzles in Chromium, and checks that the pages are A4, that each puzzle fits on one and that the heavy lines are heavier. No other browser has been tried.
+- That going to press sends the issue as the question showed it, and all that the printed pages show. test/printing.py prints 100 puzzles in Chromium, under the longest name, and checks that the pages are A4, that each puzzle fits on one and that the heavy lines are heavier. No other browser has been tried.
 - Accounts, lost replies and restarts.
 
 ## Finding your way
