@@ -19,7 +19,7 @@
 .logo rect { fill: var(--vermilion) }
 .brand { font-family: var(--font-heading); font-size: 1.15rem }
 .account { color: inherit; text-decoration: none }
-h1 { overflow-wrap: anywhere }
+h1, hgroup p { overflow-wrap: anywhere }
 @media print { .shell > header { display: none } }
 
 /* A long name is cut short, so that the links and "Sign out" keep their room. */
