@@ -20,47 +20,56 @@ It's written in Stet. Its tests and `stet run --watch` need Node 22.15 or later,
 Those two settings add an admin, who is also the first editor. The server starts without them, but then nobody can accept a puzzle. Anyone can join as a contributor, with a code that's mailed to them, and `stet run` prints that mail. Admins make editors on the People screen, and can demote or disable each other.
 
 ## What's proved
-A proof is about calls that return, so it doesn't rule out a panic. It trusts Stet's store, and that signing in finds the right person and role.
+The proofs are about the solver and the server. What the screens then show is only tested. The proofs don't rule out a panic, and say nothing of changes that another release made. They trust Stet's store, and that signing in finds the right person and role.
+
+A rule marked † is proved of the function that does the work. That the server then saves or sends its result is only tested.
 
 **Solving and scoring.** These go by share/rulebook.stet, which states the rules of NOTES.md apart from the solver's code.
-- The clues describe the picture, and no step settles a square that some answer to those clues has differently. So a puzzle that's graded as solved has just one answer, which is its picture.
-- Each deduction settles all the squares that it should and no others, in any line that has an answer. Every line that the solver meets in a picture has one.
-- The solver ends. It takes the easiest allowed deduction each time, on the line where that settles the most squares, breaks ties as NOTES.md says, and stops only when there's none.
+- The clues describe the picture, and the solver never guesses. So a puzzle that's graded as solved has just one answer, which is its picture.
+- Each deduction settles all the squares that it should, and no others.
+- The solver takes the easiest allowed deduction each time, on the line where that settles the most squares, and breaks ties as NOTES.md says. It always ends, and only when no step is left.
 - A puzzle is solved if and only if allowed deductions, in some order, settle every square. So the solver's own order never turns away a fair puzzle.
 - A score is the sum of its steps' points, and earns the right number of stars.
-- The rulebook gives the same clues and house rules just one grade. So a change to the solver that keeps the proofs regrades nothing. A change to the rulebook, or to the definitions that it uses, can.
+- The same picture and house rules always get the same grade. A change to the solver that keeps the proofs regrades nothing. A change to the rulebook, or to the definitions that it uses, can.
 
-**Changing a puzzle.** These are about changes that this build makes, and not about rows that another build saved.
-- An editor's acceptance goes through if and only if the puzzle is waiting, the allowed deductions settle it, and both the call and any opening that's remembered for that editor have its current revision and the current house rules. Sending it back has the same conditions, but needs a note that isn't blank in place of a solution. Every change to a title or a picture makes a new revision.
-- No mutation can decide on a puzzle if its editor's remembered opening is of another version, or change another editor's opening, or remove one while its puzzle is there. Opening a puzzle again never changes what's remembered.
-- No mutation can accept a puzzle that the allowed deductions don't settle, or change or delete an accepted one.
-- An acceptance saves the house rules in force. From then on, the puzzle is graded by those in its author's list, and by the function that makes a tray's row, and its own screen is sent them.
-- No mutation lets anyone but its author change a puzzle, apart from an editor's decision on a waiting one. Only an editor can decide, or change the house rules.
-- No mutation can change a puzzle that was sent back and leave it in that tray. The function that edits one makes it a draft and keeps its note, or changes nothing if it's saved as it was.
-- The functions in src/puzzle.stet that edit a waiting puzzle, or send it again, keep the time at which it joined the queue.
-- No mutation takes anyone past 20 waiting puzzles or 500 that aren't accepted, or further past if they're over already. Sending is refused for the limit only if it would be a 21st, and the check on a new puzzle only refuses a 501st. These go by the counts of two indexes, and which puzzles those count is only tested.
+**Deciding on a puzzle.**
+- An editor can accept a puzzle if and only if it's waiting, the allowed deductions settle it, and it's as they opened it. That means that it hasn't been edited since, and the house rules are the same. The server goes by the version that their page names, and also by the one that it remembers them opening, if any.
+- Sending a puzzle back is the same, but needs a note that isn't blank in place of a solution.
+- No other call gets around the remembered opening, or accepts a puzzle that gets stuck.
+- Opening a puzzle again doesn't change what's remembered. Nobody else can change it, and it lasts as long as the puzzle.
+- An accepted puzzle is never changed or deleted.
+- It keeps the house rules that it was accepted under. Those grade it in "My puzzles" and in its row in a tray†, and are sent to its own screen. An issue grades it afresh.
 
-**Making up an issue.** These too are about this build's changes.
-- No mutation puts a picture in the issues twice. That goes by each picture's saved *shape*, and two pictures have the same shape if one's filled squares can be laid on the other's by turning, mirroring and sliding. That different pictures have different shapes is only tested.
-- An editor can add a puzzle if and only if it's accepted, its shape is in no issue, and the issue has room and hasn't gone to press. It goes at the end. No mutation can put anything in an issue but an accepted puzzle's own title and picture.
-- No mutation lets anyone but an editor change an issue, or anyone at all change or delete one that has gone to press.
-- The functions in src/issue.stet take out or move just the puzzle that's named, and leave the others in order. Sorting loses none, and puts them in order of `Grade.difficulty`. That equals keep their order and stuck ones come last is only tested.
-- Moving, sorting, deleting and going to press are refused unless the call has the issue's current number, puzzles and order, and the current house rules. Given those, an issue goes to press if and only if it hasn't already, isn't empty and has no stuck puzzle. It's saved with the grades that those rules give, and its authors' names at that moment.
-- What the server sends for both sets of pages is the issue's own puzzles, numbered in order. Their stars go by the current rules, and their credits by their authors' current names, until it goes to press. From then on all of it comes from the issue as it was saved. The issue's screen is sent the same credits.
-- The function that tells an author where a puzzle was printed only names a place that has that very puzzle, in an issue that has gone to press.
+**Changing a puzzle.**
+- Only its author can change a puzzle, apart from an editor's decision on a waiting one. Only an editor can decide, or change the house rules.
+- A puzzle that was sent back can't be changed and stay in that tray. Editing it makes it a draft and keeps its note, and saving it as it was changes nothing.†
+- A waiting puzzle that's edited or sent again keeps the time at which it joined the queue.†
+- Nobody gets past 20 waiting puzzles or 500 that aren't accepted, or further past if they're over already. The limits refuse nothing short of a 21st or a 501st†. That the right puzzles are counted is only tested.
+
+**Making up an issue.**
+- No two puzzles in the issues have the same saved *shape*, and a picture's shape stays the same when it's turned, mirrored or slid. That the saved shape is the picture's own is checked as it runs. That different pictures have different shapes is only tested.
+- An editor can add a puzzle if and only if it's accepted, its shape is in no issue, and the issue has room and hasn't gone to press. It goes at the end. Every title and picture in an issue is an accepted puzzle's own.
+- Only an editor can change an issue, and nobody can change or delete one that has gone to press.
+- Taking out or moving a puzzle affects just the one that's named, and leaves the others in order.†
+- "Easiest first" loses no puzzle.† That it puts lower scores first, equals in their old order and stuck ones last is only tested.
+- Moving, sorting, deleting and going to press are refused unless the editor's page names the issue's current number, puzzles and order, and the current house rules. The authors' names aren't compared.
+- Given those, an issue goes to press if and only if it hasn't already, isn't empty and has no stuck puzzle. It keeps the grades and the authors' names that it had at that moment.
+- Both sets of pages are sent the issue's own puzzles, numbered in order. Until it goes to press, their stars go by the current house rules and their credits by current names. From then on, both are as they were saved. The issue's screen is sent the same credits.
+- An author is only told that a puzzle was printed at a place that has that very puzzle, in an issue that has gone to press.†
 
 **Changing a name.**
-- The mutation that does it saves the caller's new name, whatever the old one was. It changes nobody else's, and no puzzle, opening or issue, nor the house rules.
+- Saving a name replaces the caller's own, whatever it was. It changes nobody else's, and no puzzle, opening or saved issue, nor the house rules.
 
 **Seeing a puzzle.**
-- Apart from the store's rules and its indexes of statuses, one function opens saved puzzles. It always gives a puzzle to its author, and to an editor unless it's a draft, and never to anyone else.
-- "My puzzles" shows only the user's own. The functions that fetch a user's puzzles, and a tray's, leave none out. That the lists then show them all is only tested.
-- Reading, editing, sending, withdrawing, deleting, opening or deciding on a hidden puzzle, or naming one in a change to an issue, gets the same refusal as if it didn't exist. That covers the thirteen exports that src/privacy.stet lists, and not how long they take.
+- A puzzle can be read by its author, by an editor unless it's a draft, and by nobody else. This doesn't cover the copies that issues keep. That only editors can read those is only tested.
+- "My puzzles" has only the user's own. Fetching a user's puzzles, or a tray's, leaves none out.†
+- Asking for a hidden puzzle by its id, to read it or to do anything with it, gets the same refusal as if it didn't exist. That covers the thirteen calls that src/privacy.stet lists, and not how long they take.
 
 ## What's checked as it runs
-- That only an editor can set someone else's name, and only until that person has joined. The store refuses any other such change. It checks its proved rules again too.
+- That only an editor can set someone else's name, and only until that person has joined. The store refuses any other such change.
 - The limits on a picture's size, a name, a title, a note, points and an issue's number, as each call is read.
 - That no two issues have the same number, and that a puzzle in an issue is saved with its picture's shape.
+- Most of the proved rules on who may change what are checked again at each change.
 
 ## What's only tested
 - That the rulebook says what was meant. Grades are compared with examples that were worked by hand, and with a slow model on lines and pictures of up to 20 squares a side. Those of three large pictures are pinned, and so are the totals for 300 more on the built server.
