@@ -35,3 +35,38 @@ NOTES.md or README.md allows the first three, but each could hurt someone.
 - Double clicks, and dragging, taking out and deleting while another editor changes the issue. Searching and sorting in Japanese, and odd page numbers. Proofs and an issue's pages, from 2 × 20 to 20 × 20.
 
 This machine has no Japanese font, so I didn't see kanji on a page. I tried no browser but Chromium.
+
+## 2027-01-08, a second review, of e72b72f
+The code is the same as above, so those three bugs are still open. I looked where that review didn't, using the built server by its calls and in Chromium. I found three more bugs, all in the page, of which the last two are small. I found none in the scores or in who may see or change a puzzle.
+
+### Bugs, worst first
+**1. In high-contrast mode, a filled square looks just like an empty one.**
+- Input: turn on forced colors, as Windows' contrast themes do. I used Chromium's emulation, `forced-colors: active`. Open "New puzzle", make it 3 × 3, and draw `#.. ##. ###`. Send it, and open it as an editor in the same mode.
+- Right answer: the six filled squares can be seen. Ticking squares to make a picture is all that a contributor does, and the rest of the page follows this mode.
+- What it did: all nine squares of the canvas stayed white, though the clues followed each tick. On the editor's screen, in the dark theme, "Solved in 5 steps" stood over three crosses and six squares that looked open.
+
+**2. A rescued drawing loses its new title, with no warning, if that's too long.**
+- Input: edit a waiting puzzle, fill a square, and type the title "A staircase that climbs up to the shrine behind my old school", which has 61 characters. Before it's saved, an editor accepts the puzzle. Press "Save it as a new puzzle".
+- Right answer: the title isn't dropped without a word. It could be refused with "Enter a title of up to 60 characters.", or cut to fit. NOTES.md says that the new puzzle is called "Untitled", "unless a new title had been typed". Without the word "up", the title is kept.
+- What it did: it showed the typed title under the button, saved the puzzle as "Untitled" with no message, and erased the unsaved copy that had the title.
+
+**3. A tall puzzle's proof prints a second sheet that has only the word "Answer".**
+- Input: save a picture that's 15 wide and 20 high, with every square filled. Open its proof, tick "With its answer", and print it on A4 with the default margins. I printed to a PDF.
+- Right answer: the caption is on the same sheet as the answer that it labels.
+- What it did: the grid and the answer were on the first sheet, and "Answer" was alone on the second. A random 15 × 20 did the same, and so did one of two random 20 × 20s. A 10 × 15 and a 10 × 20 also took two sheets. Without the answer, every proof that I printed took one.
+
+### For the owner to decide
+- **An admin who has been disabled can get back in by an invitation that they sent earlier.** Boss invited a second address as an admin, and was then disabled. The link still worked, and the new admin enabled Boss again. People does list the invitation, but not who sent it. Should disabling or demoting someone end their invitations?
+- **A long note is cut short with no message.** An editor put 1,103 characters into "Note to its author" in one go, as a paste does, and pressed "Send back". The author got the first 1,000, and the editor never saw "Keep the note to 1,000 characters." A decision's note can't be corrected.
+- **"Clear" can't be undone after a visit to another screen.** It doesn't ask first, as "Discard drawing" does. I drew a new puzzle, pressed "Clear", looked at "House rules" and went back. Undo then did nothing, so the drawing was gone.
+
+### What else I tried, and found right
+- Accounts: joining with an address that's invited, taken or in other capitals, a link whose invitation was deleted or disabled, a reset link after a new password, a password in Japanese, and an invited address as ADMIN_EMAIL. An editor inviting or deleting an invited admin. Two admins demoting each other at once, 15 times, of whom one always remained.
+- Sessions: an editor demoted with a puzzle open, a session that ends in the middle of a drawing, signing out with an unsaved drawing or note, and a waiting Save when the browser has passed to another member.
+- Upgrades: data from 1aeb689, through be6c53d, to this build, with 25 puzzles waiting and an issue printed, and with old tabs left open. Nothing was lost, and only the regrading that the owner asked for changed a score. A new name reached the older issue that hadn't gone to press.
+- The walkthrough: all 373 steps of 12 random pictures, checking each grid, line, clue and running score against the picture and the step before.
+- Drawing: undo and redo, also across two puzzles and another device's save, a drag that leaves the canvas, one-square fixes, rescuing a 20 × 20, and leaving the screen or closing the tab while Save waits.
+- Forms: two editors in the house rules at once, and odd points and issue numbers, including full-width digits. A note through a reload, a visit to the proof and a withdrawal. Slow double clicks on buttons that give way to another, such as "Send to the editor" and "Take out".
+- Issues: 200 padded pictures, half of them repeats, against a separate test of sameness. Sorting 100 puzzles of 20 × 20 and sending them to press at a phone's width, and listing 61 issues. Printing in dark mode, and with a notice on the screen.
+
+I didn't try a real mail relay, the Docker image or a backup, nor any browser but Chromium.
