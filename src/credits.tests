@@ -2,22 +2,25 @@
 import test_tabs { BrowserTab, css }
 import server/scenarios { TestClient, becomes_true, kill, start, wait }
 import ./account { joined }
-import ./issue { accepted, made_up }
+import ./issue { accepted, made_up, titles_on }
 import ./main { play }
 import ./names { flo_joined, rename }
+import ./ordering { move_by_keys }
+import ./pages
 import ./press { send_to_press }
+import ./issues
 
 with scenarios
 
 // Flo has made up issue 12 from Bo's Plus and then Ann's Stair.
-data Desk { ann: TestClient, flo: TestClient, stair: Text, id: Text }
+data Desk { ann: TestClient, bo: TestClient, flo: TestClient, stair: Text, id: Text }
 
 fn set_up() -> Desk {
   (ann, bo, flo) = (joined("ann", shown_as: "Ann"), joined("bo", shown_as: "Bo"), flo_joined())
   (plus, stair) =
     (accepted(bo, flo, "Plus", ".#. ### .#."), accepted(ann, flo, "Stair", "#.. ##. ###"))
   id = made_up(flo, 12, [plus, stair])
-  Desk { ann, flo, stair, id }
+  Desk { ann, bo, flo, stair, id }
 }
 
 // The issue's screen, its puzzle pages and its answer pages.
@@ -62,17 +65,54 @@ test "an issue keeps the names that it went to press with, and its puzzles don't
   })
 }
 
-test "a new name doesn't stop an issue from going to press, and is the one that's printed"
-    with test_tabs {
+fn credits_asked_about(tab: BrowserTab) -> List<Text> { tab.texts(css("dialog li .credit")) }
+
+test "an issue doesn't go to press with a name that its editor wasn't shown" with test_tabs {
+  set_time_limit(2m)
   delay = each(0s, 15s)
   play(() => {
     desk = set_up()
     tabs = desk.open_all()
     tabs[0].click("Go to press")
     rename(desk.ann, "Zelda")
+
+    // The screen behind the question may have followed the change by now.
     wait(delay)
+    asked_about = credits_asked_about(tabs[0])
+    tabs[0].click("Send it to press")
+    expect not desk.flo.send(Server.issues.one(desk.id)).is_printed
+    expect asked_about == ["By Bo", "By Ann"] and tabs[0].screen().contains("have changed")
+    for pages in tabs[1..] {
+      pages.reload()
+      expect pages.is_visible("Not final")
+    }
+
+    tabs[0].click("Go to press")
+    expect credits_asked_about(tabs[0]) == ["By Bo", "By Zelda"]
     tabs[0].click("Send it to press")
     expect tabs[0].is_visible("Gone to press")
-    expect becomes_true(15s, () => all_credit_stair_to(tabs, "Zelda"))
+    rename(desk.ann, "Ann")
+    expect all_credit_stair_to(desk.open_all(), "Zelda")
+  })
+}
+
+test "a new name doesn't stop a move, and only a credit that differs stops the press"
+    with test_tabs {
+  play(() => {
+    (desk, cy) = (set_up(), joined("cy", shown_as: "Cy"))
+    tab = desk.flo.open_tab("/issues/{desk.id}")
+    rename(desk.ann, "Zelda")
+    move_by_keys(tab, "Stair", ["up"])
+    expect titles_on(tab) == ["Stair", "Plus"]
+    tab.click("Go to press")
+    expect credits_asked_about(tab) == ["By Zelda", "By Bo"]
+    rename(desk.bo, "Robert")
+    wait(15s)
+    rename(desk.bo, "Bo")
+    rename(cy, "Cyrus")
+    tab.click("Send it to press")
+    expect tab.is_visible("Gone to press")
+    expect desk.flo.send(Server.pages.puzzles(desk.id)).teasers.map(it => it.author)
+      == ["Zelda", "Bo"]
   })
 }

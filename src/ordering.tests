@@ -12,7 +12,7 @@ import ./people { invited }
 with scenarios
 
 // Lifts a puzzle by its handle, presses these keys and puts it down.
-fn move_by_keys(tab: BrowserTab, title: Str, keys: [Str]) {
+pub fn move_by_keys(tab: BrowserTab, title: Str, keys: [Str]) {
   tab.press_in("Move {title}", "space")
   for key in keys { tab.press(key) }
   tab.press("space")
