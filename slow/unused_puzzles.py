@@ -47,6 +47,8 @@ with signed_in_as_editor():
         tray = timed(f"Listing the unused with {query}", "trays/list", tray="accepted", query=query | {"filter": "unused:yes"})
         assert tray["total"] == 2500
     timed("Listing 100 that are used", "trays/list", tray="accepted", query={"page_size": 100})
-    for export in ["issues/put_easiest_first", "issues/go_to_press"]:
-        timed(export, export, id=issue_id, shown=timed("Reading the issue", "issues/one", id=issue_id)["makeup"])
+    timed("Sorting the issue", "issues/put_easiest_first", id=issue_id, shown=call("issues/one", id=issue_id)["makeup"])
+    contents = timed("Reading it", "issues/one", id=issue_id)
+    credits = [item["author"] for item in contents["items"]]
+    timed("Going to press", "issues/go_to_press", id=issue_id, shown=contents["makeup"], shown_credits=credits)
     timed("Its puzzle pages", "pages/puzzles", id=issue_id)

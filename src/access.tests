@@ -6,7 +6,7 @@ import ./account { joined, signed_in }
 import ./authoring { design, diagonal, drafted, redraw, sent, step }
 import ./desk { acceptance, sending_back }
 import ./issue { Makeup, accepted, made_up }
-import ./issues { as_shown, started }
+import ./issues { as_shown, credits_as_shown, started }
 import ./main { play }
 import ./people { invited }
 import ./puzzles
@@ -122,13 +122,13 @@ test "an author can't tell that their puzzle is in an issue that hasn't gone to 
   two_worlds.run(play, worlds => {
     (ann, (editor, _)) = (joined("ann"), invited("eri", :editor))
     (id, puzzle_id) = (started(editor, 12), accepted(ann, editor, "Step", step))
-    shown = as_shown(editor, id)
+    (shown, credits) = (as_shown(editor, id), credits_as_shown(editor, id))
     _ = worlds.secretly(owner: editor, outsiders: [ann, anonymous()], () => {
       editor.post_call(Server.issues.add(id, puzzle_id))
     })
 
     _ = ann.send(Server.puzzles.one(puzzle_id))
-    for outsider in [copy ann, anonymous()] { try_to_make_up(outsider, id, shown, puzzle_id) }
+    for outsider in [copy ann, anonymous()] { try_to_make_up(outsider, id, shown, credits, puzzle_id) }
     _ = accepted(ann, editor, "Step again", step)
   })
 }
@@ -140,23 +140,23 @@ test "an author can't tell that someone else's puzzle was printed, even with the
     (ann, bo, (editor, _)) = (joined("ann"), joined("bo"), invited("eri", :editor))
     twin = accepted(ann, editor, "Twin", step)
     id = made_up(editor, 12, [accepted(bo, editor, "Step", step)])
-    shown = as_shown(editor, id)
+    (shown, credits) = (as_shown(editor, id), credits_as_shown(editor, id))
     _ = worlds.secretly(owner: editor, outsiders: [ann, anonymous()], () => {
-      editor.post_call(Server.issues.go_to_press(id, shown))
+      editor.post_call(Server.issues.go_to_press(id, shown, credits))
     })
 
     _ = ann.send(Server.puzzles.one(twin))
-    for outsider in [copy ann, anonymous()] { try_to_make_up(outsider, id, shown, twin) }
+    for outsider in [copy ann, anonymous()] { try_to_make_up(outsider, id, shown, credits, twin) }
   })
 }
 
-fn try_to_make_up(outsider: TestClient, id: Str, shown: Seen<Makeup>, puzzle_id: Str) {
+fn try_to_make_up(outsider: TestClient, id: Str, shown: Seen<Makeup>, credits: Seen<List<Text>>, puzzle_id: Str) {
   changes = [
     Server.issues.add(id, puzzle_id),
     Server.issues.move(id, shown, puzzle_id, 1),
     Server.issues.take_out(id, puzzle_id),
     Server.issues.put_easiest_first(id, shown),
-    Server.issues.go_to_press(id, shown),
+    Server.issues.go_to_press(id, shown, credits),
     Server.issues.delete(id, shown),
   ]
   for change in changes { _ = outsider.post_call(change) }

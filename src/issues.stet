@@ -165,10 +165,24 @@ export mutation put_easiest_first(_: Staff, edit db: State, id: Text, shown: See
 }
 
 // allow(mass-assignment): The rules in `shown` are only compared.
-export mutation go_to_press(_: Staff, edit db: State, id: Text, shown: Seen<Makeup>) {
+export mutation go_to_press(
+  _: Staff,
+  edit db: State,
+  id: Text,
+  shown: Seen<Makeup>,
+  shown_credits: Seen<List<Text>>,
+) {
+  // No name is printed but those that the editor was shown, each with its own puzzle.
+  claim if succeeds {
+    db.issues.row(id) is some(printed)
+      and printed.features.map(it => it.puzzle_id) == shown.value.puzzle_ids
+      and printed.features.map(it => it.author) == shown_credits.value
+  }
+
   claim succeeds
     == (is_open_as_shown(old db, id, shown.value)
       and (old db).issues.row(id) is some(was)
+      and are_credits(old db, was, shown_credits.value)
       and was.is_fit_to_print((old db).house_rules))
   claim if succeeds {
     ((old db).issues.row(id), db.issues.row(id)) is (some(was), some(printed))
@@ -178,6 +192,7 @@ export mutation go_to_press(_: Staff, edit db: State, id: Text, shown: Seen<Make
       }
   }
 
+  _ = shown_credits
   var saved = issue_as_shown(db, id, shown)
   saved.go_to_press(db.house_rules, credits(db, saved))
   db.issues.put(id, saved)
@@ -226,6 +241,11 @@ pub fn saved_issue(db: State, id: Str) -> Issue {
 pub spec fn is_credit(db: State, saved: Issue, feature: Feature, name: Text) -> Bool {
   if saved.printed_grades is not none { return name == feature.author }
   db.puzzles.row(feature.puzzle_id) is some(stored) and name == (db.names.row(stored.owner) else "")
+}
+
+spec fn are_credits(db: State, saved: Issue, names: [Text]) -> Bool {
+  names.size == saved.features.size
+    and every at, feature in saved.features { is_credit(db, saved, feature, names[at]) }
 }
 
 spec fn is_open_as_shown(db: State, id: Str, shown: Makeup) -> Bool {

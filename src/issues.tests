@@ -16,6 +16,10 @@ pub fn as_shown(editor: TestClient, id: Str) -> Seen<Makeup> {
   Seen.of(editor.send(Server.issues.one(id)).makeup)
 }
 
+pub fn credits_as_shown(editor: TestClient, id: Str) -> Seen<List<Text>> {
+  Seen.of(editor.send(Server.issues.one(id)).items.map(item => item.author))
+}
+
 test "an editor starts, renumbers and deletes issues, which are listed highest first"
     with test_tabs {
   play(() => {

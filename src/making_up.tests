@@ -49,8 +49,8 @@ data Plan {
 // A plan is none once its issue has been deleted.
 data Model { plans: List<Plan?>, rules: HouseRules = usual_rules, author: Text = "ann" }
 
-// `shown` and `shown_rules` are what the caller's screen has.
-data Call { at: Size, action: Action, shown: Plan, shown_rules: HouseRules }
+// `shown`, `shown_rules` and `shown_author` are what the caller's screen has.
+data Call { at: Size, action: Action, shown: Plan, shown_rules: HouseRules, shown_author: Text }
 
 fn score(sample: Sample, rules: HouseRules) -> Int? {
   if grade(sketch(sample.picture), rules) is :solved(points, _) { points } else { none }
@@ -89,7 +89,7 @@ fn Model.apply(edit self, call: Call) -> Bool {
       @plans[call.at] = none
       return true
     }
-    :press if is_as_shown and not plan.samples.is_empty() => {
+    :press if is_as_shown and @author == call.shown_author and not plan.samples.is_empty() => {
       if plan.samples.any(it => score(it, @rules) is none) { return false }
       plan.final_rules = @rules
       plan.final_author = @author
@@ -133,6 +133,7 @@ fn Desk.post(self, call: Call) -> Bool {
   id = @issue_ids[call.at]
   puzzle_ids = call.shown.samples.map(it => @puzzle_ids[Int(it)])
   shown = Seen.of(Makeup { number: call.shown.number, puzzle_ids, rules: call.shown_rules })
+  credits = Seen.of(List.filled(puzzle_ids.size, call.shown_author))
   reply = match call.action {
     :add(sample) => @editor.post_call(Server.issues.add(id, @puzzle_ids[Int(sample)]))
     :take_out(sample) => @editor.post_call(Server.issues.take_out(id, @puzzle_ids[Int(sample)]))
@@ -142,7 +143,7 @@ fn Desk.post(self, call: Call) -> Bool {
     :renumber(number) =>
       @editor.post_call(Server.issues.renumber(id, Edit.of(call.shown.number, number)))
     :delete => @editor.post_call(Server.issues.delete(id, shown))
-    :press => @editor.post_call(Server.issues.go_to_press(id, shown))
+    :press => @editor.post_call(Server.issues.go_to_press(id, shown, credits))
     :change_rules(rules) =>
       @editor.post_call(Server.house.set_rules(Edit.of(call.shown_rules, rules)))
     :rename(name) => @ann.post_call(Server.account.change_name(name))
@@ -170,7 +171,7 @@ fn any_call(edit generator: random.Rng, screen: Model, choice: Int) -> Call {
     else => :delete
   }
 
-  Call { at, action, shown, shown_rules: screen.rules }
+  Call { at, action, shown, shown_rules: screen.rules, shown_author: screen.author }
 }
 
 test "calls from screens of any age do what the model does" (seed: u32) {
@@ -188,6 +189,41 @@ test "calls from screens of any age do what the model does" (seed: u32) {
       history.push(model)
     }
   })
+}
+
+fn Model.current_call(self, action: Action) -> Call {
+  shown = @plans[0] else panic("the first issue isn't deleted")
+  Call { at: 0, action, shown, shown_rules: @rules, shown_author: @author }
+}
+
+// The test above seldom goes to press from a screen that's only a little out of date.
+test "an issue is printed as the question showed it or not at all, whatever comes in between" {
+  set_time_limit(5m)
+  changes: List<Action> = [
+    :rename("Zelda"),
+    :rename("ann"),
+    :move(:tee, 1),
+    :move(:tee, 2),
+    :change_rules(steep_rules),
+  ]
+  (first, second) = (each(changes), each(changes))
+  play(() => {
+    (desk, empty) = set_up()
+    var model = copy empty
+    carry_out(desk, edit model, [:add(:stair), :add(:tee)])
+    (pressing, asked_about) = (model.current_call(:press), desk.readings()[0])
+    carry_out(desk, edit model, [first, second])
+    went_through = desk.post(pressing)
+    if went_through { expect desk.readings()[0]?.2 == asked_about?.2 }
+    expect went_through == model.apply(pressing)
+  })
+}
+
+fn carry_out(desk: Desk, edit model: Model, actions: [Action]) {
+  for action in actions {
+    call = model.current_call(action)
+    expect desk.post(call) and model.apply(call)
+  }
 }
 
 // Whether the model gives these replies, in some order, and then ends with these readings.

@@ -6,7 +6,7 @@ import ../share/house_rules { HouseRules, scoring, usual_rules }
 import ./account { joined, signed_in }
 import ./house { change_rules }
 import ./issue { accepted, made_up, stocked, titles_in, titles_on }
-import ./issues { as_shown, started }
+import ./issues { as_shown, credits_as_shown, started }
 import ./main { play }
 import ./people { invited }
 import ./puzzles { grade_on }
@@ -17,7 +17,7 @@ with scenarios
 pub const steep_rules: HouseRules = HouseRules { ..scoring(1, 2, 9), points_per_star: 10 }
 
 pub fn send_to_press(editor: TestClient, id: Str) {
-  editor.send(Server.issues.go_to_press(id, as_shown(editor, id)))
+  editor.send(Server.issues.go_to_press(id, as_shown(editor, id), credits_as_shown(editor, id)))
 }
 
 fn confirm_press(tab: BrowserTab) {
@@ -65,7 +65,7 @@ test "an issue that has gone to press can't be changed, and its pictures stay us
       Server.issues.put_easiest_first(id, shown),
       Server.issues.take_out(id, stock.block),
       Server.issues.delete(id, shown),
-      Server.issues.go_to_press(id, shown),
+      Server.issues.go_to_press(id, shown, credits_as_shown(editor, id)),
     ]
     for change in changes { expect editor.send(change) fails e and e.message == refusal }
     expect editor.send(Server.issues.renumber(id, Edit.of(12, 13))) fails e and e.message == refusal

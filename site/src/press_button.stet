@@ -10,9 +10,10 @@ pub view PressButton(id: Text, contents: Contents) {
 
   fn confirm(shown: Contents) {
     @asked_about = none
+    credits = shown.items.map(item => item.author)
 
     // allow(unchecked-edit): This is the copy that the question showed, which no refresh changes.
-    await Server.issues.go_to_press(id, Seen.of(shown.makeup))
+    await Server.issues.go_to_press(id, Seen.of(shown.makeup), Seen.of(credits))
   }
 
   <button class="primary" on.click={@asked_about = contents}>"Go to press"</button>
