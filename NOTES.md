@@ -1,7 +1,7 @@
 # Notes
 
 ## Open questions
-- Should a new name also reach an issue that has gone to press? The ticket on names puts it "in an issue's credits", and makes no exception, but rule 15 says that a printed issue's pages always read the same. Rule 15 stands, so such an issue keeps the names that it went to press with, even one with a typing slip.
+None.
 
 ## Rules that always hold
 A **visitor** can only join, sign in or reset a password. A **contributor** draws puzzles, sends them to the desk and reads the house rules, which say what deductions are allowed and what each scores. An **editor** can also see what's been sent, accept it or send it back, set the house rules, make up the magazine's issues, and invite or disable contributors. An **admin** is an editor who also gives out roles.
@@ -25,6 +25,7 @@ A **visitor** can only join, sign in or reset a password. A **contributor** draw
 17. When two editors work on an issue at once, a change may be refused, but is never silently lost or made to the wrong puzzle.
 18. Once someone has joined, only they can change their name.
 19. Changing a name changes no puzzle's title, picture, status or grade, nor whose it is.
+20. An issue goes to press only with the credits that the editor was shown when asked to confirm.
 
 ## Other rules
 - A picture has 2 to 20 squares a side, and needs a filled square to be saved. A title has up to 60 characters.
@@ -48,7 +49,7 @@ A **visitor** can only join, sign in or reset a password. A **contributor** draw
 - A refusal for having too many puzzles gives the limit, and the drawing isn't lost. Sending a puzzle that's already waiting isn't one more. Someone who's over a limit keeps their puzzles, and can still edit, withdraw and delete them.
 - Anyone may join. A name has up to 100 characters and isn't blank, and the first admin's starts as "Admin". It needn't be unique, so editors are shown the author's email address beside the name, in the trays and on the puzzle's screen. A proof shows only the name.
 - Anyone who's signed in can change their own name in "Your account", as often as they like, with no password or approval. If two devices save one, the one that reaches the server later stands. Someone who's invited hasn't joined until they choose a password, and until then inviting them again replaces their name.
-- A new name takes the old one's place at once, on earlier puzzles and decisions too. It isn't a change to a puzzle or an issue, so it moves nothing in the trays, warns no editor and stops nothing from going to press.
+- A new name takes the old one's place at once, on earlier puzzles and decisions too. It isn't a change to a puzzle, so it moves nothing in the trays and warns no editor. Nor does it stop an issue from being sorted or deleted, or its puzzles from being moved.
 - A drawing that isn't saved stays on its device, and "My puzzles" links to it. If its puzzle is accepted or deleted meanwhile, it can be saved as a new one. That's called "Untitled", unless a new title had been typed.
 - New house rules regrade every puzzle but the accepted ones, which keep the rules that they were accepted under, except in an issue.
 
@@ -59,7 +60,7 @@ A **visitor** can only join, sign in or reset a password. A **contributor** draw
 - The accepted tray gives each puzzle's issue and number, or those of the same picture. It can be narrowed to the unused puzzles, whose picture is in no issue. An editor chooses an issue there, and adds puzzles to it without opening them.
 - An issue grades its puzzles by the current house rules until it goes to press, and keeps the grades that they had at that moment. A puzzle that gets stuck is flagged, sorts last and has no stars. Outside the issue, an accepted puzzle keeps its own grade.
 - An issue credits its authors by their current names until it goes to press, and keeps the names that they had at that moment, on its screen and both sets of pages. Outside the issue, a printed puzzle has its author's current name.
-- Moving, sorting, deleting and going to press are refused if the issue's number, its puzzles, their order or the house rules differ from what the editor was shown. For going to press, that's what they were shown when asked to confirm. What was changed and then changed back doesn't differ.
+- Moving, sorting, deleting and going to press are refused if the issue's number, its puzzles, their order or the house rules differ from what the editor was shown. For going to press, that's what they were shown when asked to confirm. That question gives each puzzle's credit, and a credit that differs is refused too. What was changed and then changed back doesn't differ.
 - Going to press can't be undone. It's also refused if the issue is empty or has a stuck puzzle.
 - An issue prints on A4 in two parts, and every page is headed with its number, and marked "Not final" until it goes to press. The puzzle pages give each puzzle's number, author's name, size, stars, clues and empty grid, and no title, picture, score or address. The answer pages give its number, title, author's name and picture.
 - A puzzle is printed as it was drawn, with any empty rows and columns. It takes a quarter of a page if it's up to 10 × 10, half if it has up to 15 rows, and otherwise a whole one. Answers are twelve to a page, where a name of over 50 characters is in smaller type.

@@ -52,8 +52,8 @@ A rule marked † is proved of the function that does the work. That the server 
 - Only an editor can change an issue, and nobody can change or delete one that has gone to press.
 - Taking out or moving a puzzle affects just the one that's named, and leaves the others in order.†
 - "Easiest first" loses no puzzle.† That it puts lower scores first, equals in their old order and stuck ones last is only tested.
-- Moving, sorting, deleting and going to press are refused unless the editor's page names the issue's current number, puzzles and order, and the current house rules. The authors' names aren't compared.
-- Given those, an issue goes to press if and only if it hasn't already, isn't empty and has no stuck puzzle. It keeps the grades and the authors' names that it had at that moment.
+- Moving, sorting, deleting and going to press are refused unless the editor's page names the issue's current number, puzzles and order, and the current house rules. Going to press also has to name each puzzle's current credit.
+- Given those, an issue goes to press if and only if it hasn't already, isn't empty and has no stuck puzzle. It keeps the grades that it had at that moment, and is printed with just the credits that the editor's page named, each on its own puzzle.
 - Both sets of pages are sent the issue's own puzzles, numbered in order. Until it goes to press, their stars go by the current house rules and their credits by current names. From then on, both are as they were saved. The issue's screen is sent the same credits.
 - An author is only told that a puzzle was printed at a place that has that very puzzle, in an issue that has gone to press.†
 
@@ -84,7 +84,7 @@ A rule marked † is proved of the function that does the work. That the server 
 - Editors at work on two issues, from screens of any age and in races, while the author changes their name, against a model. The same picture is raced into two issues, and two puzzles into the last place.
 - Which puzzles are listed as unused, and that an author is told once theirs is printed. Shapes are compared with a slow model for every 3 × 4 picture, and for a sample of larger ones.
 - That only editors can read issues, and that a contributor can't tell what's in one, apart from their own printed puzzles.
-- That going to press sends the issue as the question showed it, and all that the printed pages show. test/printing.py prints 100 puzzles in Chromium, under the longest name, and checks that the pages are A4, that each puzzle fits on one and that the heavy lines are heavier. No other browser has been tried.
+- That going to press sends the issue and its credits as the question showed them, and all that the printed pages show. test/printing.py prints 100 puzzles in Chromium, under the longest name, and checks that the pages are A4, that each puzzle fits on one and that the heavy lines are heavier. No other browser has been tried.
 - Accounts, lost replies and restarts.
 
 ## Finding your way

@@ -81,7 +81,8 @@ test "an issue doesn't go to press with a name that its editor wasn't shown" wit
     asked_about = credits_asked_about(tabs[0])
     tabs[0].click("Send it to press")
     expect not desk.flo.send(Server.issues.one(desk.id)).is_printed
-    expect asked_about == ["By Bo", "By Ann"] and tabs[0].screen().contains("have changed")
+    expect asked_about == ["By Bo", "By Ann"]
+    expect tabs[0].screen().contains("This issue has changed")
     for pages in tabs[1..] {
       pages.reload()
       expect pages.is_visible("Not final")

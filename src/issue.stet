@@ -39,7 +39,7 @@ pub data Issue {
 
 pub fn Issue.is_printed(self) -> Bool { @printed_grades is not none }
 
-// All that an editor's decision about an issue depends on.
+// What an editor's decision about an issue depends on. Going to press depends on its credits too.
 pub data Makeup { number: IssueNumber, puzzle_ids: List<Text>, rules: HouseRules }
 
 pub fn Issue.makeup(self, rules: HouseRules) -> Makeup {

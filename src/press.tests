@@ -116,7 +116,8 @@ test "an issue doesn't go to press if it has changed since the editor was asked"
 
     // The screen behind the question may have followed the change by now.
     wait(delay)
-    expect tab.texts(css("dialog h2, dialog bdi")) == ["Send issue 12 to press?", "Stair", "Block"]
+    expect tab.texts(css("dialog h2, dialog bdi"))
+      == ["Send issue 12 to press?", "Stair", "ann", "Block", "ann"]
     tab.click("Send it to press")
     expect not editor.send(Server.issues.one(id)).is_printed and tab.screen().contains("changed")
     confirm_press(tab)

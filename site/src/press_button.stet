@@ -24,7 +24,10 @@ pub view PressButton(id: Text, contents: Contents) {
         <p>"This can't be undone. Its authors will see where their puzzles were printed."</p>
         <ol class="lineup" tabindex="0" aria-label="Puzzles to print">
           for item in shown.items {
-            <li><bdi>{item.design.title}</bdi> " " <GradeLine grade={item.grade}/></li>
+            <li>
+              <bdi class="title">{item.design.title}</bdi> " " <GradeLine grade={item.grade}/>
+              <div class="credit">"By " <bdi>{item.author}</bdi></div>
+            </li>
           }
         </ol>
         <div class="row end">
