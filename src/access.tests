@@ -128,7 +128,10 @@ test "an author can't tell that their puzzle is in an issue that hasn't gone to 
     })
 
     _ = ann.send(Server.puzzles.one(puzzle_id))
-    for outsider in [copy ann, anonymous()] { try_to_make_up(outsider, id, shown, credits, puzzle_id) }
+    for outsider in [copy ann, anonymous()] {
+      try_to_make_up(outsider, id, shown, credits, puzzle_id)
+    }
+
     _ = accepted(ann, editor, "Step again", step)
   })
 }
@@ -150,7 +153,13 @@ test "an author can't tell that someone else's puzzle was printed, even with the
   })
 }
 
-fn try_to_make_up(outsider: TestClient, id: Str, shown: Seen<Makeup>, credits: Seen<List<Text>>, puzzle_id: Str) {
+fn try_to_make_up(
+  outsider: TestClient,
+  id: Str,
+  shown: Seen<Makeup>,
+  credits: Seen<List<Text>>,
+  puzzle_id: Str,
+) {
   changes = [
     Server.issues.add(id, puzzle_id),
     Server.issues.move(id, shown, puzzle_id, 1),

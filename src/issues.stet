@@ -194,7 +194,8 @@ export mutation go_to_press(
 
   var saved = issue_as_shown(db, id, shown)
   names = credits(db, saved)
-  message = "This issue has changed: an author has a new name. Look at it again, and then try again."
+  message =
+    "This issue has changed: an author has a new name. Look at it again, and then try again."
   shown_credits.check_unchanged(names, message: message)
   saved.go_to_press(db.house_rules, names)
   db.issues.put(id, saved)
