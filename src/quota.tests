@@ -17,14 +17,14 @@ with scenarios
 const too_many_waiting =
   "You can have at most 20 puzzles waiting. Withdraw one, or wait for an editor's answer."
 
-const too_many_saved =
+pub const too_many_saved =
   "You can have at most 500 puzzles that aren't accepted. Delete one to make room."
 
 fn send_many(author: TestClient, count: Size) -> List<Text> {
   List.filled_by(count, number => sent(author, "No. {number}"))
 }
 
-fn draft_many(author: TestClient, count: Size) -> List<Text> {
+pub fn draft_many(author: TestClient, count: Size) -> List<Text> {
   List.filled_by(count, number => drafted(author, "No. {number}"))
 }
 
