@@ -1,6 +1,6 @@
 // Scenes in which a contributor carries on while Save is waiting.
 import test_tabs { BrowserTab, css }
-import server/scenarios { TestClient, wait }
+import server/scenarios { TestClient, becomes_true, wait }
 import ./account { joined }
 import ./authoring { design, drafted }
 import ./main { play }
@@ -10,8 +10,8 @@ import ./quota { draft_many, too_many_saved }
 
 with scenarios
 
-fn draw_dot(author: TestClient) -> BrowserTab {
-  tab = author.open_tab("/new")
+fn draw_dot(author: TestClient, address: Str = "/new") -> BrowserTab {
+  tab = author.open_tab(address)
   for side in ["Width", "Height"] { tab.type(side, "3") }
   tab.click("Row 1, column 1")
   tab.type("Title", "Dot")
@@ -55,7 +55,7 @@ test "a new puzzle is saved as the screen showed it while Save waited" with test
     try_to_type(tab, ["S", "t", "a", "i", "r"])
     shown = design_on(tab)
     tab.set_network(:ok)
-    wait(20s)
+    expect becomes_true(20s, () => tab.is_visible("Print proof"))
     expect saved_designs(ann) == [shown] and shown == design("Dot", "#.. ... ...")
   })
 }
@@ -76,5 +76,68 @@ test "a drawing can be drawn on again once its save has been refused" with test_
     tab.click("Row 2, column 1")
     tab.type("Title", "Post")
     expect design_on(tab) == design("Post", "#.. #.. ...")
+  })
+}
+
+type Attempt = tick | begin_stroke | press_space | undo | resize | invert | retitle | save_again
+
+// A step would wait for a control that's inert.
+fn is_in_reach(tab: BrowserTab, selector: Str) -> Bool { tab.count(css("[inert] {selector}")) == 0 }
+
+fn make_attempt(tab: BrowserTab, attempt: Attempt) {
+  match attempt {
+    :tick => try_to_tick(tab, 1, 1)
+    :begin_stroke => press_on_square(tab, 1, 1)
+    :press_space => if is_in_reach(tab, "#square-1-1") { tab.press_in("Row 2, column 2", "space") }
+    :undo => tab.press_in("Title", "ctrl+z")
+    :resize => if is_in_reach(tab, "[aria-label=Width]") { tab.type("Width", "4") }
+    :invert => if is_in_reach(tab, "[aria-label=Invert]") { tab.click("Invert") }
+    :retitle => try_to_type(tab, ["O", "x"])
+    :save_again => tab.press_in("Title", "enter")
+  }
+}
+
+// Her one puzzle has to open as this, whether it's saved or has unsaved changes.
+fn expect_to_keep(author: TestClient, tab: BrowserTab, shown: Design) {
+  expect becomes_true(10s, () => tab.is_visible("Print proof"))
+  [kept] = author.send(Server.puzzles.mine(1)).puzzles else panic("there should be one puzzle")
+  expect tab.address() == "/puzzles/{kept.id}"
+  tab.visit("/puzzles/{kept.id}/edit")
+  expect design_on(tab) == shown
+}
+
+fn address_to_draw_at(author: TestClient, is_new: Bool) -> Text {
+  if is_new { "/new" } else { "/puzzles/{drafted(author, "Sketch", ".. .#")}/edit" }
+}
+
+test "whatever is tried until a save has ended, what the screen last showed is kept"
+    with test_tabs {
+  set_time_limit(10m)
+  (is_new, attempt) = (each(true, false), each(Attempt.all))
+
+  // It waits for the save itself, and then for the screen that follows.
+  slow_call = each("/authoring/", "/puzzles/one")
+  play(() => {
+    ann = joined("ann")
+    tab = draw_dot(ann, address_to_draw_at(ann, is_new))
+    tab.set_network(:late_reply(1s), only: "{slow_call}")
+    tab.click("Save")
+    make_attempt(tab, attempt)
+    expect_to_keep(ann, tab, design_on(tab))
+  })
+}
+
+test "a stroke that's under way when Save is pressed isn't shown as if it were being saved"
+    with test_tabs {
+  set_time_limit(2m)
+  (is_new, is_lifted) = (each(true, false), each(true, false))
+  play(() => {
+    ann = joined("ann")
+    tab = draw_dot(ann, address_to_draw_at(ann, is_new))
+    tab.set_network(:late_reply(1s))
+    tab.finger_down("Row 3, column 1", 9.0, 9.0)
+    tab.press_in("Title", "enter")
+    if is_lifted { tab.finger_up() }
+    expect_to_keep(ann, tab, design_on(tab))
   })
 }
