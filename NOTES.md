@@ -1,7 +1,7 @@
 # Notes
 
 ## Open questions
-None.
+- Should a rescued drawing's title be refused if it's too long? "Save it as a new puzzle" silently puts "Untitled" in place of one of over 60 characters. The ticket on five faults says that saving never silently loses a title, but also that the reviews' other findings stay as they are, and this is one. So it stays, as the one exception to rule 21.
 
 ## Rules that always hold
 A **visitor** can only join, sign in or reset a password. A **contributor** draws puzzles, sends them to the desk and reads the house rules, which say what deductions are allowed and what each scores. An **editor** can also see what's been sent, accept it or send it back, set the house rules, make up the magazine's issues, and invite or disable contributors. An **admin** is an editor who also gives out roles.
@@ -26,6 +26,7 @@ A **visitor** can only join, sign in or reset a password. A **contributor** draw
 18. Once someone has joined, only they can change their name.
 19. Changing a name changes no puzzle's title, picture, status or grade, nor whose it is.
 20. An issue goes to press only with the credits that the editor was shown when asked to confirm.
+21. Saving never silently loses a square or a title that the screen took, apart from the long title in the open question. One Save makes one puzzle.
 
 ## Other rules
 - A picture has 2 to 20 squares a side, and needs a filled square to be saved. A title has up to 60 characters.
@@ -50,6 +51,7 @@ A **visitor** can only join, sign in or reset a password. A **contributor** draw
 - Anyone may join. A name has up to 100 characters and isn't blank, and the first admin's starts as "Admin". It needn't be unique, so editors are shown the author's email address beside the name, in the trays and on the puzzle's screen. A proof shows only the name.
 - Anyone who's signed in can change their own name in "Your account", as often as they like, with no password or approval. If two devices save one, the one that reaches the server later stands. Someone who's invited hasn't joined until they choose a password, and until then inviting them again replaces their name.
 - A new name takes the old one's place at once, on earlier puzzles and decisions too. It isn't a change to a puzzle, so it moves nothing in the trays and warns no editor. Nor does it stop an issue from being sorted or deleted, or its puzzles from being moved.
+- While Save waits, and until the next screen has loaded, the canvas is dimmed, and neither it nor the title takes a change. If the save fails, both are as they were, and can be changed again.
 - A drawing that isn't saved stays on its device, and "My puzzles" links to it. If its puzzle is accepted or deleted meanwhile, it can be saved as a new one. That's called "Untitled", unless a new title had been typed.
 - New house rules regrade every puzzle but the accepted ones, which keep the rules that they were accepted under, except in an issue.
 

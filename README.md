@@ -12,7 +12,7 @@ NOTES.md has the rules, and what was decided where SPEC.md is silent.
 Turning or mirroring a picture can still move its score, since a tie between lines goes by their position. The tests' carp scores 165 upright, 167 mirrored and 191 on its side.
 
 ## Starting it
-It's written in Stet. Its tests and `stet run --watch` need Node 22.15 or later, the scripts need Python 3, and the tests of an issue's screen need Chromium.
+It's written in Stet. Its tests and `stet run --watch` need Node 22.15 or later, the scripts need Python 3, and some of the page's tests need Chromium.
 
     ADMIN_EMAIL=you@example.com ADMIN_PASSWORD=… stet run --watch   # http://127.0.0.1:8081
     stet prove --thorough && stet test --thorough --scripts
@@ -75,7 +75,7 @@ A rule marked † is proved of the function that does the work. That the server 
 - That the rulebook says what was meant. Grades are compared with examples that were worked by hand, and with a slow model on lines and pictures of up to 20 squares a side. Those of three large pictures are pinned, and so are the totals for 300 more on the built server.
 - That the page's JavaScript gives those three pictures the server's grades, and that a picture reads back from its saved text.
 - That the page has an editor's opening saved before it shows them a puzzle or a proof, and that it warns them of a change. The server can't tell what they saw, so this is half of the rule that a changed puzzle can't be accepted. A model checks it for two editors on many devices.
-- That an unsaved drawing can be got back, that every link leads to a screen, and all else that the page shows.
+- That a drawing takes no change while it's being saved, that an unsaved one can be got back, that every link leads to a screen, and all else that the page shows.
 - That editors are shown each author's own address, that a proof has none, and that no contributor is given anyone else's.
 - That a new name reaches the header, People, the trays, puzzles, proofs and decisions, that the later of two saves stands, and that its owner's address, password, role and sessions are as they were.
 - Searching, sorting, counting and paging lists.

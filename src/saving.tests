@@ -1,8 +1,9 @@
 // Scenes in which a contributor carries on while Save is waiting.
 import test_tabs { BrowserTab, css }
 import server/scenarios { TestClient, becomes_true, wait }
-import ./account { joined }
-import ./authoring { design, drafted }
+import ./account { joined, signed_in }
+import ./authoring { design, drafted, sent }
+import ./desk { acceptance }
 import ./main { play }
 import ./puzzle { Design, Title }
 import ./puzzles { grid_on }
@@ -76,6 +77,23 @@ test "a drawing can be drawn on again once its save has been refused" with test_
     tab.click("Row 2, column 1")
     tab.type("Title", "Post")
     expect design_on(tab) == design("Post", "#.. #.. ...")
+  })
+}
+
+test "a drawing can be rescued if its puzzle is accepted while Save waits" with test_tabs {
+  play(() => {
+    (ann, editor) = (joined("ann"), signed_in("admin"))
+    id = sent(ann, "Step", "#. ##")
+    tab = ann.open_tab("/puzzles/{id}/edit")
+    tab.click("Mirror")
+    tab.type("Title", "Hook")
+    tab.set_network(:offline)
+    tab.click("Save")
+    editor.send(acceptance(editor, id))
+    tab.set_network(:ok)
+    wait(20s)
+    tab.click("Save it as a new puzzle")
+    expect saved_designs(ann) == [design("Hook", ".# ##"), design("Step", "#. ##")]
   })
 }
 

@@ -24,11 +24,14 @@ view NewPuzzleScreen() at "/new" in Shell {
     key={1}
     on.submit={
       id = await Server.authoring.create(form)
-      form.reset()
       router.replace("/puzzles/{id}")
     }
   >
-    <Studio design={edit @draft} rules={@rules}>
+    <Studio
+      design={edit @draft}
+      rules={@rules}
+      is_saving={not Server.authoring.create.pending.is_empty()}
+    >
       <button
         type="button"
         on.click={
@@ -61,7 +64,11 @@ view EditPuzzleScreen(id: Text) at "/puzzles/{id}/edit" in Shell {
       router.return_to("/puzzles/{id}")
     }
   >
-    <Studio design={edit @draft} rules={@rules}>
+    <Studio
+      design={edit @draft}
+      rules={@rules}
+      is_saving={not Server.authoring.revise.pending.is_empty()}
+    >
       <button
         type="button"
         on.click={

@@ -1,6 +1,7 @@
 // The inside of the form in which a puzzle is drawn: its tools, its canvas and its grade.
 import editing { Draft }
 import icons { Icon }
+import router
 import extra/undo
 import widgets/shortcuts { Command }
 import ../../share/clues { Clues }
@@ -22,19 +23,25 @@ const commands: List<Command<Direction>> = [
 ]
 
 // The children go beside the Save button.
-pub view Studio(edit design: Draft<Design>, rules: HouseRules, children: view()) {
+pub view Studio(edit design: Draft<Design>, rules: HouseRules, is_saving: Bool, children: view()) {
   var history = undo.History<Picture>.new()
   var listener = shortcuts.Listener()
   live picture = @design.picture.value() else panic("the draft is only given whole pictures")
   live attempt = solver.solve(Clues.of(@picture), rules)
 
+  // A save ends by leaving this screen, which stays until the next has loaded. Anything that it
+  // took meanwhile would be left behind.
+  live is_leaving = router.shown_url() != router.url
+  live is_locked = is_saving or @is_leaving
+
   fn draw(next: Picture) {
-    if next == @picture { return }
+    if @is_locked or next == @picture { return }
     @history.record(@picture)
     @design.picture.set(next)
   }
 
   fn travel(direction: Direction) {
+    if @is_locked { return }
     var reached = copy @picture
     match direction {
       :back => @history.undo(edit reached)
@@ -48,7 +55,7 @@ pub view Studio(edit design: Draft<Design>, rules: HouseRules, children: view())
     class="workbench"
     on.keydown={if @listener.press(event, commands) is some(direction) { travel(direction) }}
   >
-    <div class="stack">
+    <div class="stack easel" inert={@is_locked}>
       <Toolbar picture={@picture} on.draw={draw(value)}>
         <Tool label="Undo" disabled={not @history.can_undo()} on.click={travel(:back)}>
           <Icon name={icons.undo_2}/>
@@ -57,7 +64,9 @@ pub view Studio(edit design: Draft<Design>, rules: HouseRules, children: view())
           <Icon name={icons.redo_2}/>
         </Tool>
       </Toolbar>
-      <Canvas picture={@picture} board={@attempt.board} on.draw={draw(value)}/>
+
+      // The key ends a stroke that's under way, which would show squares that aren't being saved.
+      <Canvas key={@is_locked} picture={@picture} board={@attempt.board} on.draw={draw(value)}/>
 
       // An unsaved drawing is kept as this element's text, which unsaved_drawings.stet reads back.
       <div role="img" aria-label="Drawing" tabindex="-1" form-part={edit @design.picture}>
@@ -65,9 +74,15 @@ pub view Studio(edit design: Draft<Design>, rules: HouseRules, children: view())
       </div>
     </div>
     <aside class="stack">
-      <Field label="Title" value={edit @design.title} required autocomplete="off"/>
+      <Field
+        label="Title"
+        value={edit @design.title}
+        readonly={@is_locked}
+        required
+        autocomplete="off"
+      />
       <div class="row">
-        <button class="primary">"Save"</button>
+        <button class="primary" disabled={@is_leaving}>"Save"</button>
         children()
       </div>
       if @picture.is_blank() {
