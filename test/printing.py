@@ -4,19 +4,13 @@
 Give it a folder to keep the PDFs there.
 """
 import base64
-import contextlib
-import json
-import os
 import pathlib
 import random
 import re
-import shutil
-import subprocess
 import sys
-import tempfile
-import time
 
-from largest import URL, call, cookies, decide, send, signed_in_as_editor
+from browser import editors_tab
+from largest import call, decide, send
 
 # A W is about as wide as a kanji, and needs no Japanese font.
 LONGEST_NAME = "W" * 100
@@ -64,67 +58,26 @@ def make_up_issue():
             return issue_id
 
 
-@contextlib.contextmanager
-def chromium(path):
-    """Yields a function that sends a DevTools command to one tab."""
-    with tempfile.TemporaryDirectory(ignore_cleanup_errors=True) as profile:
-        flags = ["--headless", "--no-sandbox", "--no-proxy-server", "--remote-debugging-pipe", f"--user-data-dir={profile}"]
-        command = ["sh", "-c", 'exec "$@" 3<&0 4>&1 >/dev/null 2>&1', "sh", path, *flags]
-        with subprocess.Popen(command, stdin=subprocess.PIPE, stdout=subprocess.PIPE) as browser:
-            session, unread = {}, bytearray()
-
-            def ask(method, **params):
-                browser.stdin.write(json.dumps({"id": 1, "method": method, "params": params} | session).encode() + b"\0")
-                browser.stdin.flush()
-                while True:
-                    while b"\0" not in unread:
-                        unread.extend(browser.stdout.read1() or sys.exit("Chromium stopped."))
-                    message = json.loads(unread[: unread.index(0)])
-                    del unread[: unread.index(0) + 1]
-                    if "id" in message:
-                        return message["result"]
-
-            try:
-                tab = ask("Target.createTarget", url="about:blank")["targetId"]
-                session["sessionId"] = ask("Target.attachToTarget", targetId=tab, flatten=True)["sessionId"]
-                yield ask
-            finally:
-                browser.terminate()
-
-
-def check_part(ask, issue_id, part, least_square):
-    def evaluate(expression):
-        return ask("Runtime.evaluate", expression=expression, returnByValue=True)["result"].get("value")
-
-    ask("Page.navigate", url=f"{URL}/issues/{issue_id}/{part}")
-    deadline = time.monotonic() + 120
-    while not evaluate(f"document.readyState == 'complete' && document.title.toLowerCase().endsWith('{part}')"):
-        assert time.monotonic() < deadline, "The pages didn't load."
-        time.sleep(0.2)
-
-    ask("Emulation.setEmulatedMedia", media="print")
-    figures = evaluate(MEASURE)
-    pdf = base64.b64decode(ask("Page.printToPDF", preferCSSPageSize=True)["data"])
+def check_part(tab, issue_id, part, least_square):
+    tab.visit(f"/issues/{issue_id}/{part}", showing="figure")
+    tab.ask("Emulation.setEmulatedMedia", media="print")
+    figures = tab.evaluate(MEASURE)
+    pdf = base64.b64decode(tab.ask("Page.printToPDF", preferCSSPageSize=True)["data"])
     for folder in sys.argv[1:]:
         pathlib.Path(folder, f"{part}.pdf").write_bytes(pdf)
 
     papers = [tuple(round(float(points) * 25.4 / 72) for points in size) for size in re.findall(rb"/MediaBox \[0 0 (\S+) (\S+)\]", pdf)]
     smallest = min(figure["square"] for figure in figures)
     print(f"The {part} take {len(papers)} pages, and their smallest square is {smallest:.1f} mm.")
-    assert papers == [(210, 297)] * evaluate("document.querySelectorAll('.sheet').length")
+    assert papers == [(210, 297)] * tab.evaluate("document.querySelectorAll('.sheet').length")
     assert len(figures) == 100 and smallest >= least_square
     assert all(figure["credit"] == LONGEST_NAME for figure in figures)
     assert all(figure["fits"] and figure["heavier"] >= 3 for figure in figures)
 
 
 if __name__ == "__main__":
-    path = os.environ.get("CHROME_PATH") or shutil.which("chromium")
-    if not path:
-        pathlib.Path(os.environ["SKIP_FILE"]).write_text("Chromium isn't installed.")
-        sys.exit()
-    with signed_in_as_editor(), chromium(path) as ask:
+    with editors_tab() as tab:
         issue_id = make_up_issue()
         call("account/change_name", name=LONGEST_NAME)
-        ask("Network.setCookies", cookies=[{"name": it.name, "value": it.value, "url": URL} for it in cookies])
-        check_part(ask, issue_id, "puzzles", least_square=4.5)
-        check_part(ask, issue_id, "answers", least_square=1.5)
+        check_part(tab, issue_id, "puzzles", least_square=4.5)
+        check_part(tab, issue_id, "answers", least_square=1.5)
