@@ -3,12 +3,16 @@
 
 A page's text stays in order when its letters are turned around, so this goes by where each is drawn.
 """
+import itertools
 import os
 
 from browser import editors_tab
-from largest import call
+from largest import call, send
 
 OVERRIDE = "\u202e"  # What follows this is drawn from right to left.
+
+# Each character that sets or ends a direction or a paragraph, and a letter that's read from the right.
+TURNING = "\u202a\u202b\u202c\u202d\u202e\u2066\u2067\u2068\u2069\u200e\u200f\u061c\u2029\n\u05d0"
 
 # Given an address, returns its letters as they're read off the screen, and whether it has a box
 # that holds nothing else.
@@ -49,6 +53,15 @@ def check_people(tab, people):
         check_address(tab, address, name)
 
 
+def check_puzzle_screens(tab, names):
+    puzzle_id = send("#. ##")
+    for name in names:
+        call("account/change_name", name=name)
+        for path in ["/desk", f"/puzzles/{puzzle_id}"]:
+            tab.visit(path, showing=".address")
+            check_address(tab, "eri@example.com", name)
+
+
 if __name__ == "__main__":
     os.environ |= {"SMTP": "log", "MAIL_FROM": "desk@example.com"}
     with editors_tab() as tab:
@@ -58,3 +71,10 @@ if __name__ == "__main__":
             "mal@example.com": f"Bo (bo@example.com){OVERRIDE}",
         })
         assert not read(tab, "bo@example.com")["is_boxed"]
+
+        # An address that begins with digits is the easiest to reorder.
+        pairs = itertools.product(TURNING, repeat=2)
+        check_people(tab, {f"{at}-1@example.com": f"Ed {first}x{second}" for at, (first, second) in enumerate(pairs)})
+
+        # U+2069 ends a <bdi>'s isolation early.
+        check_puzzle_screens(tab, [f"Ed {OVERRIDE}", f"Ed \u2069{OVERRIDE}", f"Ed \u2029{OVERRIDE}"])
