@@ -48,7 +48,7 @@ A **visitor** can only join, sign in or reset a password. A **contributor** draw
 - Editors still see a puzzle that was sent back, until its author saves a change to its title or picture. That makes it a private draft. Saving it as it was changes nothing.
 - A withdrawn puzzle is a draft again.
 - A refusal for having too many puzzles gives the limit, and the drawing isn't lost. Sending a puzzle that's already waiting isn't one more. Someone who's over a limit keeps their puzzles, and can still edit, withdraw and delete them.
-- Anyone may join. A name has up to 100 characters and isn't blank, and the first admin's starts as "Admin". It needn't be unique, so editors are shown the author's email address beside the name, in the trays and on the puzzle's screen. A proof shows only the name.
+- Anyone may join. A name has up to 100 characters and isn't blank, and the first admin's starts as "Admin". It needn't be unique, so editors are shown the author's email address beside the name, in the trays, on the puzzle's screen and on People. It has a box of its own, and reads as it's spelled whatever the name holds. A proof shows only the name.
 - Anyone who's signed in can change their own name in "Your account", as often as they like, with no password or approval. If two devices save one, the one that reaches the server later stands. Someone who's invited hasn't joined until they choose a password, and until then inviting them again replaces their name.
 - A new name takes the old one's place at once, on earlier puzzles and decisions too. It isn't a change to a puzzle, so it moves nothing in the trays and warns no editor. Nor does it stop an issue from being sorted or deleted, or its puzzles from being moved.
 - While Save waits, and until the next screen has loaded, the canvas is dimmed, and neither it nor the title takes a change. If the save fails, both are as they were, and can be changed again.

@@ -76,7 +76,7 @@ A rule marked † is proved of the function that does the work. That the server 
 - That the page's JavaScript gives those three pictures the server's grades, and that a picture reads back from its saved text.
 - That the page has an editor's opening saved before it shows them a puzzle or a proof, and that it warns them of a change. The server can't tell what they saw, so this is half of the rule that a changed puzzle can't be accepted. A model checks it for two editors on many devices.
 - That a drawing takes no change while it's being saved, that an unsaved one can be got back, that every link leads to a screen, and all else that the page shows.
-- That editors are shown each author's own address, that a proof has none, and that no contributor is given anyone else's.
+- That editors are shown each author's own address, that a proof has none, and that no contributor is given anyone else's. test/disguises.py checks in Chromium that direction marks in a name don't turn its address around.
 - That a new name reaches the header, People, the trays, puzzles, proofs and decisions, that the later of two saves stands, and that its owner's address, password, role and sessions are as they were.
 - Searching, sorting, counting and paging lists.
 - That no list, count or id gives away someone else's draft, acceptance, note or withdrawn puzzle.

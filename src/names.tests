@@ -43,7 +43,7 @@ test "a new name shows at once, and its owner signs in as before" with test_tabs
     save_name(tab, "山猫")
     expect tab.is_visible(saved_message) and tab.value("Name") == "山猫"
     expect name_at_top(tab) == "山猫"
-    expect becomes_true(15s, () => office.screen().contains("山猫 (ann@example.com)"))
+    expect becomes_true(15s, () => office.screen().contains("山猫 ann@example.com"))
     expect not ann.send(Server.account.is_editor()) and name_at_top(office) == "Flo"
 
     tab.type("Name", "Not saved")

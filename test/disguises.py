@@ -74,7 +74,7 @@ if __name__ == "__main__":
 
         # An address that begins with digits is the easiest to reorder.
         pairs = itertools.product(TURNING, repeat=2)
-        check_people(tab, {f"{at}-1@example.com": f"Ed {first}x{second}" for at, (first, second) in enumerate(pairs)})
+        check_people(tab, {f"{at:03}-1@example.com": f"Ed {first}x{second}" for at, (first, second) in enumerate(pairs)})
 
         # U+2069 ends a <bdi>'s isolation early.
         check_puzzle_screens(tab, [f"Ed {OVERRIDE}", f"Ed \u2069{OVERRIDE}", f"Ed \u2029{OVERRIDE}"])

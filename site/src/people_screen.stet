@@ -2,6 +2,7 @@
 import ../../src/account
 import ../../src/people { Person }
 import ../../src/roles { Role }
+import ./authors { Author }
 import ./layout { Field, Shell }
 
 view PeopleScreen() at "/people" in Shell {
@@ -41,7 +42,7 @@ view PeopleScreen() at "/people" in Shell {
 view PersonRow(person: Person, is_admin: Bool) {
   <li tabindex="-1">
     <div>
-      "{person.name} ({person.email})"
+      <Author name={person.name} address={person.email}/>
       <small>
         {person.role.name}
         if person.is_invited { ", invited" }
