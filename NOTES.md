@@ -31,6 +31,7 @@ A **visitor** can only join, sign in or reset a password. A **contributor** draw
 ## Other rules
 - A picture has 2 to 20 squares a side, and needs a filled square to be saved. A title has up to 60 characters.
 - Resizing keeps the top left corner. Squares that are cut off come back if the picture is made larger again before it's otherwise changed or saved.
+- In a high-contrast theme, light or dark, every grid shows all that it does otherwise, in the theme's own colors and red. A square that's stuck, or in a step's line, has a red frame.
 - A step is one deduction on one row or column, however many squares it settles. It scores that deduction's points once.
 - The easiest deduction is the one that the editor gives the fewest points. With equal points, a finished line comes first, then a small gap, then an overlap. It's applied to the line where it settles the most open squares. If that ties, rows come before columns, from the top and from the left.
 - A run's extreme positions are its first and last that fit the whole clue and all that's settled in its line.

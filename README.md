@@ -78,6 +78,7 @@ A rule marked † is proved of the function that does the work. That the server 
 - That a drawing takes no change while it's being saved, that an unsaved one can be got back, that every link leads to a screen, and all else that the page shows.
 - That editors are shown each author's own address, that a proof has none, and that no contributor is given anyone else's. test/disguises.py checks in Chromium that direction marks in a name don't turn its address around.
 - That a new name reaches the header, People, the trays, puzzles, proofs and decisions, that the later of two saves stands, and that its owner's address, password, role and sessions are as they were.
+- That the grids can be read in a high-contrast theme. test/contrast.py compares their pixels under Chromium's emulation of one, light and dark. No real Windows theme has been tried.
 - Searching, sorting, counting and paging lists.
 - That no list, count or id gives away someone else's draft, acceptance, note or withdrawn puzzle.
 - Races. An acceptance is raced with each other change to its puzzle and with new house rules, and with all of them at once, in a sample of orders. Every sequence of three such calls before an acceptance is tried too. A model checks each outcome. Sends and saves are raced at each limit.

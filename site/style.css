@@ -13,6 +13,7 @@
   --heavy-ruling: light-dark(#7d8091, #8b8d9b);
   --vermilion: light-dark(#cf3f22, #ff8367);
   --gold: light-dark(#b87a0a, #edb94d);
+  --tint: 18%;
 }
 
 .logo { width: 1.25em; height: 1.25em; fill: var(--ink) }
@@ -73,12 +74,28 @@ fieldset[name=code] { display: contents }
 
 .square:nth-child(5n) { border-right-color: var(--heavy-ruling) }
 .squares-row:nth-child(5n) .square { border-bottom-color: var(--heavy-ruling) }
-.square.in-line, .square.unsettled { background: color-mix(in srgb, var(--vermilion) 18%, var(--paper)) }
+.square.in-line, .square.unsettled { background: color-mix(in srgb, var(--vermilion) var(--tint), var(--paper)) }
 .square.is-filled { background: var(--ink) }
 .square.is-blank::after { content: "×" }
 .square.fresh { color: var(--vermilion); font-weight: 700 }
 .square.is-filled.fresh { background: var(--vermilion) }
 .square:is(.intended, .is-filled.unsettled)::after { content: ""; width: 36%; height: 36%; border-radius: 50%; background: var(--vermilion) }
+
+/* A high-contrast theme would paint out the squares' backgrounds, so they take its colors themselves.
+   Pure red stands out from both black and white, and a frame of it shows where a tint wouldn't. */
+@media screen and (forced-colors: active) {
+  :root {
+    --ink: CanvasText;
+    --paper: Canvas;
+    --ruling: color-mix(in srgb, CanvasText 50%, Canvas);
+    --heavy-ruling: CanvasText;
+    --vermilion: red;
+    --tint: 12%;
+  }
+
+  .square { forced-color-adjust: none }
+  .square.in-line, .square.unsettled { box-shadow: inset 0 0 0 2px var(--vermilion) }
+}
 
 /* The magazine's pages set their own margins. */
 @media print {

@@ -23,7 +23,7 @@
 ol { display: flex; margin: 0; padding: 0; list-style: none }
 li { display: flex; justify-content: end; margin: 0 }
 li:nth-child(odd) { background: var(--margin) }
-li.active { background: var(--vermilion); color: var(--paper) }
+li.active { background: var(--vermilion); color: var(--paper); forced-color-adjust: none }
 span { display: grid; place-items: center; font-weight: 600; letter-spacing: -0.06em }
 .zero { font-weight: 400; opacity: 0.6 }
 
