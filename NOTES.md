@@ -27,6 +27,7 @@ A **visitor** can only join, sign in or reset a password. A **contributor** draw
 19. Changing a name changes no puzzle's title, picture, status or grade, nor whose it is.
 20. An issue goes to press only with the credits that the editor was shown when asked to confirm.
 21. Saving never silently loses a square or a title that the screen took, apart from the long title in the open question. One Save makes one puzzle.
+22. Nobody joins by an invitation whose sender has since been disabled or demoted, unless it's from a release that didn't save its sender.
 
 ## Other rules
 - A picture has 2 to 20 squares a side, and needs a filled square to be saved. A title has up to 60 characters.
@@ -51,6 +52,7 @@ A **visitor** can only join, sign in or reset a password. A **contributor** draw
 - A refusal for having too many puzzles gives the limit, and the drawing isn't lost. Sending a puzzle that's already waiting isn't one more. Someone who's over a limit keeps their puzzles, and can still edit, withdraw and delete them.
 - Anyone may join. A name has up to 100 characters and isn't blank, and the first admin's starts as "Admin". It needn't be unique, so editors are shown the author's email address beside the name, in the trays, on the puzzle's screen and on People. It has a box of its own, and reads as it's spelled whatever the name holds. A proof shows only the name.
 - Anyone who's signed in can change their own name in "Your account", as often as they like, with no password or approval. If two devices save one, the one that reaches the server later stands. Someone who's invited hasn't joined until they choose a password, and until then inviting them again replaces their name.
+- An invitation belongs to whoever sent it last. Disabling or demoting them deletes each that nobody has accepted, and enabling or promoting them again doesn't bring it back. Any lowering of a role is a demotion, even from admin to editor. A promotion ends none, and whoever has already joined stays.
 - A new name takes the old one's place at once, on earlier puzzles and decisions too. It isn't a change to a puzzle, so it moves nothing in the trays and warns no editor. Nor does it stop an issue from being sorted or deleted, or its puzzles from being moved.
 - While Save waits, and until the next screen has loaded, the canvas is dimmed, and neither it nor the title takes a change. If the save fails, both are as they were, and can be changed again.
 - A drawing that isn't saved stays on its device, and "My puzzles" links to it. If its puzzle is accepted or deleted meanwhile, it can be saved as a new one. That's called "Untitled", unless a new title had been typed.

@@ -19,6 +19,8 @@ It's written in Stet. Its tests and `stet run --watch` need Node 22.15 or later,
 
 Those two settings add an admin, who is also the first editor. The server starts without them, but then nobody can accept a puzzle. Anyone can join as a contributor, with a code that's mailed to them, and `stet run` prints that mail. Admins make editors on the People screen, and can demote or disable each other.
 
+Disabling or demoting someone ends the invitations that they sent and nobody has accepted. **After disabling another admin, look over People.** Anyone who has already joined by their invitation stays, and so does any role that they gave. So does an invitation from a release that didn't yet save who sent it.
+
 ## What's proved
 The proofs are about the solver and the server. What the screens then show is only tested. The proofs don't rule out a panic, and say nothing of changes that another release made. They trust Stet's store, and that signing in finds the right person and role.
 
@@ -67,6 +69,7 @@ A rule marked † is proved of the function that does the work. That the server 
 
 ## What's checked as it runs
 - That only an editor can set someone else's name, and only until that person has joined. The store refuses any other such change.
+- That an invitation is saved as its sender's.
 - The limits on a picture's size, a name, a title, a note, points and an issue's number, as each call is read.
 - That no two issues have the same number, and that a puzzle in an issue is saved with its picture's shape.
 - Most of the proved rules on who may change what are checked again at each change.
@@ -86,6 +89,7 @@ A rule marked † is proved of the function that does the work. That the server 
 - Which puzzles are listed as unused, and that an author is told once theirs is printed. Shapes are compared with a slow model for every 3 × 4 picture, and for a sample of larger ones.
 - That only editors can read issues, and that a contributor can't tell what's in one, apart from their own printed puzzles.
 - That going to press sends the issue and its credits as the question showed them, and all that the printed pages show. test/printing.py prints 100 puzzles in Chromium, under the longest name, and checks that the pages are A4, that each puzzle fits on one and that the heavy lines are heavier. No other browser has been tried.
+- That disabling or demoting someone ends just their own open invitations. A model checks that for calls in any order, and it's raced with sending and accepting one.
 - Accounts, lost replies and restarts.
 
 ## Finding your way

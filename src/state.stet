@@ -29,6 +29,9 @@ pub type State {
 
   // By id. Only editors may be shown these.
   pub issues: store.Table<Text, Issue, store.InMemory, IssueIndexes> = store.Table(),
+
+  // By user id, the id of whoever invited them last. They may have joined since.
+  pub inviters: store.Table<Text, Text, store.InMemory, InviterIndexes> = store.Table(),
 }
 
 pub data PuzzleIndexes {
@@ -74,6 +77,12 @@ pub IssueIndexes is store.Indexes<Text, Issue> {
   }
 }
 
+pub data InviterIndexes { inviter: store.Index<Text> }
+
+pub InviterIndexes is store.Indexes<Text, Text> {
+  fn add_keys(edit self, _id: Text, inviter_id: Text) { @inviter.add(inviter_id) }
+}
+
 pub State is store.Tables
 
 pub const database = saved_state.Database<State>.new()
@@ -97,7 +106,7 @@ pub State is saved_state.Stored {
   // This runs after every change, whichever mutation, job or sign-up made it. If a rule is broken,
   // nothing is saved.
   fn rules(before: State, after: State, edit tx: saved_state.Tx) {
-    State { names, puzzles, house_rules: new_rules, openings, issues } = after
+    State { names, puzzles, house_rules: new_rules, openings, issues, inviters } = after
     is_editor = tx.role >= Role.editor.rank()
 
     only_own_name = names.all_changes(before.names, (member_id, _, _) => member_id == tx.user_id)
@@ -109,6 +118,10 @@ pub State is saved_state.Stored {
     })
 
     tx.guard_rule("once someone has joined, only they can change their name", spares_members)
+
+    // Otherwise they could put it in the name of someone who's staying.
+    are_own_invitations = inviters.all_new_values(before.inviters, id => id, id => id == tx.user_id)
+    tx.guard_rule("an invitation is saved as its sender's", are_own_invitations)
 
     kept_house_rules = tx.keeps_rule(
       "only an editor can change the house rules",

@@ -64,6 +64,11 @@ test "an editor can name someone who's invited, but not once they've joined" {
   expect (tx.broken_rule is none) == not has_joined
 }
 
+test "nobody can save an invitation as someone else's" {
+  sender = each("eri", "flo")
+  expect is_allowed("eri", State {}, it => it.inviters.put("ann", sender)) == (sender == "eri")
+}
+
 test "only an editor can change the house rules" {
   expect is_allowed("eri", State {}, current => { current.house_rules = scoring(9, 9, 9) })
   expect not is_allowed("ann", State {}, current => { current.house_rules = scoring(9, 9, 9) })
