@@ -31,7 +31,7 @@ A **visitor** can only join, sign in or reset a password. A **contributor** draw
 
 ## Other rules
 - A picture has 2 to 20 squares a side, and needs a filled square to be saved. A title has up to 60 characters.
-- Resizing keeps the top left corner. Squares that are cut off come back if the picture is made larger again before it's otherwise changed or saved.
+- Resizing keeps the top left corner. Squares that are cut off come back if the picture is made larger again before it's otherwise changed or saved, and without leaving the screen.
 - In a high-contrast theme, light or dark, every grid shows all that it does otherwise, in the theme's own colors and red. A square that's stuck, or in a step's line, has a red frame.
 - A step is one deduction on one row or column, however many squares it settles. It scores that deduction's points once.
 - The easiest deduction is the one that the editor gives the fewest points. With equal points, a finished line comes first, then a small gap, then an overlap. It's applied to the line where it settles the most open squares. If that ties, rows come before columns, from the top and from the left.
@@ -46,16 +46,16 @@ A **visitor** can only join, sign in or reset a password. A **contributor** draw
 - A decision is also refused if the house rules differ from those that the editor saw, since the score may too. Rules that were changed and then changed back don't differ.
 - If a puzzle or the house rules change after an editor has opened it, they're warned, and can neither accept it nor send it back until they say that they've looked again. Opening its proof counts as opening it, but seeing it in a tray doesn't.
 - What an editor has opened is remembered for them alone, in every tab and on every device, through signing out and restarts, and even if the puzzle is withdrawn or sent back. They aren't shown a puzzle until that's been saved, unless it's accepted.
-- Sending a puzzle back takes a note, of up to 1,000 characters. Its author sees the note until the next decision.
+- Sending a puzzle back takes a note, of up to 1,000 characters, and the field cuts a longer one short. Its author sees the note until the next decision.
 - Editors still see a puzzle that was sent back, until its author saves a change to its title or picture. That makes it a private draft. Saving it as it was changes nothing.
 - A withdrawn puzzle is a draft again.
 - A refusal for having too many puzzles gives the limit, and the drawing isn't lost. Sending a puzzle that's already waiting isn't one more. Someone who's over a limit keeps their puzzles, and can still edit, withdraw and delete them.
-- Anyone may join. A name has up to 100 characters and isn't blank, and the first admin's starts as "Admin". It needn't be unique, so editors are shown the author's email address beside the name, in the trays, on the puzzle's screen and on People. It has a box of its own, and reads as it's spelled whatever the name holds. A proof shows only the name.
+- Anyone may join. A name has up to 100 characters and isn't just spaces, though it may be invisible. The first admin's starts as "Admin". It needn't be unique, so editors are shown the author's email address beside the name, in the trays, on the puzzle's screen and on People. It has a box of its own, and reads as it's spelled whatever the name holds. A proof shows only the name.
 - Anyone who's signed in can change their own name in "Your account", as often as they like, with no password or approval. If two devices save one, the one that reaches the server later stands. Someone who's invited hasn't joined until they choose a password, and until then inviting them again replaces their name.
 - An invitation belongs to whoever sent it last. Disabling or demoting them deletes each that nobody has accepted, and enabling or promoting them again doesn't bring it back. Any lowering of a role is a demotion, even from admin to editor. A promotion ends none, and whoever has already joined stays.
 - A new name takes the old one's place at once, on earlier puzzles and decisions too. It isn't a change to a puzzle, so it moves nothing in the trays and warns no editor. Nor does it stop an issue from being sorted or deleted, or its puzzles from being moved.
 - While Save waits, and until the next screen has loaded, the canvas is dimmed, and neither it nor the title takes a change. If the save fails, both are as they were, and can be changed again.
-- A drawing that isn't saved stays on its device, and "My puzzles" links to it. If its puzzle is accepted or deleted meanwhile, it can be saved as a new one. That's called "Untitled", unless a new title had been typed.
+- A drawing that isn't saved stays on its device, and "My puzzles" links to it. If its puzzle is accepted or deleted meanwhile, it can be saved as a new one. That's called "Untitled", unless a new title of up to 60 characters had been typed.
 - New house rules regrade every puzzle but the accepted ones, which keep the rules that they were accepted under, except in an issue.
 
 ### Issues

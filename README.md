@@ -92,6 +92,16 @@ A rule marked † is proved of the function that does the work. That the server 
 - That disabling or demoting someone ends just their own open invitations. A model checks that for calls in any order, and it's raced with sending and accepting one.
 - Accounts, lost replies and restarts.
 
+## Known limits
+REVIEWS.md has the steps for each of these.
+- "Save it as a new puzzle" drops a typed title of over 60 characters with no warning, and saves "Untitled".
+- Squares that a resize cut off don't come back after a visit to another screen. Nor can "Clear" be undone then, and it doesn't ask first.
+- An editor's pasted note is cut to 1,000 characters with no message.
+- A tall puzzle's proof, with its answer, can print a second sheet that has only the word "Answer".
+- A name can be made of invisible characters, and so look blank.
+- A name that was saved offline replaces a later one from another device, once it reaches the server.
+- Sorting the accepted tray by grade slows as it grows. With 12,000 of the hardest puzzles it took 19 seconds, and the server gives up at 30.
+
 ## Finding your way
 - share/ is the solver, which both the page and the server run. Read grading.stet, solver.stet and then deductions.stet. shape.stet says when two pictures are the same. findings.stet is only for speed, and rulebook.stet and any_order.stet are only for proofs.
 - src/ is the server. state.stet has the saved data and its rules, puzzle.stet a puzzle's life, access.stet who may see and do what, and quota.stet how many puzzles they may have. issue.stet has an issue's life, issues.stet the editors' calls, and placings.stet where a picture is used. The .tests files there open the page as several people.
