@@ -93,13 +93,12 @@ A rule marked † is proved of the function that does the work. That the server 
 - Accounts, lost replies and restarts.
 
 ## Known limits
-REVIEWS.md has the steps for each of these.
 - "Save it as a new puzzle" drops a typed title of over 60 characters with no warning, and saves "Untitled".
 - Squares that a resize cut off don't come back after a visit to another screen. Nor can "Clear" be undone then, and it doesn't ask first.
 - An editor's pasted note is cut to 1,000 characters with no message.
 - A tall puzzle's proof, with its answer, can print a second sheet that has only the word "Answer".
 - A name can be made of invisible characters, and so look blank.
-- A name that was saved offline replaces a later one from another device, once it reaches the server.
+- If two devices save a name, the one that reaches the server later stands. So a name that was saved offline can replace a newer one.
 - Sorting the accepted tray by grade slows as it grows. With 12,000 of the hardest puzzles it took 19 seconds, and the server gives up at 30.
 
 ## Finding your way
