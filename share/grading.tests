@@ -4,22 +4,23 @@ import ./deductions { Deduction, model_marks }
 import ./house_rules { Points, scoring, usual_rules }
 import ./line { Square }
 import ./picture { sketch }
+import ./samples { carp, cat, corner, heart, pagoda, slope, stair, teacup, torii }
 
 test "a score adds up the points of each step" {
   // This takes two overlaps and one finished line.
-  expect grade(sketch("#. ##"), usual_rules) == :solved(7, 1)
-  expect grade(sketch("#. ##"), scoring(10, 20, 55)) == :solved(120, 3)
+  expect grade(sketch(corner), usual_rules) == :solved(7, 1)
+  expect grade(sketch(corner), scoring(10, 20, 55)) == :solved(120, 3)
 }
 
 test "a picture's score doesn't come from starting at its top row" {
-  expect grade(sketch("#.. ##. ###"), usual_rules) == :solved(11, 1)
-  heart = each(".#.#. ##### ##### .###. ..#..", ".##.. ####. .#### ####. .##..")
-  expect grade(sketch(heart), usual_rules) == :solved(20, 1)
+  expect grade(sketch(stair), usual_rules) == :solved(11, 1)
+  turned = each(heart, ".##.. ####. .#### ####. .##..")
+  expect grade(sketch(turned), usual_rules) == :solved(20, 1)
 }
 
 test "a puzzle that's stuck has no score" {
-  expect grade(sketch("#. .#"), usual_rules) == :stuck(4)
-  expect grade(sketch("#. ##"), scoring(none, 2, 3)) == :stuck(1)
+  expect grade(sketch(slope), usual_rules) == :stuck(4)
+  expect grade(sketch(corner), scoring(none, 2, 3)) == :stuck(1)
 }
 
 test "whether a puzzle is solved doesn't depend on the points" (
@@ -50,66 +51,6 @@ test "a large picture keeps its grade, which is the model's" {
   expect model_grade(sketch(text), rules) == expected
 }
 
-pub const torii = """
-  ##................##
-  ####################
-  .##################.
-  ...###...##...###...
-  ...###...##...###...
-  .##################.
-  .##################.
-  ...###........###...
-  ...###...##...###..#
-  ...###..####..###.##
-  #..###..####..###.##
-  ##.###...##...###..#
-  ##.###........###..#
-  #..###........###...
-  #..###..###...###...
-  ..#####......#####..
-  ..#####...##.#####..
-  ###...#####.....####
-  ..####....######....
-  ####..######..####..
-  """
-
-pub const carp = """
-  .......####.........
-  .....########.....##
-  ...####.##.####..###
-  .##.###########.###.
-  ######.##.##.######.
-  ..#############.###.
-  .######.##.###...###
-  ....########......##
-  ......##..##........
-  ##.......##...###..#
-  .#####.....####.####
-  """
-
-pub const pagoda = """
-  ......#......
-  ......#......
-  .....###.....
-  #...#####...#
-  .###########.
-  ....#.#.#....
-  ....#####....
-  #..#######..#
-  #############
-  ...##.#.##...
-  ...#######...
-  #.#########.#
-  #############
-  ..##..#..##..
-  ..##..#..##..
-  ..#########..
-  ..###...###..
-  ..###...###..
-  .####...####.
-  #############
-  """
-
 // ## Against a slow model
 // It follows the words of NOTES.md, and finds a run's extremes by trying every answer to its line.
 
@@ -137,16 +78,6 @@ test "a real picture gets the model's grade" {
   rules = each(usual_rules, scoring(7, 1, 4))
   expect is_solvable(picture, rules) and grade(picture, rules) == model_grade(picture, rules)
 }
-
-const cat = """
-  #...#..... ##.##..... #####..... #.#.#...## #####....#
-  .###.....# .#####...# .######.## .########. ########..
-  """
-
-const teacup = """
-  ..#..#.... .#..#..... ..#..#.... .......... ########..
-  ########## ########.# ########## .######... ..####....
-  """
 
 fn model_grade(picture: Picture, rules: HouseRules) -> Grade {
   var settled = Map<(Int, Int), Square>(), total = 0

@@ -2,11 +2,12 @@ import random
 import ./house_rules { scoring, usual_rules }
 import ./line { line_of }
 import ./picture { Picture, Side, sketch }
+import ./samples { corner, stair }
 
 fn attempt(text: Str, rules: HouseRules) -> Attempt { solve(Clues.of(sketch(text)), rules) }
 
 test "the easiest step is taken each time" {
-  expect attempt("#. ##", usual_rules).steps == [
+  expect attempt(corner, usual_rules).steps == [
     Step { deduction: :overlap, line: :row(1), positions: [0, 1] },
     Step { deduction: :finished_line, line: :column(1), positions: [0] },
     Step { deduction: :overlap, line: :row(0), positions: [0] },
@@ -14,7 +15,7 @@ test "the easiest step is taken each time" {
 }
 
 test "the editor's points decide which step is the easiest" {
-  expect attempt("#. ##", scoring(5, 5, 1)).steps == [
+  expect attempt(corner, scoring(5, 5, 1)).steps == [
     Step { deduction: :overlap, line: :row(1), positions: [0, 1] },
     Step { deduction: :overlap, line: :column(0), positions: [0] },
     Step { deduction: :finished_line, line: :row(0), positions: [1] },
@@ -22,7 +23,7 @@ test "the editor's points decide which step is the easiest" {
 }
 
 test "a deduction is applied where it settles the most squares, and a row wins a tie" {
-  expect attempt("#.. ##. ###", usual_rules).steps == [
+  expect attempt(stair, usual_rules).steps == [
     Step { deduction: :overlap, line: :row(2), positions: [0, 1, 2] },
     Step { deduction: :finished_line, line: :column(2), positions: [0, 1] },
     Step { deduction: :overlap, line: :row(1), positions: [0, 1] },
@@ -38,8 +39,8 @@ test "clues that have two answers leave the squares that differ open" {
 }
 
 test "a puzzle is stuck without a deduction that it needs, even if only blanks are left" {
-  expect attempt("#. ##", scoring(none, 2, 3)).board.rows == [line_of("#."), line_of("##")]
-  expect attempt("#. ##", scoring(none, none, none)).steps.is_empty()
+  expect attempt(corner, scoring(none, 2, 3)).board.rows == [line_of("#."), line_of("##")]
+  expect attempt(corner, scoring(none, none, none)).steps.is_empty()
 }
 
 test "the steps lead to the board, which never differs from the picture" (

@@ -2,8 +2,9 @@ import calls { Edit, Seen }
 import server/access_test { Customer }
 import server/scenarios { TestClient, anonymous, wait }
 import server/two_worlds
+import ../share/samples { corner, slope }
 import ./account { joined, signed_in }
-import ./authoring { design, diagonal, drafted, redraw, sent, step }
+import ./authoring { design, drafted, redraw, sent }
 import ./desk { acceptance, sending_back }
 import ./issue { Makeup, accepted, made_up }
 import ./issues { as_shown, credits_as_shown, started }
@@ -35,7 +36,7 @@ test "only staff can tell what a member's email address is" with scenarios {
       () => admin.post_call(Server.people.invite("Ann", "amy@example.com", :contributor)),
     )
 
-    redraw(bo, drafted(bo, "Step"), diagonal)
+    redraw(bo, drafted(bo, "Corner"), slope)
   })
 }
 
@@ -46,10 +47,10 @@ test "nobody else can tell that Ann has a draft" with scenarios {
     _ = worlds.secretly(
       owner: ann,
       outsiders: [bo, editor, anonymous()],
-      () => ann.post_call(Server.authoring.create(design("Step", step))),
+      () => ann.post_call(Server.authoring.create(design("Corner", corner))),
     )
 
-    for outsider in [bo, editor] { redraw(outsider, sent(outsider, "Step"), diagonal) }
+    for outsider in [bo, editor] { redraw(outsider, sent(outsider, "Corner"), slope) }
   })
 }
 
@@ -58,11 +59,11 @@ test "another contributor can't tell that Ann has had a puzzle accepted" with sc
   two_worlds.run(play, worlds => {
     (ann, bo, (editor, _)) = (joined("ann"), joined("bo"), invited("eri", :editor))
     _ = worlds.secretly(owner: ann, outsiders: [bo, anonymous()], () => {
-      _ = sent(ann, "Slope", diagonal)
-      editor.post_call(acceptance(editor, sent(ann, "Step")))
+      _ = sent(ann, "Slope", slope)
+      editor.post_call(acceptance(editor, sent(ann, "Corner")))
     })
 
-    redraw(bo, sent(bo, "Step"), diagonal)
+    redraw(bo, sent(bo, "Corner"), slope)
   })
 }
 
@@ -70,7 +71,7 @@ test "another contributor can't tell what the note on Ann's puzzle says" with sc
   set_time_limit(5m)
   two_worlds.run(play, worlds => {
     (ann, bo, (editor, _)) = (joined("ann"), joined("bo"), invited("eri", :editor))
-    id = sent(ann, "Step")
+    id = sent(ann, "Corner")
     _ = worlds.secretly_either(
       owner: ann,
       outsiders: [bo, anonymous()],
@@ -79,8 +80,8 @@ test "another contributor can't tell what the note on Ann's puzzle says" with sc
     )
 
     try_to_change(bo, id)
-    redraw(bo, sent(bo, "Step"), diagonal)
-    editor.send(sending_back(editor, sent(bo, "Step"), "Too small"))
+    redraw(bo, sent(bo, "Corner"), slope)
+    editor.send(sending_back(editor, sent(bo, "Corner"), "Too small"))
   })
 }
 
@@ -92,7 +93,7 @@ test "not even an editor can tell what Ann does with a puzzle that she has withd
     (ann, bo, (editor, _)) = (joined("ann"), joined("bo"), invited("eri", :editor))
 
     // The editor has written on it, and still has it open.
-    id = sent(ann, "Step")
+    id = sent(ann, "Corner")
     decisions = [sending_back(editor, id, "Too small"), acceptance(editor, id)]
     editor.send(decisions[0])
     ann.send(Server.authoring.send(id, Seen.of(1)))
@@ -103,7 +104,7 @@ test "not even an editor can tell what Ann does with a puzzle that she has withd
         return ann.post_call(Server.authoring.delete(id, Seen.of(1)))
       }
 
-      change = Edit.of(design("Step", step), design("Slope", diagonal))
+      change = Edit.of(design("Corner", corner), design("Slope", slope))
       ann.post_call(Server.authoring.revise(id, change))
     })
 
@@ -111,7 +112,7 @@ test "not even an editor can tell what Ann does with a puzzle that she has withd
     _ = editor.post_call(Server.issues.add(started(editor, 12), id))
     for outsider in [bo, editor] {
       try_to_change(outsider, id)
-      redraw(outsider, sent(outsider, "Step"), diagonal)
+      redraw(outsider, sent(outsider, "Corner"), slope)
     }
   })
 }
@@ -121,7 +122,7 @@ test "an author can't tell that their puzzle is in an issue that hasn't gone to 
   set_time_limit(5m)
   two_worlds.run(play, worlds => {
     (ann, (editor, _)) = (joined("ann"), invited("eri", :editor))
-    (id, puzzle_id) = (started(editor, 12), accepted(ann, editor, "Step", step))
+    (id, puzzle_id) = (started(editor, 12), accepted(ann, editor, "Corner", corner))
     (shown, credits) = (as_shown(editor, id), credits_as_shown(editor, id))
     _ = worlds.secretly(owner: editor, outsiders: [ann, anonymous()], () => {
       editor.post_call(Server.issues.add(id, puzzle_id))
@@ -132,7 +133,7 @@ test "an author can't tell that their puzzle is in an issue that hasn't gone to 
       try_to_make_up(outsider, id, shown, credits, puzzle_id)
     }
 
-    _ = accepted(ann, editor, "Step again", step)
+    _ = accepted(ann, editor, "Corner again", corner)
   })
 }
 
@@ -141,8 +142,8 @@ test "an author can't tell that someone else's puzzle was printed, even with the
   set_time_limit(5m)
   two_worlds.run(play, worlds => {
     (ann, bo, (editor, _)) = (joined("ann"), joined("bo"), invited("eri", :editor))
-    twin = accepted(ann, editor, "Twin", step)
-    id = made_up(editor, 12, [accepted(bo, editor, "Step", step)])
+    twin = accepted(ann, editor, "Twin", corner)
+    id = made_up(editor, 12, [accepted(bo, editor, "Corner", corner)])
     (shown, credits) = (as_shown(editor, id), credits_as_shown(editor, id))
     _ = worlds.secretly(owner: editor, outsiders: [ann, anonymous()], () => {
       editor.post_call(Server.issues.go_to_press(id, shown, credits))
@@ -173,7 +174,7 @@ fn try_to_make_up(
 
 // The writes that `two_worlds` makes up wouldn't have both the right id and the right version.
 fn try_to_change(outsider: TestClient, id: Str) {
-  change = Edit.of(design("Step", step), design("Mine", step))
+  change = Edit.of(design("Corner", corner), design("Mine", corner))
   _ = outsider.post_call(Server.authoring.revise(id, change))
   _ = outsider.post_call(Server.authoring.send(id, Seen.of(1)))
   _ = outsider.post_call(Server.authoring.delete(id, Seen.of(1)))

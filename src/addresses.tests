@@ -13,9 +13,9 @@ test "an editor can tell two Anns apart by their addresses, which no proof shows
   play(() => {
     (ann, other) = (joined("ann", shown_as: "Ann"), joined("other", shown_as: "Ann"))
     editor = signed_in("admin")
-    first = sent(ann, "Stair")
+    first = sent(ann, "Corner")
     desk = editor.open_tab("/desk")
-    second = sent(other, "Hook")
+    second = sent(other, "Another")
     expect becomes_true(15s, () => {
       desk.texts(css("tbody td:nth-child(2)")) == ["Ann ann@example.com", "Ann other@example.com"]
     })
@@ -37,7 +37,7 @@ test "an editor can tell two Anns apart by their addresses, which no proof shows
 test "nothing that an author is sent holds anyone else's address" with test_tabs {
   play(() => {
     (ann, editor) = (joined("ann", shown_as: "Ann"), signed_in("admin"))
-    (id, _) = (sent(ann, "Stair"), sent(joined("other", shown_as: "Ann"), "Hook"))
+    (id, _) = (sent(ann, "Corner"), sent(joined("other", shown_as: "Ann"), "Another"))
     (authors, editors) = (ann.open_tab("/puzzles/{id}"), editor.open_tab("/puzzles/{id}"))
     editors.type("Note to its author", "Too plain")
     editors.click("Send back")

@@ -1,6 +1,7 @@
 import json
 import server/scenarios { TestClient, kill, start }
 import ../share/picture { sketch }
+import ../share/samples { corner, slope }
 import ./account { joined, signed_in }
 import ./main { play }
 import ./puzzle { Title }
@@ -8,17 +9,14 @@ import ./puzzles
 
 with scenarios
 
-pub const step = "#. ##"      // The usual rules solve this for 7 points.
-pub const diagonal = "#. .#"  // This has two answers.
-
 pub fn design(title: Title, picture: Str) -> Design { Design { title, picture: sketch(picture) } }
 
 // These two return the puzzle's id.
-pub fn drafted(author: TestClient, title: Title, picture: Str = step) -> Text {
+pub fn drafted(author: TestClient, title: Title, picture: Str = corner) -> Text {
   author.send(Server.authoring.create(design(title, picture)))
 }
 
-pub fn sent(author: TestClient, title: Title, picture: Str = step) -> Text {
+pub fn sent(author: TestClient, title: Title, picture: Str = corner) -> Text {
   id = drafted(author, title, picture)
   author.send(Server.authoring.send(id, Seen.of(1)))
   id
@@ -33,12 +31,12 @@ test "a puzzle is saved once, even if it's sent again after the server is killed
   play(() => {
     ann = joined("ann")
     same_call = ann.with_header("idempotency-key", "k1")
-    id = drafted(same_call, "階段")
+    id = drafted(same_call, "片隅")
     kill()
     start([])
-    expect drafted(same_call, "階段") == id
+    expect drafted(same_call, "片隅") == id
     expect ann.send(Server.puzzles.mine(1)).puzzles.size == 1
-    expect ann.send(Server.puzzles.one(id)).design == design("階段", step)
+    expect ann.send(Server.puzzles.one(id)).design == design("片隅", corner)
   })
 }
 
@@ -46,7 +44,7 @@ test "a blank picture isn't saved" {
   play(() => {
     ann = joined("ann")
     expect drafted(ann, "Snow", ".. ..") fails e and e.message.contains("Fill at least one")
-    expect redraw(ann, drafted(ann, "Step"), ".. ..") fails e
+    expect redraw(ann, drafted(ann, "Corner"), ".. ..") fails e
       and e.message.contains("Fill at least one")
   })
 }
@@ -55,7 +53,7 @@ test "a title has up to 60 characters" {
   play(() => {
     ann = joined("ann")
     for (length, is_saved) in [(0, false), (60, true), (61, false)] {
-      body = json.fill(`{"design": {"title": ?, "picture": ?}}`, "絵".repeat(length), step)
+      body = json.fill(`{"design": {"title": ?, "picture": ?}}`, "絵".repeat(length), corner)
       expect ann.post("/_calls/authoring/create", body).status() == if is_saved { 200 } else { 400 }
     }
   })
@@ -64,11 +62,12 @@ test "a title has up to 60 characters" {
 test "a screen that's out of date can't send, delete or overwrite a newer version" {
   play(() => {
     ann = joined("ann")
-    id = drafted(ann, "Step")
-    redraw(ann, id, step)
+    id = drafted(ann, "Corner")
+    redraw(ann, id, corner)
     expect ann.send(Server.puzzles.one(id)).version.revision == 1
-    redraw(ann, id, diagonal)
-    renaming = Server.authoring.revise(id, Edit.of(design("Step", step), design("Stair", step)))
+    redraw(ann, id, slope)
+    renaming =
+      Server.authoring.revise(id, Edit.of(design("Corner", corner), design("Nook", corner)))
     expect ann.send(renaming) fails e and e.code == "changed_elsewhere"
     expect ann.send(Server.authoring.send(id, Seen.of(1))) fails e and e.code == "changed_elsewhere"
     expect ann.send(Server.authoring.delete(id, Seen.of(1))) fails e
@@ -81,7 +80,7 @@ test "a screen that's out of date can't send, delete or overwrite a newer versio
 test "an editor sees a puzzle only while it's sent, and another contributor never does" {
   play(() => {
     (ann, bo, editor) = (joined("ann"), joined("bo"), signed_in("admin"))
-    id = drafted(ann, "Step")
+    id = drafted(ann, "Corner")
     expect editor.send(Server.puzzles.one(id)) fails e and e.kind is :not_found
     ann.send(Server.authoring.send(id, Seen.of(1)))
     expect editor.send(Server.puzzles.one(id)).author == "ann"
@@ -94,8 +93,8 @@ test "an editor sees a puzzle only while it's sent, and another contributor neve
 
 test "nobody else can change a puzzle, not even an editor" {
   play(() => {
-    id = sent(joined("ann"), "Step")
-    change = Edit.of(design("Step", step), design("Mine", step))
+    id = sent(joined("ann"), "Corner")
+    change = Edit.of(design("Corner", corner), design("Mine", corner))
     for (other, reason) in [(joined("bo"), "isn't here"), (signed_in("admin"), "Only its author")] {
       expect other.send(Server.authoring.design_to_edit(id)) fails e and e.message.contains(reason)
       expect other.send(Server.authoring.revise(id, change)) fails e and e.message.contains(reason)

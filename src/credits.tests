@@ -1,6 +1,7 @@
 // Scenes in which an author changes their name while their puzzle is in an issue.
 import test_tabs { BrowserTab, css }
 import server/scenarios { TestClient, becomes_true, kill, start, wait }
+import ../share/samples { plus, stair }
 import ./account { joined }
 import ./issue { accepted, made_up, titles_on }
 import ./main { play }
@@ -13,14 +14,13 @@ import ./issues
 with scenarios
 
 // Flo has made up issue 12 from Bo's Plus and then Ann's Stair.
-data Desk { ann: TestClient, bo: TestClient, flo: TestClient, stair: Text, id: Text }
+data Desk { ann: TestClient, bo: TestClient, flo: TestClient, stair_id: Text, id: Text }
 
 fn set_up() -> Desk {
   (ann, bo, flo) = (joined("ann", shown_as: "Ann"), joined("bo", shown_as: "Bo"), flo_joined())
-  (plus, stair) =
-    (accepted(bo, flo, "Plus", ".#. ### .#."), accepted(ann, flo, "Stair", "#.. ##. ###"))
-  id = made_up(flo, 12, [plus, stair])
-  Desk { ann, bo, flo, stair, id }
+  (plus_id, stair_id) = (accepted(bo, flo, "Plus", plus), accepted(ann, flo, "Stair", stair))
+  id = made_up(flo, 12, [plus_id, stair_id])
+  Desk { ann, bo, flo, stair_id, id }
 }
 
 // The issue's screen, its puzzle pages and its answer pages.
@@ -58,7 +58,7 @@ test "an issue keeps the names that it went to press with, and its puzzles don't
     start([])
     expect all_credit_stair_to(desk.open_all(), "Zelda")
 
-    tab = desk.ann.open_tab("/puzzles/{desk.stair}")
+    tab = desk.ann.open_tab("/puzzles/{desk.stair_id}")
     expect tab.is_visible("Printed in issue 12, no. 2")
     tab.click("Print proof")
     expect tab.is_visible("By Yuki")

@@ -3,8 +3,9 @@ import calls { Edit, Seen }
 import test_tabs { BrowserTab, css }
 import server/scenarios { becomes_true, kill, start, wait }
 import ../share/house_rules { scoring }
+import ../share/samples { corner, slope }
 import ./account { joined, signed_in }
-import ./authoring { design, diagonal, drafted, redraw, sent, step }
+import ./authoring { design, drafted, redraw, sent }
 import ./desk { acceptance, sending_back }
 import ./house { change_rules }
 import ./main { play }
@@ -17,7 +18,7 @@ test "an editor accepts a puzzle, even if the reply is lost, and its author sees
     with test_tabs {
   play(() => {
     ann = joined("ann")
-    address = "/puzzles/{sent(ann, "Stair")}"
+    address = "/puzzles/{sent(ann, "Corner")}"
     (authors, editors) = (ann.open_tab(address), signed_in("admin").open_tab(address))
     expect not authors.is_visible("Accept") and not editors.is_visible("Withdraw")
     editors.type("Note to its author", "For the May issue")
@@ -35,7 +36,7 @@ test "an editor accepts a puzzle, even if the reply is lost, and its author sees
 
 test "a stuck puzzle can only be sent back, which takes a note" with test_tabs {
   play(() => {
-    tab = signed_in("admin").open_tab("/puzzles/{sent(joined("ann"), "Slope", diagonal)}")
+    tab = signed_in("admin").open_tab("/puzzles/{sent(joined("ann"), "Slope", slope)}")
     expect tab.is_disabled("Accept")
     tab.click("Send back")
     expect tab.has_text(css("body"), "Tell its author why you're sending it back.")
@@ -48,7 +49,7 @@ test "a stuck puzzle can only be sent back, which takes a note" with test_tabs {
 test "a puzzle that changes while it's open has to be looked at again" with test_tabs {
   play(() => {
     ann = joined("ann")
-    id = sent(ann, "Stair")
+    id = sent(ann, "Corner")
     tab = signed_in("admin").open_tab("/puzzles/{id}")
     is_withdrawn_meanwhile = each(false, true)
     if is_withdrawn_meanwhile { ann.send(Server.authoring.withdraw(id)) }
@@ -66,7 +67,7 @@ test "a puzzle that changes while it's open has to be looked at again" with test
 test "a puzzle that's regraded while it's open has to be looked at again" with test_tabs {
   play(() => {
     editor = signed_in("admin")
-    tab = editor.open_tab("/puzzles/{sent(joined("ann"), "Stair")}")
+    tab = editor.open_tab("/puzzles/{sent(joined("ann"), "Corner")}")
     tab.type("Note to its author", "Half a thought")
     change_rules(editor, scoring(10, 20, 55))
     expect becomes_true(15s, () => tab.is_disabled("Accept"))
@@ -81,7 +82,7 @@ test "a puzzle that's regraded while it's open has to be looked at again" with t
 test "an edit that overtakes an acceptance stops it" with test_tabs {
   play(() => {
     ann = joined("ann")
-    id = sent(ann, "Stair")
+    id = sent(ann, "Corner")
     tab = signed_in("admin").open_tab("/puzzles/{id}")
     tab.set_network(:late_request(2s))
     tab.click("Accept")
@@ -96,7 +97,7 @@ test "an edit that overtakes an acceptance stops it" with test_tabs {
 test "a reload doesn't let a changed puzzle be accepted" with test_tabs {
   play(() => {
     ann = joined("ann")
-    id = sent(ann, "Stair")
+    id = sent(ann, "Corner")
     tab = signed_in("admin").open_tab("/puzzles/{id}")
     redraw(ann, id, "## #.")
     tab.reload()
@@ -107,7 +108,7 @@ test "a reload doesn't let a changed puzzle be accepted" with test_tabs {
 test "a puzzle that has changed since its proof was opened can't be accepted" with test_tabs {
   play(() => {
     ann = joined("ann")
-    id = sent(ann, "Stair")
+    id = sent(ann, "Corner")
     tab = signed_in("admin").open_tab("/puzzles/{id}/proof")
     redraw(ann, id, "## #.")
     tab.click("Back")
@@ -126,7 +127,7 @@ test "a proof that was opened is remembered through a sign-out and a restart, on
     with test_tabs {
   play(() => {
     ann = joined("ann")
-    id = sent(ann, "Stair")
+    id = sent(ann, "Corner")
     signed_in("admin").open_tab("/puzzles/{id}/proof", browser: "office").click("Sign out")
     redraw(ann, id, "## #.")
     kill()
@@ -149,10 +150,12 @@ test "one editor's look doesn't count for another" with test_tabs {
   play(() => {
     (ann, first) = (joined("ann"), signed_in("admin"))
     ((second, _), (third, _)) = (invited("eri", :editor), invited("jun", :editor))
-    id = sent(ann, "Stair")
+    id = sent(ann, "Corner")
     firsts = first.open_tab("/puzzles/{id}")
     second.open_tab("/puzzles/{id}").close()
-    _ = ann.send(Server.authoring.revise(id, Edit.of(design("Stair", step), design("Step", step))))
+    _ = ann.send(
+      Server.authoring.revise(id, Edit.of(design("Corner", corner), design("Nook", corner)))
+    )
     wait(15s)
     firsts.click("I've looked at it again")
     expect not is_warned(firsts)
@@ -170,7 +173,7 @@ test "however an editor gets to the decision, they're stopped just if something 
   (first_screen, change, detour) = (each("", "/proof"), each(Change.all), each(Detour.all))
   play(() => {
     (ann, editor) = (joined("ann"), signed_in("admin"))
-    id = sent(ann, "Stair")
+    id = sent(ann, "Corner")
     _ = drafted(editor, "Another")
     tab = editor.open_tab("/rules")
     tab.set_storage_full(detour is :storage_full)
@@ -182,7 +185,7 @@ test "however an editor gets to the decision, they're stopped just if something 
 
     if detour is not :stay | :reload { tab.click("Desk (1)") }
 
-    renaming = Edit.of(design("Stair", step), design("Step", step))
+    renaming = Edit.of(design("Corner", corner), design("Nook", corner))
     match change {
       :nothing => {}
       :picture => redraw(ann, id, "## #.")

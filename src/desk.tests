@@ -2,8 +2,9 @@ import calls { Edit, ExportCall }
 import tasks
 import server/scenarios { TestClient, anonymous, wait }
 import ../share/house_rules { scoring }
+import ../share/samples { block, corner, slope }
 import ./account { joined, signed_in }
-import ./authoring { design, diagonal, redraw, sent, step }
+import ./authoring { design, redraw, sent }
 import ./house { change_rules }
 import ./main { play }
 import ./people { invited }
@@ -25,7 +26,7 @@ test "an accepted puzzle is locked, and keeps its grade when the others are regr
     (ann, editor) = (joined("ann"), signed_in("admin"))
     id = sent(ann, "First")
     editor.send(acceptance(editor, id))
-    expect redraw(ann, id, diagonal) fails e and e.message.contains("has been accepted")
+    expect redraw(ann, id, slope) fails e and e.message.contains("has been accepted")
     expect ann.send(Server.authoring.withdraw(id)) fails e and e.kind is :forbidden
     expect ann.send(Server.authoring.send(id, Seen.of(1))) fails e and e.kind is :forbidden
     expect ann.send(Server.authoring.delete(id, Seen.of(1))) fails e and e.kind is :forbidden
@@ -43,10 +44,10 @@ test "an accepted puzzle is locked, and keeps its grade when the others are regr
 test "a puzzle that needs a guess, or a deduction that isn't allowed, can't be accepted" {
   play(() => {
     (ann, editor) = (joined("ann"), signed_in("admin"))
-    expect editor.send(acceptance(editor, sent(ann, "Slope", diagonal))) fails e
+    expect editor.send(acceptance(editor, sent(ann, "Slope", slope))) fails e
       and e.message.contains("don't settle every square")
     change_rules(editor, scoring(none, 2, 3))
-    expect editor.send(acceptance(editor, sent(ann, "Step"))) fails e
+    expect editor.send(acceptance(editor, sent(ann, "Corner"))) fails e
       and e.message.contains("don't settle every square")
   })
 }
@@ -54,9 +55,9 @@ test "a puzzle that needs a guess, or a deduction that isn't allowed, can't be a
 test "no decision is taken on a puzzle that changed after it was opened, even if it changed back" {
   play(() => {
     (ann, editor) = (joined("ann"), signed_in("admin"))
-    id = sent(ann, "Step")
+    id = sent(ann, "Corner")
     decisions = [acceptance(editor, id), sending_back(editor, id, "Too small")]
-    for picture in ["## ##", step] {
+    for picture in [block, corner] {
       redraw(ann, id, picture)
       for decision in decisions {
         expect editor.send(decision) fails e and e.message.contains("author has changed this")
@@ -70,7 +71,7 @@ test "no decision is taken on a puzzle that changed after it was opened, even if
 test "a puzzle isn't accepted with a score that the editor didn't see" {
   play(() => {
     (editor, (colleague, _)) = (signed_in("admin"), invited("eri", :editor))
-    accepting = acceptance(editor, sent(joined("ann"), "Step"))
+    accepting = acceptance(editor, sent(joined("ann"), "Corner"))
     change_rules(colleague, scoring(10, 20, 55))
     expect editor.send(accepting) fails e and e.message.contains("house rules have changed")
   })
@@ -79,7 +80,7 @@ test "a puzzle isn't accepted with a score that the editor didn't see" {
 test "a puzzle is sent back with a note, and has to be sent again to be accepted" {
   play(() => {
     (ann, editor) = (joined("ann"), signed_in("admin"))
-    id = sent(ann, "Step")
+    id = sent(ann, "Corner")
     expect editor.send(sending_back(editor, id, " ")) fails e and e.message.contains("why")
     editor.send(sending_back(editor, id, "Too small"))
     expect editor.send(acceptance(editor, id)) fails e
@@ -93,14 +94,14 @@ test "a puzzle is sent back with a note, and has to be sent again to be accepted
 test "a note has up to 1,000 characters, and a wide space isn't one" {
   expect Note.of("良".repeat(1_000)) is not none and Note.of("良".repeat(1_001)) is none
   play(() => {
-    (id, editor) = (sent(joined("ann"), "Step"), signed_in("admin"))
+    (id, editor) = (sent(joined("ann"), "Corner"), signed_in("admin"))
     expect editor.send(sending_back(editor, id, "\u{3000}")) fails e and e.message.contains("why")
   })
 }
 
 test "a space with no width isn't a note" {
   play(() => {
-    (id, editor) = (sent(joined("ann"), "Step"), signed_in("admin"))
+    (id, editor) = (sent(joined("ann"), "Corner"), signed_in("admin"))
     expect editor.send(sending_back(editor, id, "\u{200b}")) fails e and e.message.contains("why")
   })
 }
@@ -108,7 +109,7 @@ test "a space with no width isn't a note" {
 test "only an editor decides" {
   play(() => {
     ann = joined("ann")
-    id = sent(ann, "Step")
+    id = sent(ann, "Corner")
     for decision in [acceptance(ann, id), sending_back(ann, id, "No")] {
       expect ann.send(decision) fails e and e.kind is :forbidden
       expect anonymous().send(decision) fails e and e.kind is :signed_out
@@ -120,9 +121,9 @@ test "when an edit and two acceptances race, exactly one is saved" {
   racers = each([0, 1, 2], [0, 2, 1], [1, 0, 2], [1, 2, 0], [2, 0, 1], [2, 1, 0])
   play(() => {
     (ann, editor, (colleague, _)) = (joined("ann"), signed_in("admin"), invited("eri", :editor))
-    id = sent(ann, "Step")
+    id = sent(ann, "Corner")
     accepting = acceptance(editor, id)
-    editing = Server.authoring.revise(id, Edit.of(design("Step", step), design("Block", "## ##")))
+    editing = Server.authoring.revise(id, Edit.of(design("Corner", corner), design("Block", block)))
     simulate(only: [], () => {
       replies = tasks.map(racers, racer => match racer {
         0 => editor.post_call(accepting)
@@ -132,7 +133,7 @@ test "when an edit and two acceptances race, exactly one is saved" {
 
       expect replies.count(reply => reply.status() == 200) == 1
       saved = ann.send(Server.puzzles.one(id))
-      expect (saved.status is :accepted) == (saved.design.title == "Step")
+      expect (saved.status is :accepted) == (saved.design.title == "Corner")
     })
   })
 }

@@ -3,6 +3,7 @@ import calls { Seen }
 import test_tabs { BrowserTab, css }
 import server/scenarios { TestClient, becomes_true, wait }
 import ../share/picture { Picture, sketch }
+import ../share/samples { corner }
 import ./account { joined, signed_in }
 import ./authoring { design, drafted, redraw, sent }
 import ./desk { acceptance }
@@ -126,7 +127,7 @@ test "a drawing doesn't overwrite one from another device until its author says 
 test "an author who is editing a puzzle is told when it's accepted" with test_tabs {
   play(() => {
     (ann, editor) = (joined("ann"), signed_in("admin"))
-    id = sent(ann, "Step")
+    id = sent(ann, "Corner")
     tab = ann.open_tab("/puzzles/{id}")
     tab.click("Edit")
     tick(tab, 1, 2)
@@ -208,7 +209,7 @@ test "a contributor is told if no one square would help" with test_tabs {
 test "a drawing isn't lost if its puzzle is accepted while it's being edited" with test_tabs {
   play(() => {
     (ann, editor) = (joined("ann"), signed_in("admin"))
-    id = sent(ann, "Step", "#. ##")
+    id = sent(ann, "Corner", corner)
     tab = ann.open_tab("/puzzles/{id}/edit")
     tick(tab, 1, 2)
     editor.send(acceptance(editor, id))
@@ -226,7 +227,7 @@ test "a drawing can always be saved, whatever has become of its puzzle" with tes
   is_renamed = each(false, true)
   play(() => {
     (ann, editor) = (joined("ann"), signed_in("admin"))
-    id = sent(ann, "Step", "#. ##")
+    id = sent(ann, "Corner", corner)
     var tab = ann.open_tab("/puzzles/{id}/edit")
     tab.type("Width", "3")
     tab.click("Invert")

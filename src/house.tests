@@ -47,7 +47,7 @@ test "a contributor reads the rules that an editor saves, and is graded by them"
       "★★★★★ Fiendish 100 points or more",
     ]
     expect not contributors.is_visible("Save the rules")
-    contributors.visit("/puzzles/{drafted(ann, "Stair")}")
+    contributors.visit("/puzzles/{drafted(ann, "Corner")}")
     expect contributors.is_visible("No allowed deduction settles 1 square, in row 1 and column 2.")
     expect contributors.is_visible("The house rules don't allow “Finished line”.")
   })

@@ -70,7 +70,7 @@ test "an invitation is its last sender's, and isn't ended by a promotion or once
   })
 }
 
-// ## A plain model of the ticket
+// ## A plain model of NOTES.md
 
 data Sender { name: Text, id: Text, role: Role, is_disabled: Bool = false }
 

@@ -3,6 +3,7 @@ import tasks
 import test_tabs { BrowserTab, css }
 import server/scenarios { TestClient, becomes_true }
 import ../share/house_rules { scoring }
+import ../share/samples { block, gate, heart, plus, stair, tee }
 import ./account { joined, signed_in }
 import ./authoring { drafted, sent }
 import ./desk { acceptance, sending_back }
@@ -19,11 +20,11 @@ pub data Stock { stair: Text, heart: Text, plus: Text, tee: Text, block: Text }
 
 pub fn stocked(ann: TestClient, editor: TestClient) -> Stock {
   Stock {
-    stair: accepted(ann, editor, "Stair", "#.. ##. ###"),
-    heart: accepted(ann, editor, "Heart", ".#.#. ##### ##### .###. ..#.."),
-    plus: accepted(ann, editor, "Plus", ".#. ### .#."),
-    tee: accepted(ann, editor, "Tee", "### .#. .#."),
-    block: accepted(ann, editor, "Block", "## ##"),
+    stair: accepted(ann, editor, "Stair", stair),
+    heart: accepted(ann, editor, "Heart", heart),
+    plus: accepted(ann, editor, "Plus", plus),
+    tee: accepted(ann, editor, "Tee", tee),
+    block: accepted(ann, editor, "Block", block),
   }
 }
 
@@ -51,7 +52,7 @@ test "an issue numbers its puzzles as they're added, and closes a gap" with test
     editor = signed_in("admin")
     stock = stocked(joined("ann"), editor)
     id = made_up(editor, 12, [stock.heart, stock.tee, stock.stair])
-    editor.send(Server.issues.add(id, accepted(joined("bo"), editor, "Gate", "#.# #.#")))
+    editor.send(Server.issues.add(id, accepted(joined("bo"), editor, "Gate", gate)))
     tab = editor.open_tab("/issues")
     expect tab.texts(css("tbody td:nth-child(2)")) == ["4"]
     tab.click("Issue 12")
@@ -140,7 +141,7 @@ test "a picture that's in an issue can be accepted again, but not added until it
       }
     }
 
-    editor.send(Server.issues.add(second, accepted(bo, editor, "Gate", "#.# #.#")))
+    editor.send(Server.issues.add(second, accepted(bo, editor, "Gate", gate)))
     if is_deleted {
       editor.send(Server.issues.delete(first, as_shown(editor, first)))
     } else {
@@ -156,14 +157,15 @@ test "when two editors add the same picture at once, exactly one succeeds" {
   (racers, is_same_issue) = (each([0, 1], [1, 0]), each(false, true))
   play(() => {
     (editor, (colleague, _)) = (signed_in("admin"), invited("eri", :editor))
-    heart = stocked(joined("ann"), editor).heart
+    heart_id = stocked(joined("ann"), editor).heart
     turned = accepted(joined("bo"), editor, "On its side", ".##.. ####. .#### ####. .##..")
     (first, second) = (started(editor, 12), started(editor, 13))
     simulate(only: [], () => {
       replies = tasks.map(racers, racer => match racer {
         0 => editor.post_call(Server.issues.add(first, turned))
-        else =>
-          colleague.post_call(Server.issues.add(if is_same_issue { first } else { second }, heart))
+        else => colleague.post_call(
+          Server.issues.add(if is_same_issue { first } else { second }, heart_id)
+        )
       })
 
       expect replies.map(reply => reply.status()).sorted() == [200, 400]

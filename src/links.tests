@@ -21,7 +21,7 @@ test "every link on every screen leads to a screen" with test_tabs {
   is_editor = each(false, true)
   play(() => {
     user = if is_editor { signed_in("admin") } else { joined("ann") }
-    puzzle = "/puzzles/{sent(user, "Step")}"
+    puzzle = "/puzzles/{sent(user, "Corner")}"
     var screens: List<Text> = ["/", "/new", "/rules", "/account"]
     screens += [puzzle, "{puzzle}/edit", "{puzzle}/proof"]
     if is_editor {

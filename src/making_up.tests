@@ -1,5 +1,5 @@
 // Editors at work on two issues, from screens that may be out of date, compared with a plain model
-// of the ticket.
+// of NOTES.md.
 import calls { Edit, Seen }
 import random
 import tasks
@@ -7,6 +7,7 @@ import server/scenarios { TestClient }
 import ../share/grading { Grade, grade }
 import ../share/house_rules { HouseRules, scoring, usual_rules }
 import ../share/picture { sketch }
+import ../share/samples
 import ./account { UserName, joined, signed_in }
 import ./house
 import ./issue { IssueNumber, Makeup, accepted }
@@ -18,12 +19,12 @@ with scenarios
 
 // Those with the same family have the same picture.
 table Sample | picture: Str  | family: Int {
-  stair      | "#.. ##. ###" | 1
+  stair      | samples.stair | 1
   mirrored   | "..# .## ###" | 1
-  block      | "## ##"       | 2
+  block      | samples.block | 2
   framed     | "... .## .##" | 2
-  tee        | "### .#. .#." | 3
-  plus       | ".#. ### .#." | 4
+  tee        | samples.tee   | 3
+  plus       | samples.plus  | 4
 }
 
 const all_rules: List<HouseRules> = [usual_rules, steep_rules, scoring(none, 2, 3)]

@@ -3,6 +3,7 @@ import json
 import tasks
 import test_tabs { BrowserTab, css, open_tab }
 import server/scenarios { TestClient, anonymous, becomes_true, checkpoint, kill, start, wait }
+import ../share/samples { plus, stair }
 import ./account { UserName, joined, mailed_code, sign_in_by_form, signed_in }
 import ./authoring { sent }
 import ./desk { sending_back }
@@ -13,8 +14,6 @@ import ./reset
 
 with scenarios
 
-const stair = "#.. ##. ###"
-const plus = ".#. ### .#."
 const saved_message = "Your name has been saved."
 const refusal = "Enter a name of up to 100 characters."
 

@@ -21,7 +21,7 @@ with scenarios
 test "a puzzle isn't shown to an editor until its opening has been saved" with test_tabs {
   screen = each("", "/proof")
   play(() => {
-    id = sent(joined("ann"), "Stair")
+    id = sent(joined("ann"), "Corner")
     tab = signed_in("admin").open_tab("/rules")
     tab.set_network(:lost_request(test_server.every_time))
     tab.visit("/puzzles/{id}{screen}")
@@ -36,7 +36,7 @@ test "a puzzle isn't shown to an editor until its opening has been saved" with t
 test "an editor is warned of what was reworked in private after they sent it back" with test_tabs {
   play(() => {
     (ann, editor) = (joined("ann"), signed_in("admin"))
-    id = sent(ann, "Stair")
+    id = sent(ann, "Corner")
     editor.open_tab("/puzzles/{id}/proof").close()
     editor.send(sending_back(editor, id, "Too plain"))
     redraw(ann, id, "## #.")
@@ -48,7 +48,7 @@ test "an editor is warned of what was reworked in private after they sent it bac
 test "looking again counts only for the version that was shown" {
   play(() => {
     (ann, editor) = (joined("ann"), signed_in("admin"))
-    id = sent(ann, "Stair")
+    id = sent(ann, "Corner")
     editor.send(Server.desk.open(id, none))
     redraw(ann, id, "## #.")
     looking = Server.desk.look_again(id, Seen.of(editor.send(Server.puzzles.one(id)).version))
@@ -62,7 +62,7 @@ test "looking again counts only for the version that was shown" {
 test "an opening that an earlier release kept in the tab still counts" with test_tabs {
   play(() => {
     (ann, editor) = (joined("ann"), signed_in("admin"))
-    id = sent(ann, "Stair")
+    id = sent(ann, "Corner")
     tab = editor.open_tab("/rules")
     version = json.encode(editor.send(Server.puzzles.one(id)).version)
     tab.store(:session, "openings", `{"by_id":{"` + id + `":` + version + "}}")
@@ -75,7 +75,7 @@ test "an opening that an earlier release kept in the tab still counts" with test
 test "a puzzle's openings are deleted with it, and no other's are" {
   play(() => {
     (ann, editor) = (joined("ann"), signed_in("admin"))
-    (deleted, kept) = (sent(ann, "Stair"), sent(ann, "Step"))
+    (deleted, kept) = (sent(ann, "Deleted"), sent(ann, "Kept"))
     for id in [deleted, kept] { editor.send(Server.desk.open(id, none)) }
     ann.send(Server.authoring.delete(deleted, Seen.of(1)))
     expect stored_rows("openings").size == 1
@@ -115,7 +115,7 @@ test "an editor is stopped just if a puzzle has changed since it was shown to th
   play(() => {
     (ann, editors) = (joined("ann"), ["eri", "jun"])
     for name in editors { _ = invited(name, :editor) }
-    id = sent(ann, "Stair")
+    id = sent(ann, "Corner")
     var model = Model {}
     for event in events {
       take_turn(event, ann, editors[generator.below(2)], id, edit model)
@@ -173,7 +173,7 @@ fn take_turn(event: Event, ann: TestClient, name: Str, id: Str, edit model: Mode
       now = if event is :redraw {
         design(was.title, "## #.")
       } else {
-        Design { ..was, title: "Step" }
+        Design { ..was, title: "Nook" }
       }
 
       _ = ann.send(Server.authoring.revise(id, Edit.of(was, now)))

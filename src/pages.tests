@@ -25,8 +25,8 @@ fn answer_on(tab: BrowserTab, number: Int) -> Text {
 test "the puzzle pages give nothing away, and the answer pages have it all" with test_tabs {
   play(() => {
     editor = signed_in("admin")
-    heart = stocked(joined("ann"), editor).heart
-    id = made_up(editor, 12, [accepted(joined("bo"), editor, "Step", "##. ### ###"), heart])
+    heart_id = stocked(joined("ann"), editor).heart
+    id = made_up(editor, 12, [accepted(joined("bo"), editor, "Notch", "##. ### ###"), heart_id])
     puzzles = editor.open_tab("/issues/{id}/puzzles")
     expect puzzles.texts(css(".masthead")) == ["Issue 12 Not final Puzzles"]
     expect puzzles.texts(css("figcaption")) == ["1 By bo 3 × 3 ★☆☆☆☆", "2 By ann 5 × 5 ★☆☆☆☆"]
@@ -34,13 +34,13 @@ test "the puzzle pages give nothing away, and the answer pages have it all" with
     expect puzzles.texts(css(".column-clue")) == ["3", "3", "2", "2", "4", "4", "4", "2"]
     expect puzzles.count(css(".sheet line")) == 8 + 12 and puzzles.count(css(".sheet rect")) == 0
     sent = "{puzzles.title()} {puzzles.screen()} {puzzles.received_text()}"
-    for secret in ["Step", "Heart", "##", "pts", "solved", "@example"] {
+    for secret in ["Notch", "Heart", "##", "pts", "solved", "@example"] {
       expect not sent.contains(secret)
     }
 
     answers = editor.open_tab("/issues/{id}/answers")
     expect answers.texts(css(".masthead")) == ["Issue 12 Not final Answers"]
-    expect answers.texts(css("figcaption")) == ["1 Step By bo", "2 Heart By ann"]
+    expect answers.texts(css("figcaption")) == ["1 Notch By bo", "2 Heart By ann"]
     expect answer_on(answers, 1) == "##. ### ###"
     expect answer_on(answers, 2) == ".#.#. ##### ##### .###. ..#.."
 

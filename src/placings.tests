@@ -1,6 +1,7 @@
 // Scenes in the accepted tray, which says where each picture is used.
 import test_tabs { BrowserTab, css }
 import server/scenarios { becomes_true, wait }
+import ../share/samples { block, gate }
 import ./account { joined, signed_in }
 import ./authoring { sent }
 import ./issue { accepted, made_up, stocked, titles_in, titles_on }
@@ -40,7 +41,7 @@ test "the accepted tray says where each picture is, and only unused ones are sea
     id = made_up(editor, 12, [stock.block, stock.tee, stock.stair])
     _ = accepted(bo, editor, "Mirrored", "..# .## ###")
     _ = accepted(bo, editor, "Framed", ".... #... ##.. ###.")
-    _ = (accepted(bo, editor, "Gate", "#.# #.#"), sent(bo, "Waiting", "## ##"))
+    _ = (accepted(bo, editor, "Gate", gate), sent(bo, "Waiting", block))
     tab = editor.open_tab("/desk?tray=accepted")
     expect tab.texts(css("tbody td:last-child")) == [
       "Issue 12, no. 3", "Unused", "Unused", "Issue 12, no. 2", "Issue 12, no. 1",

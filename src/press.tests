@@ -29,13 +29,13 @@ test "an issue keeps the grades that it went to press with, and its puzzles keep
     with test_tabs {
   play(() => {
     editor = signed_in("admin")
-    stair = stocked(joined("ann"), editor).stair
-    id = made_up(editor, 12, [stair])
+    stair_id = stocked(joined("ann"), editor).stair
+    id = made_up(editor, 12, [stair_id])
     change_rules(editor, steep_rules)
     tab = editor.open_tab("/issues/{id}")
     row: List<Text> = ["1 Stair 3 × 3, by ann ★★★☆☆ Moderate · 29 pts"]
     expect tab.texts(css(".item")) == row
-    expect grade_on(editor.open_tab("/puzzles/{stair}")) == :solved(11, 1)
+    expect grade_on(editor.open_tab("/puzzles/{stair_id}")) == :solved(11, 1)
     expect editor.open_tab("/desk?tray=accepted")
       .texts(css("tbody tr"))[0]
       .contains("★☆☆☆☆ Gentle · 11 pts")
@@ -130,7 +130,7 @@ test "an author learns where their own puzzle was printed, once it has been" wit
     (ann, bo, editor) = (joined("ann"), joined("bo"), signed_in("admin"))
     stock = stocked(ann, editor)
     twin = accepted(ann, editor, "Twin", "### ### .##")
-    id = made_up(editor, 12, [accepted(bo, editor, "Step", "##. ### ###"), stock.heart])
+    id = made_up(editor, 12, [accepted(bo, editor, "Notch", "##. ### ###"), stock.heart])
     (shelf, screen) = (ann.open_tab("/"), ann.open_tab("/puzzles/{stock.heart}"))
     expect not shelf.screen().contains("issue") and not screen.screen().contains("issue")
 
@@ -139,7 +139,7 @@ test "an author learns where their own puzzle was printed, once it has been" wit
     expect shelf.texts(css(".printed")) == ["Printed in issue 12, no. 2"]
     expect shelf.has_text(css(".card:has(.printed)"), "Heart")
     expect ann.send(Server.puzzles.one(twin)).printed_in is none
-    expect not "{shelf.received_text()}{screen.received_text()}".contains("Step")
+    expect not "{shelf.received_text()}{screen.received_text()}".contains("Notch")
     expect bo.open_tab("/").is_visible("Printed in issue 12, no. 1")
   })
 }

@@ -1,10 +1,10 @@
 import test_tabs { BrowserTab, css, open_tab }
 import extra/data_table { Query }
 import server/scenarios { anonymous, becomes_true, wait }
-import ../share/grading { carp, pagoda, torii }
 import ../share/house_rules { scoring, usual_rules }
+import ../share/samples { carp, hook, pagoda, rain, slope, torii }
 import ./account { join_by_form, joined, signed_in }
-import ./authoring { diagonal, drafted, sent }
+import ./authoring { drafted, sent }
 import ./desk { acceptance, sending_back }
 import ./house { change_rules }
 import ./main { play }
@@ -34,11 +34,11 @@ test "someone joins as a contributor, and signing out clears every tab" with tes
 test "the first screen has just the user's puzzles, with their pictures and grades" with test_tabs {
   play(() => {
     (ann, editor) = (joined("ann"), signed_in("admin"))
-    editor.send(acceptance(editor, sent(ann, "Step", "## .#")))
+    editor.send(acceptance(editor, sent(ann, "Turned", "## .#")))
     wait(1m)
-    _ = (drafted(ann, "Slope", diagonal), sent(joined("bo"), "Not hers"))
+    _ = (drafted(ann, "Slope", slope), sent(joined("bo"), "Not hers"))
     tab = ann.open_tab("/")
-    expect tab.texts(css(".gallery h2")) == ["Slope", "Step"]
+    expect tab.texts(css(".gallery h2")) == ["Slope", "Turned"]
     expect tab.texts(css(".gallery .badge")) == ["Draft", "Accepted"]
     expect tab.texts(css(".gallery p")) == ["Stuck, 4 squares open", "★☆☆☆☆ Gentle · 7 pts"]
     expect tab.count(css(".gallery rect")) == 5 and tab.count(css("rect[x='1'][y='0']")) == 1
@@ -70,7 +70,7 @@ fn square_on(tab: BrowserTab, x: Int, y: Int, symbols: [(Str, Str)]) -> Text {
 test "a puzzle's screen has its clues, its solution and what makes up its score" with test_tabs {
   play(() => {
     ann = joined("ann")
-    tab = ann.open_tab("/puzzles/{drafted(ann, "Hook", "##.# .###")}")
+    tab = ann.open_tab("/puzzles/{drafted(ann, "Hook", hook)}")
     expect tab.texts(css(".row-clues li")) == ["2 1", "3"]
     expect tab.texts(css(".column-clues li")) == ["1", "2", "1", "2"]
     expect grid_on(tab) == "##x# x###"
@@ -113,7 +113,7 @@ pub fn grade_on(tab: BrowserTab) -> Grade {
 test "a stuck puzzle shows where, and is sent only after a warning" with test_tabs {
   play(() => {
     ann = joined("ann")
-    tab = ann.open_tab("/puzzles/{drafted(ann, "Rain", "#.. ..# ... ###")}")
+    tab = ann.open_tab("/puzzles/{drafted(ann, "Rain", rain)}")
     expect grid_on(tab) == ".x. .x. xxx ###"
     expect marked_on(tab, "unsettled") == "*.* *.* ... ..."
     expect marked_on(tab, "intended") == "*.. ..* ... ..."
@@ -129,7 +129,7 @@ test "a stuck puzzle shows where, and is sent only after a warning" with test_ta
 test "an author sends, withdraws, reads the editor's note and deletes" with test_tabs {
   play(() => {
     (ann, editor) = (joined("ann"), signed_in("admin"))
-    id = sent(ann, "Step")
+    id = sent(ann, "Corner")
     tab = ann.open_tab("/puzzles/{id}")
     tab.click("Withdraw")
     expect tab.is_visible("Draft")

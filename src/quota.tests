@@ -4,8 +4,9 @@ import test_tabs { css }
 import server/backend { fake_user }
 import server/saved_state
 import server/scenarios { TestClient, kill, start, wait }
+import ../share/samples { corner, slope }
 import ./account { joined, signed_in }
-import ./authoring { design, diagonal, drafted, redraw, sent, step }
+import ./authoring { design, drafted, redraw, sent }
 import ./desk { acceptance, sending_back }
 import ./main { play }
 import ./state { holding }
@@ -37,11 +38,11 @@ test "a 21st puzzle can't be sent until one of the 20 has left the queue" with t
     tab = ann.open_tab("/puzzles/{drafted(ann, "One more")}")
     tab.click("Send to the editor")
     expect tab.has_text(css("body"), too_many_waiting) and tab.is_visible("Draft")
-    _ = sent(bo, "Hook")
+    _ = sent(bo, "Another")
 
     // Neither of these is one more.
     ann.send(Server.authoring.send(ids[0], Seen.of(1)))
-    redraw(ann, ids[0], diagonal)
+    redraw(ann, ids[0], slope)
 
     editor.send(sending_back(editor, ids[1], "Too plain"))
     wait(15s)
@@ -74,8 +75,8 @@ test "a 501st puzzle can't be saved until one is accepted, and its drawing is ke
     tab.click("Go to your unsaved drawing")
     expect tab.is_checked("Row 2, column 3") and tab.value("Title") == "Dot"
 
-    redraw(ann, ids[0], diagonal)
-    _ = drafted(joined("bo"), "Hook")
+    redraw(ann, ids[0], slope)
+    _ = drafted(joined("bo"), "Another")
     editor.send(acceptance(editor, waiting))
     wait(15s)
     tab.click("Save")
@@ -123,7 +124,7 @@ test "of the puzzles that are saved at the same moment, only those that fit go t
   play(() => {
     ann = joined("ann")
     _ = draft_many(ann, 498)
-    creating = Server.authoring.create(design("Step", step))
+    creating = Server.authoring.create(design("Corner", corner))
     replies = tasks.map([1, 2, 3, 4, 5], _ => ann.post_call(creating))
     expect replies.map(reply => reply.status()).sorted() == [200, 200, 400, 400, 400]
   })
@@ -141,7 +142,7 @@ test "someone who's over both limits can still edit, withdraw and delete" {
         tx.now,
         edit db,
         "0",
-        Edit.of(design("Step", step), design("Slope", diagonal)),
+        Edit.of(design("Corner", corner), design("Slope", slope)),
       )
       1 => authoring.send(ann, tx.now, edit db, "1", Seen.of(1))
       2 => authoring.withdraw(ann, edit db, "2")

@@ -5,8 +5,9 @@ import tasks
 import server/scenarios { TestClient }
 import ../share/grading { Grade }
 import ../share/house_rules { HouseRules, scoring, usual_rules }
+import ../share/samples { corner, slope }
 import ./account { joined, signed_in }
-import ./authoring { design, diagonal, sent, step }
+import ./authoring { design, sent }
 import ./desk
 import ./house
 import ./main { play }
@@ -77,7 +78,7 @@ fn post(action: Action, author: TestClient, editor: TestClient, id: Str) -> Bool
     :accept => editor.post_call(Server.desk.accept(id, Seen.of(opened), ""))
     :send_back => editor.post_call(Server.desk.send_back(id, Seen.of(opened), "Too small"))
     :edit_design => author.post_call(
-      Server.authoring.revise(id, Edit.of(design("Step", step), design("Step", diagonal)))
+      Server.authoring.revise(id, Edit.of(design("Corner", corner), design("Corner", slope)))
     )
     :withdraw => author.post_call(Server.authoring.withdraw(id))
     :send => author.post_call(Server.authoring.send(id, Seen.of(1)))
@@ -111,7 +112,7 @@ fn listing_of(author: TestClient) -> (Status, Grade)? {
 fn race(actions: [Action]) {
   play(() => {
     (ann, editor) = (joined("ann"), signed_in("admin"))
-    id = sent(ann, "Step")
+    id = sent(ann, "Corner")
     replies = simulate(only: [], () => {
       tasks.map(actions, action => (action, post(action, ann, editor, id)))
     })
@@ -125,7 +126,7 @@ test "any three calls, in any order, can come between opening a puzzle and accep
   actions = [each(Action.all), each(Action.all), each(Action.all), :accept]
   play(() => {
     (ann, editor) = (joined("ann"), signed_in("admin"))
-    id = sent(ann, "Step")
+    id = sent(ann, "Corner")
     var model = Model {}
     for action in actions {
       expect post(action, ann, editor, id) == model.apply(action)

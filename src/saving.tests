@@ -1,6 +1,7 @@
 // Scenes in which a contributor carries on while Save is waiting.
 import test_tabs { BrowserTab, css }
 import server/scenarios { TestClient, becomes_true, wait }
+import ../share/samples { corner }
 import ./account { joined, signed_in }
 import ./authoring { design, drafted, sent }
 import ./desk { acceptance }
@@ -83,17 +84,17 @@ test "a drawing can be drawn on again once its save has been refused" with test_
 test "a drawing can be rescued if its puzzle is accepted while Save waits" with test_tabs {
   play(() => {
     (ann, editor) = (joined("ann"), signed_in("admin"))
-    id = sent(ann, "Step", "#. ##")
+    id = sent(ann, "Corner", corner)
     tab = ann.open_tab("/puzzles/{id}/edit")
     tab.click("Mirror")
-    tab.type("Title", "Hook")
+    tab.type("Title", "Mirrored")
     tab.set_network(:offline)
     tab.click("Save")
     editor.send(acceptance(editor, id))
     tab.set_network(:ok)
     wait(20s)
     tab.click("Save it as a new puzzle")
-    expect saved_designs(ann) == [design("Hook", ".# ##"), design("Step", "#. ##")]
+    expect saved_designs(ann) == [design("Mirrored", ".# ##"), design("Corner", corner)]
   })
 }
 

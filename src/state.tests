@@ -2,7 +2,8 @@
 // would notice if a rule were weakened or removed.
 import system
 import ../share/house_rules { scoring }
-import ./authoring { design, diagonal, step }
+import ../share/samples { block, corner, slope }
+import ./authoring { design }
 import ./issue { Feature }
 import ./puzzle { Decision, Status }
 
@@ -25,8 +26,8 @@ fn may_change(user_id: Str, was: Puzzle?, now: Puzzle?) -> Bool {
   })
 }
 
-fn waiting(picture: Str = step) -> Puzzle {
-  Puzzle { design: design("Step", picture), status: :waiting, edited_at: Moment.epoch() }
+fn waiting(picture: Str = corner) -> Puzzle {
+  Puzzle { design: design("Corner", picture), status: :waiting, edited_at: Moment.epoch() }
 }
 
 fn decided(
@@ -78,7 +79,7 @@ test "only its author can add, edit, withdraw or delete a puzzle" {
   user_id = each("ann", "bo", "eri")
   is_author = user_id == "ann"
   expect may_change(user_id, none, waiting()) == is_author
-  expect may_change(user_id, waiting(), Puzzle { ..waiting(diagonal), revision: 2 }) == is_author
+  expect may_change(user_id, waiting(), Puzzle { ..waiting(slope), revision: 2 }) == is_author
   expect may_change(user_id, waiting(), Puzzle { ..waiting(), status: :draft }) == is_author
   expect may_change(user_id, waiting(), none) == is_author
 }
@@ -90,23 +91,19 @@ test "only an editor decides, in their own name, on a waiting puzzle as it is" {
   expect not may_change("ann", waiting(), Puzzle { ..waiting(), status })
   expect not may_change("eri", Puzzle { ..waiting(), status: :draft }, decided(waiting(), status))
   expect not may_change("eri", waiting(), decided(waiting(), status, rules: scoring(9, 9, 9)))
-  expect not may_change(
-    "eri",
-    waiting(),
-    decided(Puzzle { ..waiting("## ##"), revision: 2 }, status),
-  )
+  expect not may_change("eri", waiting(), decided(Puzzle { ..waiting(block), revision: 2 }, status))
 }
 
 test "a puzzle that was sent back can't be reworked in the editors' sight" {
   returned = decided(waiting(), :returned)
-  reworked = Puzzle { ..returned, design: design("Step", diagonal), revision: 2 }
+  reworked = Puzzle { ..returned, design: design("Corner", slope), revision: 2 }
   expect not may_change("ann", returned, reworked)
   expect may_change("ann", returned, Puzzle { ..reworked, status: :draft })
 }
 
 test "a puzzle that gets stuck can be sent back, but not accepted" {
-  expect may_change("eri", waiting(diagonal), decided(waiting(diagonal), :returned))
-  expect not may_change("eri", waiting(diagonal), decided(waiting(diagonal), :accepted))
+  expect may_change("eri", waiting(slope), decided(waiting(slope), :returned))
+  expect not may_change("eri", waiting(slope), decided(waiting(slope), :accepted))
 }
 
 // Ann has a puzzle waiting, which Eri has opened.
@@ -136,7 +133,7 @@ test "only its editor can change an opening, and it goes only with its puzzle" {
 }
 
 test "a design can't change without its revision" {
-  expect not may_change("ann", waiting(), waiting(diagonal))
+  expect not may_change("ann", waiting(), waiting(slope))
 }
 
 test "an accepted puzzle never changes" {
@@ -181,16 +178,16 @@ test "only an editor can start, change or delete an issue" {
 }
 
 test "only an accepted puzzle goes in an issue, and just as it was accepted" {
-  (status, id, picture) = (each(Status.all), each("1", "2"), each(step, diagonal))
+  (status, id, picture) = (each(Status.all), each("1", "2"), each(corner, slope))
   var before = State {}
   before.puzzles.put("1", Private("ann", decided(waiting(), status)))
-  added = Issue { number: 12, features: [Feature(id, design("Step", picture), "Ann")] }
+  added = Issue { number: 12, features: [Feature(id, design("Corner", picture), "Ann")] }
   expect is_allowed("eri", before, it => it.issues.put("a", added))
-    == (status is :accepted and id == "1" and picture == step)
+    == (status is :accepted and id == "1" and picture == corner)
 }
 
 test "an issue that has gone to press never changes" {
-  feature = Feature("1", design("Step", step), "Ann")
+  feature = Feature("1", design("Corner", corner), "Ann")
   printed = Issue { number: 12, features: [feature], printed_grades: [:solved(7, 1)] }
   var before = State {}
   before.issues.put("a", printed)

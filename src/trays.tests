@@ -1,10 +1,10 @@
 import calls { Seen }
 import test_tabs { css }
 import server/scenarios { becomes_true, kill, start, wait }
-import ../share/grading { carp, torii }
 import ../share/house_rules { scoring }
+import ../share/samples { carp, corner, hook, slope, tee, torii }
 import ./account { joined, signed_in }
-import ./authoring { diagonal, drafted, redraw, sent, step }
+import ./authoring { drafted, redraw, sent }
 import ./desk { acceptance, sending_back }
 import ./house { change_rules }
 import ./main { play }
@@ -15,14 +15,14 @@ with scenarios
 test "each tray has its own puzzles, oldest first, and no drafts" with test_tabs {
   play(() => {
     (ann, bo, editor) = (joined("ann"), joined("bo"), signed_in("admin"))
-    slope = drafted(ann, "Slope", diagonal)
-    hook = sent(bo, "Hook")
+    slope_id = drafted(ann, "Slope", slope)
+    hook_id = sent(bo, "Hook")
     wait(2m)
-    ann.send(Server.authoring.send(slope, Seen.of(1)))
-    redraw(bo, hook, "##.# .###")
+    ann.send(Server.authoring.send(slope_id, Seen.of(1)))
+    redraw(bo, hook_id, hook)
     _ = drafted(ann, "Secret")
-    editor.send(acceptance(editor, sent(ann, "Stair")))
-    editor.send(sending_back(editor, sent(bo, "Corner"), "Too small"))
+    editor.send(acceptance(editor, sent(ann, "Corner")))
+    editor.send(sending_back(editor, sent(bo, "Returned"), "Too small"))
 
     tab = editor.open_tab("/desk")
     expect tab.texts(css("[role=tab]")) == ["Waiting 2", "Sent back 1", "Accepted 1"]
@@ -31,9 +31,9 @@ test "each tray has its own puzzles, oldest first, and no drafts" with test_tabs
       "Slope ann ann@example.com 2 × 2 Stuck, 4 squares open now",
     ]
     tab.click("Sent back 1")
-    expect tab.texts(css(".entry")) == ["Corner"]
+    expect tab.texts(css(".entry")) == ["Returned"]
     tab.click("Accepted 1")
-    tab.click("Stair")
+    tab.click("Corner")
     expect tab.is_visible("Accepted by Admin")
   })
 }
@@ -42,19 +42,19 @@ test "a puzzle that was sent back leaves the trays once its author changes it" w
   is_renamed = each(false, true)
   play(() => {
     (ann, bo, editor) = (joined("ann"), joined("bo"), signed_in("admin"))
-    id = sent(ann, "Stair")
+    id = sent(ann, "Corner")
     wait(1m)
-    _ = sent(bo, "Hook")
+    _ = sent(bo, "Another")
     editor.send(sending_back(editor, id, "Too plain"))
     (authors, desk) = (ann.open_tab("/puzzles/{id}/edit"), editor.open_tab("/desk?tray=returned"))
     authors.click("Save")
-    redraw(ann, id, step)
+    redraw(ann, id, corner)
     wait(15s)
-    expect desk.texts(css(".entry")) == ["Stair"]
+    expect desk.texts(css(".entry")) == ["Corner"]
 
     authors.visit("/puzzles/{id}/edit")
     if is_renamed {
-      authors.type("Title", "Step")
+      authors.type("Title", "Nook")
     } else {
       authors.press_in("Row 1, column 2", "space")
     }
@@ -78,14 +78,14 @@ test "a tray follows new puzzles, and can be sorted and searched" with test_tabs
   play(() => {
     (ann, bo, tab) = (joined("ann"), joined("bo"), signed_in("admin").open_tab("/desk"))
     expect tab.is_visible("Nothing is waiting for you.")
-    _ = (sent(bo, "Slope", diagonal), sent(bo, "Corner"), sent(ann, "Tack", "##.# .###"))
-    expect becomes_true(15s, () => tab.texts(css(".entry")) == ["Slope", "Corner", "Tack"])
+    _ = (sent(bo, "Slope", slope), sent(bo, "Corner"), sent(ann, "Tee", tee))
+    expect becomes_true(15s, () => tab.texts(css(".entry")) == ["Slope", "Corner", "Tee"])
     tab.click("Grade")
-    expect tab.texts(css(".entry")) == ["Corner", "Tack", "Slope"]
+    expect tab.texts(css(".entry")) == ["Corner", "Tee", "Slope"]
     tab.click("Author")
-    expect tab.texts(css(".entry")) == ["Tack", "Slope", "Corner"]
+    expect tab.texts(css(".entry")) == ["Tee", "Slope", "Corner"]
     tab.click("Puzzle")
-    expect tab.texts(css(".entry")) == ["Corner", "Slope", "Tack"]
+    expect tab.texts(css(".entry")) == ["Corner", "Slope", "Tee"]
     tab.type("Search titles and authors", "BO cor")
     expect becomes_true(5s, () => tab.texts(css(".entry")) == ["Corner"])
   })

@@ -1,6 +1,7 @@
 // Scenes in which someone follows a solution.
 import test_tabs { css }
 import server/scenarios { wait }
+import ../share/samples { hook }
 import ./account { joined }
 import ./authoring { drafted }
 import ./main { play }
@@ -11,7 +12,7 @@ with scenarios
 test "each step shows its grid, its line and the score so far" with test_tabs {
   play(() => {
     ann = joined("ann")
-    tab = ann.open_tab("/puzzles/{drafted(ann, "Hook", "##.# .###")}")
+    tab = ann.open_tab("/puzzles/{drafted(ann, "Hook", hook)}")
     expect tab.is_visible("Solved in 4 steps")
     tab.type("Step to show", "0")
     expect grid_on(tab) == ".... ...."
@@ -46,7 +47,7 @@ test "an overlap is explained by its two extremes" with test_tabs {
 test "Play starts from the empty grid, can be paused, and stops at the end" with test_tabs {
   play(() => {
     ann = joined("ann")
-    tab = ann.open_tab("/puzzles/{drafted(ann, "Stair")}")
+    tab = ann.open_tab("/puzzles/{drafted(ann, "Corner")}")
     tab.click("Play")
     wait(1300ms)
     tab.click("Pause")
