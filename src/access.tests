@@ -3,13 +3,15 @@ import server/access_test { Customer }
 import server/scenarios { TestClient, anonymous, wait }
 import server/two_worlds
 import ../share/samples { corner, slope }
-import ./account { joined, signed_in }
-import ./authoring { design, drafted, redraw, sent }
-import ./desk { acceptance, sending_back }
-import ./issue { Makeup, accepted, made_up }
-import ./issues { as_shown, credits_as_shown, started }
+import ./authoring
+import ./helpers {
+  acceptance, accepted, as_shown, credits_as_shown, design, drafted, invited, joined, made_up,
+  redraw, sending_back, sent, signed_in, started,
+}
+import ./issue { Makeup }
+import ./issues
 import ./main { play }
-import ./people { invited }
+import ./people
 import ./puzzles
 
 // This fails if a user can see or change what's another's, or use what's only for staff. It finds

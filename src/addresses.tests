@@ -1,9 +1,8 @@
 // Scenes about who is shown an author's email address.
 import test_tabs { css }
 import server/scenarios { becomes_true }
-import ./account { joined, signed_in }
-import ./authoring { sent }
-import ./desk { acceptance }
+import ./desk
+import ./helpers { acceptance, joined, sent, signed_in }
 import ./main { play }
 import ./people
 

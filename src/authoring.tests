@@ -1,31 +1,11 @@
 import json
-import server/scenarios { TestClient, kill, start }
-import ../share/picture { sketch }
+import server/scenarios { kill, start }
 import ../share/samples { corner, slope }
-import ./account { joined, signed_in }
+import ./helpers { design, drafted, joined, redraw, sent, signed_in }
 import ./main { play }
-import ./puzzle { Title }
 import ./puzzles
 
 with scenarios
-
-pub fn design(title: Title, picture: Str) -> Design { Design { title, picture: sketch(picture) } }
-
-// These two return the puzzle's id.
-pub fn drafted(author: TestClient, title: Title, picture: Str = corner) -> Text {
-  author.send(Server.authoring.create(design(title, picture)))
-}
-
-pub fn sent(author: TestClient, title: Title, picture: Str = corner) -> Text {
-  id = drafted(author, title, picture)
-  author.send(Server.authoring.send(id, Seen.of(1)))
-  id
-}
-
-pub fn redraw(author: TestClient, id: Str, picture: Str) {
-  was = author.send(Server.puzzles.one(id)).design
-  _ = author.send(Server.authoring.revise(id, Edit.of(was, design(was.title, picture))))
-}
 
 test "a puzzle is saved once, even if it's sent again after the server is killed" {
   play(() => {

@@ -2,13 +2,11 @@
 import test_tabs { BrowserTab, css }
 import server/scenarios { TestClient, becomes_true, kill, start, wait }
 import ../share/samples { plus, stair }
-import ./account { joined }
-import ./issue { accepted, made_up, titles_on }
+import ./helpers {
+  accepted, flo_joined, joined, made_up, move_by_keys, rename, send_to_press, titles_on,
+}
 import ./main { play }
-import ./names { flo_joined, rename }
-import ./ordering { move_by_keys }
 import ./pages
-import ./press { send_to_press }
 import ./issues
 
 with scenarios

@@ -1,16 +1,16 @@
 // Scenes in which an editor decides on a puzzle.
 import calls { Edit, Seen }
-import test_tabs { BrowserTab, css }
+import test_tabs { css }
 import server/scenarios { becomes_true, kill, start, wait }
 import ../share/house_rules { scoring }
 import ../share/samples { corner, slope }
-import ./account { joined, signed_in }
-import ./authoring { design, drafted, redraw, sent }
-import ./desk { acceptance, sending_back }
-import ./house { change_rules }
+import ./authoring
+import ./helpers {
+  acceptance, change_rules, design, drafted, grid_on, invited, is_warned, joined, redraw,
+  sending_back, sent, signed_in,
+}
 import ./main { play }
-import ./people { invited }
-import ./puzzles { grid_on }
+import ./puzzles
 
 with scenarios
 
@@ -114,13 +114,6 @@ test "a puzzle that has changed since its proof was opened can't be accepted" wi
     tab.click("Back")
     expect tab.is_disabled("Accept")
   })
-}
-
-// Whether the screen warns of a change, and so won't let the editor decide.
-pub fn is_warned(tab: BrowserTab) -> Bool {
-  has_warning = tab.screen().contains("since you opened")
-  expect tab.is_disabled("Accept") == has_warning and tab.is_disabled("Send back") == has_warning
-  has_warning
 }
 
 test "a proof that was opened is remembered through a sign-out and a restart, on any device"

@@ -1,25 +1,16 @@
-import calls { Edit, ExportCall }
+import calls { Edit }
 import tasks
-import server/scenarios { TestClient, anonymous, wait }
+import server/scenarios { anonymous, wait }
 import ../share/house_rules { scoring }
 import ../share/samples { block, corner, slope }
-import ./account { joined, signed_in }
-import ./authoring { design, redraw, sent }
-import ./house { change_rules }
+import ./authoring
+import ./helpers {
+  acceptance, change_rules, design, invited, joined, redraw, sending_back, sent, signed_in,
+}
 import ./main { play }
-import ./people { invited }
 import ./puzzles
 
 with scenarios
-
-// These two open the puzzle now, and return a call that can be sent later.
-pub fn acceptance(editor: TestClient, id: Str, note: Note = "") -> ExportCall<()> {
-  Server.desk.accept(id, Seen.of(editor.send(Server.puzzles.one(id)).version), note)
-}
-
-pub fn sending_back(editor: TestClient, id: Str, note: Note) -> ExportCall<()> {
-  Server.desk.send_back(id, Seen.of(editor.send(Server.puzzles.one(id)).version), note)
-}
 
 test "an accepted puzzle is locked, and keeps its grade when the others are regraded" {
   play(() => {

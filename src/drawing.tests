@@ -4,12 +4,13 @@ import test_tabs { BrowserTab, css }
 import server/scenarios { TestClient, becomes_true, wait }
 import ../share/picture { Picture, sketch }
 import ../share/samples { corner }
-import ./account { joined, signed_in }
-import ./authoring { design, drafted, redraw, sent }
-import ./desk { acceptance }
+import ./authoring
+import ./helpers {
+  acceptance, design, drafted, grid_on, joined, marked_on, redraw, sent, signed_in,
+}
 import ./main { play }
 import ./puzzle { Title }
-import ./puzzles { grid_on, marked_on }
+import ./puzzles
 
 with scenarios
 

@@ -1,15 +1,10 @@
 import test_tabs { css }
-import server/scenarios { TestClient, becomes_true, kill, start }
+import server/scenarios { becomes_true, kill, start }
 import ../share/house_rules { scoring, usual_rules }
-import ./account { joined, signed_in }
-import ./authoring { drafted }
+import ./helpers { change_rules, drafted, joined, signed_in }
 import ./main { play }
 
 with scenarios
-
-pub fn change_rules(editor: TestClient, new_rules: HouseRules) {
-  _ = editor.send(Server.house.set_rules(Edit.of(editor.send(Server.house.rules()), new_rules)))
-}
 
 test "only an editor sets the rules, which outlast a restart and a screen that's out of date" {
   play(() => {

@@ -1,51 +1,17 @@
 // Scenes in which editors choose an issue's puzzles.
 import tasks
-import test_tabs { BrowserTab, css }
-import server/scenarios { TestClient, becomes_true }
+import test_tabs { css }
+import server/scenarios { becomes_true }
 import ../share/house_rules { scoring }
-import ../share/samples { block, gate, heart, plus, stair, tee }
-import ./account { joined, signed_in }
-import ./authoring { drafted, sent }
-import ./desk { acceptance, sending_back }
-import ./house { change_rules }
-import ./issues { as_shown, started }
+import ../share/samples { gate }
+import ./helpers {
+  accepted, as_shown, change_rules, drafted, invited, joined, made_up, sending_back, sent,
+  signed_in, started, stocked, titles_in,
+}
+import ./issues
 import ./main { play }
-import ./people { invited }
-import ./puzzle { Title }
 
 with scenarios
-
-// The ids of Ann's accepted puzzles, whose scores are 11, 20, 8, 8 and 6.
-pub data Stock { stair: Text, heart: Text, plus: Text, tee: Text, block: Text }
-
-pub fn stocked(ann: TestClient, editor: TestClient) -> Stock {
-  Stock {
-    stair: accepted(ann, editor, "Stair", stair),
-    heart: accepted(ann, editor, "Heart", heart),
-    plus: accepted(ann, editor, "Plus", plus),
-    tee: accepted(ann, editor, "Tee", tee),
-    block: accepted(ann, editor, "Block", block),
-  }
-}
-
-// These two return the new id.
-pub fn accepted(author: TestClient, editor: TestClient, title: Title, picture: Str) -> Text {
-  id = sent(author, title, picture)
-  editor.send(acceptance(editor, id))
-  id
-}
-
-pub fn made_up(editor: TestClient, number: IssueNumber, puzzle_ids: [Text]) -> Text {
-  id = started(editor, number)
-  for puzzle_id in puzzle_ids { editor.send(Server.issues.add(id, puzzle_id)) }
-  id
-}
-
-pub fn titles_in(editor: TestClient, id: Str) -> List<Text> {
-  editor.send(Server.issues.one(id)).items.map(item => item.design.title)
-}
-
-pub fn titles_on(tab: BrowserTab) -> List<Text> { tab.texts(css(".item a")) }
 
 test "an issue numbers its puzzles as they're added, and closes a gap" with test_tabs {
   play(() => {

@@ -1,24 +1,10 @@
 import json
 import test_tabs { css }
-import server/scenarios { TestClient }
-import ./account { joined, signed_in }
+import server/scenarios
+import ./helpers { as_shown, joined, signed_in, started }
 import ./main { play }
 
 with scenarios
-
-// Returns the issue's id.
-pub fn started(editor: TestClient, number: IssueNumber) -> Text {
-  editor.send(Server.issues.start(number))
-}
-
-// The issue as it is now, for a call that can be sent later.
-pub fn as_shown(editor: TestClient, id: Str) -> Seen<Makeup> {
-  Seen.of(editor.send(Server.issues.one(id)).makeup)
-}
-
-pub fn credits_as_shown(editor: TestClient, id: Str) -> Seen<List<Text>> {
-  Seen.of(editor.send(Server.issues.one(id)).items.map(item => item.author))
-}
 
 test "an editor starts, renumbers and deletes issues, which are listed highest first"
     with test_tabs {

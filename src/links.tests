@@ -1,9 +1,7 @@
 // Scenes in which people find their way between screens.
 import test_tabs { css }
 import server/scenarios
-import ./account { joined, signed_in }
-import ./authoring { sent }
-import ./issues { started }
+import ./helpers { joined, sent, signed_in, started }
 import ./main { play }
 
 with scenarios

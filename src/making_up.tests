@@ -8,12 +8,12 @@ import ../share/grading { Grade, grade }
 import ../share/house_rules { HouseRules, scoring, usual_rules }
 import ../share/picture { sketch }
 import ../share/samples
-import ./account { UserName, joined, signed_in }
+import ./account { UserName }
+import ./helpers { accepted, change_rules, joined, rename, signed_in, started, steep_rules }
 import ./house
-import ./issue { IssueNumber, Makeup, accepted }
-import ./issues { started }
+import ./issue { IssueNumber, Makeup }
+import ./issues
 import ./main { play }
-import ./press { steep_rules }
 
 with scenarios
 

@@ -4,27 +4,20 @@ import tasks
 import test_tabs { BrowserTab, css, open_tab }
 import server/scenarios { TestClient, anonymous, becomes_true, checkpoint, kill, start, wait }
 import ../share/samples { plus, stair }
-import ./account { UserName, joined, mailed_code, sign_in_by_form, signed_in }
-import ./authoring { sent }
-import ./desk { sending_back }
+import ./account { UserName }
+import ./helpers {
+  flo_joined, grade_on, invited, joined, mailed_code, rename, sending_back, sent, sign_in_by_form,
+  signed_in,
+}
 import ./main { play }
-import ./people { invited }
-import ./puzzles { grade_on }
+import ./people
+import ./puzzles
 import ./reset
 
 with scenarios
 
 const saved_message = "Your name has been saved."
 const refusal = "Enter a name of up to 100 characters."
-
-pub fn rename(person: TestClient, name: UserName) { person.send(Server.account.change_name(name)) }
-
-// Returns the editor Flo.
-pub fn flo_joined() -> TestClient {
-  (flo, _) = invited("flo", :editor)
-  rename(flo, "Flo")
-  flo
-}
 
 fn save_name(tab: BrowserTab, name: Str) {
   tab.type("Name", name)

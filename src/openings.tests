@@ -6,13 +6,13 @@ import test_server
 import test_tabs { css }
 import server/scenarios { TestClient, kill, start, stored_rows, wait }
 import ../share/house_rules { scoring }
-import ./account { joined, signed_in }
-import ./authoring { design, redraw, sent }
-import ./deciding { is_warned }
-import ./desk { acceptance, sending_back }
-import ./house { change_rules }
+import ./authoring
+import ./desk
+import ./helpers {
+  acceptance, change_rules, design, invited, is_warned, joined, redraw, sending_back, sent,
+  signed_in,
+}
 import ./main { play }
-import ./people { invited }
 import ./puzzle { Design }
 import ./puzzles
 

@@ -1,22 +1,15 @@
 // Scenes in which editors put an issue's puzzles in order.
-import test_tabs { BrowserTab, css }
+import test_tabs { css }
 import server/scenarios { wait }
 import ../share/house_rules { scoring }
-import ./account { joined, signed_in }
-import ./house { change_rules }
-import ./issue { made_up, stocked, titles_in, titles_on }
-import ./issues { as_shown }
+import ./helpers {
+  as_shown, change_rules, invited, joined, made_up, move_by_keys, signed_in, stocked, titles_in,
+  titles_on,
+}
+import ./issues
 import ./main { play }
-import ./people { invited }
 
 with scenarios
-
-// Lifts a puzzle by its handle, presses these keys and puts it down.
-pub fn move_by_keys(tab: BrowserTab, title: Str, keys: [Str]) {
-  tab.press_in("Move {title}", "space")
-  for key in keys { tab.press(key) }
-  tab.press("space")
-}
 
 test "an editor sorts an issue, in which equals keep their order, and then moves a puzzle"
     with test_tabs {

@@ -2,12 +2,11 @@
 import test_tabs { BrowserTab, css }
 import server/scenarios { becomes_true, kill, start }
 import ../share/house_rules { scoring, usual_rules }
-import ./account { joined, signed_in }
-import ./house { change_rules }
-import ./issue { accepted, made_up, stocked }
-import ./issues { started }
+import ./helpers {
+  accepted, change_rules, joined, made_up, send_to_press, signed_in, started, steep_rules, stocked,
+}
+import ./issues
 import ./main { play }
-import ./press { send_to_press, steep_rules }
 
 with scenarios
 

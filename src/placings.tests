@@ -2,10 +2,10 @@
 import test_tabs { BrowserTab, css }
 import server/scenarios { becomes_true, wait }
 import ../share/samples { block, gate }
-import ./account { joined, signed_in }
-import ./authoring { sent }
-import ./issue { accepted, made_up, stocked, titles_in, titles_on }
-import ./issues { as_shown, started }
+import ./helpers {
+  accepted, as_shown, joined, made_up, sent, signed_in, started, stocked, titles_in, titles_on,
+}
+import ./issues
 import ./main { play }
 
 with scenarios

@@ -1,24 +1,17 @@
 // Scenes in which an issue goes to press.
 import calls { Edit }
 import test_tabs { BrowserTab, css }
-import server/scenarios { TestClient, becomes_true, kill, start, wait }
+import server/scenarios { becomes_true, kill, start, wait }
 import ../share/house_rules { HouseRules, scoring, usual_rules }
-import ./account { joined, signed_in }
-import ./house { change_rules }
-import ./issue { accepted, made_up, stocked, titles_in, titles_on }
-import ./issues { as_shown, credits_as_shown, started }
+import ./helpers {
+  accepted, as_shown, change_rules, credits_as_shown, grade_on, invited, joined, made_up,
+  send_to_press, signed_in, started, steep_rules, stocked, titles_in, titles_on,
+}
+import ./issues
 import ./main { play }
-import ./people { invited }
-import ./puzzles { grade_on }
+import ./puzzles
 
 with scenarios
-
-// These give Stair 29 points and three stars.
-pub const steep_rules: HouseRules = HouseRules { ..scoring(1, 2, 9), points_per_star: 10 }
-
-pub fn send_to_press(editor: TestClient, id: Str) {
-  editor.send(Server.issues.go_to_press(id, as_shown(editor, id), credits_as_shown(editor, id)))
-}
 
 fn confirm_press(tab: BrowserTab) {
   tab.click("Go to press")

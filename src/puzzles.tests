@@ -1,12 +1,12 @@
-import test_tabs { BrowserTab, css, open_tab }
+import test_tabs { css, open_tab }
 import extra/data_table { Query }
 import server/scenarios { anonymous, becomes_true, wait }
 import ../share/house_rules { scoring, usual_rules }
 import ../share/samples { carp, hook, pagoda, rain, slope, torii }
-import ./account { join_by_form, joined, signed_in }
-import ./authoring { drafted, sent }
-import ./desk { acceptance, sending_back }
-import ./house { change_rules }
+import ./helpers {
+  acceptance, change_rules, drafted, grade_on, grid_on, join_by_form, joined, marked_on,
+  sending_back, sent, signed_in,
+}
 import ./main { play }
 import ./trays
 
@@ -45,28 +45,6 @@ test "the first screen has just the user's puzzles, with their pictures and grad
   })
 }
 
-// Reads the grid back, with a word for each row. # is filled, x is blank, and a dot is neither.
-pub fn grid_on(tab: BrowserTab) -> Text { read_grid(tab, [("is-filled", "#"), ("is-blank", "x")]) }
-
-// The same, with a * for each square that has this class.
-pub fn marked_on(tab: BrowserTab, class: Str) -> Text { read_grid(tab, [(class, "*")]) }
-
-fn read_grid(tab: BrowserTab, symbols: [(Str, Str)]) -> Text {
-  (width, height) = (tab.count(css(".column-clues li")), tab.count(css(".row-clues li")))
-  rows = List.filled_by(height, y => List.filled_by(width, x => square_on(tab, x, y, symbols)))
-  rows.map(row => row.join("")).join(" ")
-}
-
-fn square_on(tab: BrowserTab, x: Int, y: Int, symbols: [(Str, Str)]) -> Text {
-  square = css(".puzzle .squares-row:nth-child({y + 1}) .square:nth-child({x + 1})")
-  classes = tab.attribute(square, "class") else panic("every square has a class")
-  for (class, symbol) in symbols {
-    if classes.contains(class) { return symbol }
-  }
-
-  "."
-}
-
 test "a puzzle's screen has its clues, its solution and what makes up its score" with test_tabs {
   play(() => {
     ann = joined("ann")
@@ -100,14 +78,6 @@ test "the page and the server give a large picture the same grade" with test_tab
       expect grade_on(ann.open_tab("/puzzles/{id}{screen}")) == expected
     }
   })
-}
-
-// Reads a grade back from its card, or from the top of a proof.
-pub fn grade_on(tab: BrowserTab) -> Grade {
-  shown = tab.texts(css(".grade p, .masthead > span")).last() else panic("there's no grade")
-  number = shown.words().list().filter_map(word => word.to_int())[0]
-  if tab.count(css(".stars")) == 0 { return :stuck(number) }
-  :solved(number, tab.texts(css(".stars"))[0].replace("☆", "").char_count())
 }
 
 test "a stuck puzzle shows where, and is sent only after a warning" with test_tabs {

@@ -5,11 +5,12 @@ import server/backend { fake_user }
 import server/saved_state
 import server/scenarios { TestClient, kill, start, wait }
 import ../share/samples { corner, slope }
-import ./account { joined, signed_in }
-import ./authoring { design, drafted, redraw, sent }
-import ./desk { acceptance, sending_back }
+import ./authoring
+import ./helpers {
+  acceptance, design, draft_many, drafted, holding, joined, redraw, sending_back, sent, signed_in,
+  too_many_saved,
+}
 import ./main { play }
-import ./state { holding }
 import ./puzzles
 import ./trays
 
@@ -18,15 +19,8 @@ with scenarios
 const too_many_waiting =
   "You can have at most 20 puzzles waiting. Withdraw one, or wait for an editor's answer."
 
-pub const too_many_saved =
-  "You can have at most 500 puzzles that aren't accepted. Delete one to make room."
-
 fn send_many(author: TestClient, count: Size) -> List<Text> {
   List.filled_by(count, number => sent(author, "No. {number}"))
-}
-
-pub fn draft_many(author: TestClient, count: Size) -> List<Text> {
-  List.filled_by(count, number => drafted(author, "No. {number}"))
 }
 
 test "a 21st puzzle can't be sent until one of the 20 has left the queue" with test_tabs {

@@ -6,9 +6,9 @@ import server/scenarios { TestClient }
 import ../share/grading { Grade }
 import ../share/house_rules { HouseRules, scoring, usual_rules }
 import ../share/samples { corner, slope }
-import ./account { joined, signed_in }
-import ./authoring { design, sent }
+import ./authoring
 import ./desk
+import ./helpers { design, joined, sent, signed_in }
 import ./house
 import ./main { play }
 import ./puzzle { Status, Version }

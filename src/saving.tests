@@ -2,13 +2,12 @@
 import test_tabs { BrowserTab, css }
 import server/scenarios { TestClient, becomes_true, wait }
 import ../share/samples { corner }
-import ./account { joined, signed_in }
-import ./authoring { design, drafted, sent }
-import ./desk { acceptance }
+import ./helpers {
+  acceptance, design, draft_many, drafted, grid_on, joined, sent, signed_in, too_many_saved,
+}
 import ./main { play }
 import ./puzzle { Design, Title }
-import ./puzzles { grid_on }
-import ./quota { draft_many, too_many_saved }
+import ./puzzles
 
 with scenarios
 

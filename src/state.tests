@@ -3,7 +3,7 @@
 import system
 import ../share/house_rules { scoring }
 import ../share/samples { block, corner, slope }
-import ./authoring { design }
+import ./helpers { design, holding }
 import ./issue { Feature }
 import ./puzzle { Decision, Status }
 
@@ -140,17 +140,6 @@ test "an accepted puzzle never changes" {
   accepted = decided(waiting(), :accepted)
   expect not may_change("ann", accepted, none)
   expect not may_change("ann", accepted, Puzzle { ..accepted, status: :draft })
-}
-
-// Ann's puzzles have the ids 0, 1 and so on, and the waiting ones come first.
-pub fn holding(waiting_count: Int, draft_count: Int) -> State {
-  var desk = State {}
-  for id in 0..waiting_count + draft_count {
-    status = if id < waiting_count { Status.waiting } else { Status.draft }
-    desk.puzzles.put("{id}", Private("ann", Puzzle { ..waiting(), status }))
-  }
-
-  desk
 }
 
 test "nobody gets past a limit, or further past it" {

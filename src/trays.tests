@@ -3,12 +3,12 @@ import test_tabs { css }
 import server/scenarios { becomes_true, kill, start, wait }
 import ../share/house_rules { scoring }
 import ../share/samples { carp, corner, hook, slope, tee, torii }
-import ./account { joined, signed_in }
-import ./authoring { drafted, redraw, sent }
-import ./desk { acceptance, sending_back }
-import ./house { change_rules }
+import ./authoring
+import ./helpers {
+  acceptance, change_rules, drafted, grade_on, joined, redraw, sending_back, sent, signed_in,
+}
 import ./main { play }
-import ./puzzles { grade_on }
+import ./puzzles
 
 with scenarios
 

@@ -2,10 +2,8 @@
 import test_tabs { css }
 import server/scenarios { wait }
 import ../share/samples { hook }
-import ./account { joined }
-import ./authoring { drafted }
+import ./helpers { drafted, grid_on, joined, marked_on }
 import ./main { play }
-import ./puzzles { grid_on, marked_on }
 
 with scenarios
 
