@@ -78,11 +78,21 @@ pub fn sign_in_by_form(tab: BrowserTab, name: Str, password: Str) {
   tab.click("Sign in")
 }
 
-// Returns someone whom the admin has invited, and their account's id.
+// Returns the code in the link that they're mailed.
+pub fn invite(sender: TestClient, name: Str, role: Role = :contributor) -> Text {
+  since = checkpoint()
+  sender.send(Server.people.invite(name, "{name}@example.com", role))
+  mailed_code(name, since)
+}
+
+pub fn accept_invitation(code: Str) {
+  anonymous().send(Server.reset.set_password(code, "a-password"))
+}
+
+// Returns someone who has accepted the admin's invitation, and their account's id.
 pub fn invited(name: Str, role: Role = :contributor) -> (TestClient, Text) {
-  (admin, since) = (signed_in("admin"), checkpoint())
-  admin.send(Server.people.invite(name, "{name}@example.com", role))
-  anonymous().send(Server.reset.set_password(mailed_code(name, since), "a-password"))
+  admin = signed_in("admin")
+  accept_invitation(invite(admin, name, role))
   (signed_in(name), id_of(admin, name))
 }
 
@@ -253,4 +263,26 @@ pub fn move_by_keys(tab: BrowserTab, title: Str, keys: [Str]) {
   tab.press_in("Move {title}", "space")
   for key in keys { tab.press(key) }
   tab.press("space")
+}
+
+// ## Races
+
+// Whether a model gives these replies, in some order, and then ends as the server did. A reply is a
+// call and whether it went through, which is also what `apply` returns.
+pub fn is_explained<Model: Copy, Call: Copy>(
+  model: Model,
+  replies: [(Call, Bool)],
+  apply: fn(edit Model, Call) -> Bool,
+  is_as_saved: fn(Model) -> Bool,
+) -> Bool {
+  if replies.is_empty() { return is_as_saved(model) }
+  for at, (call, went_through) in replies {
+    var next = copy model
+    if apply(edit next, call) == went_through
+        and is_explained(next, replies[..at] + replies[at + 1..], apply, is_as_saved) {
+      return true
+    }
+  }
+
+  false
 }

@@ -1,9 +1,9 @@
 // Scenes about what becomes of an invitation when its sender is disabled or demoted.
 import random
 import tasks
-import server/scenarios { TestClient, anonymous, checkpoint, kill, start }
+import server/scenarios { TestClient, anonymous, kill, start }
 import ./account
-import ./helpers { id_of, invited, mailed_code, signed_in }
+import ./helpers { accept_invitation, id_of, invite, invited, signed_in }
 import ./main { play }
 import ./people
 import ./reset
@@ -12,17 +12,6 @@ import ./roles { Role }
 with scenarios
 
 const dead_link = "This link has been used or has expired."
-
-// Returns the code in the link that they're mailed.
-fn invite(sender: TestClient, name: Str, role: Role = :contributor) -> Text {
-  since = checkpoint()
-  sender.send(Server.people.invite(name, "{name}@example.com", role))
-  mailed_code(name, since)
-}
-
-fn accept(code: Str) {
-  anonymous().send(Server.reset.set_password(code, "a-password"))
-}
 
 fn listed_for(admin: TestClient) -> List<Text> {
   admin.send(Server.people.list()).map(person => Text(person.email.cut('@').0)).sorted()
@@ -43,13 +32,13 @@ test "disabling or demoting an admin ends their invitations for good" {
       }
 
       for code in codes {
-        expect accept(code) fails e and e.message.contains(dead_link)
+        expect accept_invitation(code) fails e and e.message.contains(dead_link)
       }
 
       expect listed_for(admin) == ["admin", "boss"]
     }
 
-    accept(invite(admin, "new"))
+    accept_invitation(invite(admin, "new"))
     expect signed_in("new").send(Server.account.my_name()) == "new"
   })
 }
@@ -58,7 +47,7 @@ test "an invitation is its last sender's, and isn't ended by a promotion or once
   play(() => {
     (admin, (flo, flo_id)) = (signed_in("admin"), invited("flo", :editor))
     (for_a, _, for_c) = (invite(flo, "a"), invite(flo, "b"), invite(flo, "c"))
-    accept(for_a)
+    accept_invitation(for_a)
     for_b = invite(admin, "b")
     admin.send(Server.people.set_role(flo_id, :admin))
     expect listed_for(admin) == ["a", "admin", "b", "c", "flo"]
@@ -66,8 +55,8 @@ test "an invitation is its last sender's, and isn't ended by a promotion or once
     admin.send(Server.people.set_disabled(flo_id, true))
     expect listed_for(admin) == ["a", "admin", "b", "flo"]
     expect signed_in("a").send(Server.account.my_name()) == "a"
-    accept(for_b)
-    expect accept(for_c) fails e and e.message.contains(dead_link)
+    accept_invitation(for_b)
+    expect accept_invitation(for_c) fails e and e.message.contains(dead_link)
   })
 }
 
@@ -111,7 +100,7 @@ fn Model.take_any_step(edit self, admin: TestClient, edit generator: random.Rng)
       @senders[at].is_disabled = is_disabled
     }
     9 => if edit @guests.get(name) is some(guest) and not guest.has_joined {
-      accept(guest.code)
+      accept_invitation(guest.code)
       guest.has_joined = true
     }
     10 => if @guests.has(name) { admin.send(Server.people.set_role(id_of(admin, name), role)) }

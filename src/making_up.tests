@@ -9,7 +9,9 @@ import ../share/house_rules { HouseRules, scoring, usual_rules }
 import ../share/picture { sketch }
 import ../share/samples
 import ./account { UserName }
-import ./helpers { accepted, change_rules, joined, rename, signed_in, started, steep_rules }
+import ./helpers {
+  accepted, change_rules, is_explained, joined, rename, signed_in, started, steep_rules,
+}
 import ./house
 import ./issue { IssueNumber, Makeup }
 import ./issues
@@ -227,20 +229,6 @@ fn carry_out(desk: Desk, edit model: Model, actions: [Action]) {
   }
 }
 
-// Whether the model gives these replies, in some order, and then ends with these readings.
-fn is_explained(model: Model, replies: [(Call, Bool)], readings: [Reading?]) -> Bool {
-  if replies.is_empty() { return model.readings() == readings }
-  for at, (call, went_through) in replies {
-    var next = copy model
-    if next.apply(call) == went_through
-        and is_explained(next, replies[..at] + replies[at + 1..], readings) {
-      return true
-    }
-  }
-
-  false
-}
-
 test "calls that race end as if they had come in turn" (seed: u32) {
   set_time_limit(5m)
   play(() => {
@@ -255,6 +243,7 @@ test "calls that race end as if they had come in turn" (seed: u32) {
     var calls = racers.map(choice => any_call(edit generator, model, choice))
     generator.shuffle(edit calls)
     replies = simulate(only: [], () => tasks.map(calls, call => (call, desk.post(call))))
-    expect is_explained(model, replies, desk.readings())
+    readings = desk.readings()
+    expect is_explained(model, replies, Model.apply, it => it.readings() == readings)
   })
 }

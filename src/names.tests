@@ -6,8 +6,8 @@ import server/scenarios { TestClient, anonymous, becomes_true, checkpoint, kill,
 import ../share/samples { plus, stair }
 import ./account { UserName }
 import ./helpers {
-  flo_joined, grade_on, invited, joined, mailed_code, rename, sending_back, sent, sign_in_by_form,
-  signed_in,
+  accept_invitation, flo_joined, grade_on, invited, joined, mailed_code, rename, sending_back, sent,
+  sign_in_by_form, signed_in,
 }
 import ./main { play }
 import ./people
@@ -218,7 +218,7 @@ test "until they've joined, an editor can invite someone under another name, or 
     wait(1m)
     since = checkpoint()
     flo.send(Server.people.invite("Ann", "ann@example.com", :contributor))
-    anonymous().send(Server.reset.set_password(mailed_code("ann", since), "a-password"))
+    accept_invitation(mailed_code("ann", since))
     for person in flo.send(Server.people.list()) {
       if person.is_invited { flo.send(Server.people.withdraw(person.id)) }
     }

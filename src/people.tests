@@ -1,6 +1,6 @@
 import test_tabs
-import server/scenarios { anonymous, checkpoint }
-import ./helpers { id_of, invited, mailed_code, signed_in }
+import server/scenarios { checkpoint }
+import ./helpers { accept_invitation, id_of, invited, mailed_code, signed_in }
 import ./main { play }
 import ./people
 import ./reset
@@ -14,7 +14,7 @@ test "an admin invites someone as an editor, demotes them, and disables them"
     office.type("Their email", "ann@example.com")
     office.type("Their role", "editor")
     office.click("Invite")
-    anonymous().send(Server.reset.set_password(mailed_code("ann", since), "a-password"))
+    accept_invitation(mailed_code("ann", since))
 
     ann = signed_in("ann")
     expect ann.send(Server.people.list()).size == 2

@@ -8,7 +8,7 @@ import ../share/house_rules { HouseRules, scoring, usual_rules }
 import ../share/samples { corner, slope }
 import ./authoring
 import ./desk
-import ./helpers { design, joined, sent, signed_in }
+import ./helpers { design, is_explained, joined, sent, signed_in }
 import ./house
 import ./main { play }
 import ./puzzle { Status, Version }
@@ -91,20 +91,6 @@ fn post(action: Action, author: TestClient, editor: TestClient, id: Str) -> Bool
   reply.status() == 200
 }
 
-// Whether the model gives these replies, in some order, and then ends with this listing.
-fn is_explained(model: Model, replies: [(Action, Bool)], listing: (Status, Grade)?) -> Bool {
-  if replies.is_empty() { return model.listing() == listing }
-  for at, (action, went_through) in replies {
-    var next = copy model
-    if next.apply(action) == went_through
-        and is_explained(next, replies[..at] + replies[at + 1..], listing) {
-      return true
-    }
-  }
-
-  false
-}
-
 fn listing_of(author: TestClient) -> (Status, Grade)? {
   author.send(Server.puzzles.mine(1)).puzzles.first().map(it => (it.status, it.grade))
 }
@@ -117,7 +103,8 @@ fn race(actions: [Action]) {
       tasks.map(actions, action => (action, post(action, ann, editor, id)))
     })
 
-    expect is_explained(Model {}, replies, listing_of(ann))
+    listing = listing_of(ann)
+    expect is_explained(Model {}, replies, Model.apply, it => it.listing() == listing)
   })
 }
 
