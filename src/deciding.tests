@@ -3,11 +3,11 @@ import calls { Edit, Seen }
 import test_tabs { css }
 import server/scenarios { becomes_true, kill, start, wait }
 import ../share/house_rules { scoring }
-import ../share/samples { corner, slope }
+import ../share/samples { corner, slope, stair }
 import ./authoring
 import ./helpers {
-  acceptance, change_rules, design, drafted, grid_on, invited, is_warned, joined, redraw,
-  sending_back, sent, signed_in,
+  acceptance, change_rules, design, drafted, flo_joined, grid_on, invited, is_warned, joined,
+  redraw, sending_back, sent, signed_in,
 }
 import ./main { play }
 import ./puzzles
@@ -76,6 +76,39 @@ test "a puzzle that's regraded while it's open has to be looked at again" with t
     change_rules(editor, scoring(none, 2, 3))
     expect becomes_true(15s, () => tab.is_visible("Where it got stuck"))
     expect tab.value("Note to its author") == "Half a thought"
+  })
+}
+
+test "an editor is warned of their own new title, but not of rules that were changed back"
+    with test_tabs {
+  play(() => {
+    flo = flo_joined()
+    tab = flo.open_tab("/puzzles/{sent(flo, "Stair", stair)}")
+    for rules in [scoring(1, 2, 9), scoring(1, 2, 3)] { change_rules(flo, rules) }
+    tab.reload()
+    expect not is_warned(tab)
+    tab.click("Edit")
+    tab.type("Title", "Steps")
+    tab.click("Save")
+    expect is_warned(tab) and tab.has_text(css(".alert"), "Its author has changed this puzzle")
+    tab.click("I've looked at it again")
+    tab.click("Accept")
+    expect tab.is_visible("Accepted by Flo")
+  })
+}
+
+test "an author sees a note until the next decision" with test_tabs {
+  play(() => {
+    (ann, flo) = (joined("ann"), flo_joined())
+    id = sent(ann, "Stair", stair)
+    flo.send(sending_back(flo, id, "Too plain"))
+    tab = ann.open_tab("/puzzles/{id}")
+    tab.click("Send to the editor")
+    expect tab.texts(css(".reply h2, .reply blockquote"))
+      == ["An earlier note from Flo", "Too plain"]
+    flo.send(acceptance(flo, id))
+    expect becomes_true(15s, () => tab.is_visible("Accepted by Flo"))
+    expect not tab.screen().contains("Too plain")
   })
 }
 

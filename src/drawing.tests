@@ -3,7 +3,7 @@ import calls { Seen }
 import test_tabs { BrowserTab, css }
 import server/scenarios { TestClient, becomes_true, wait }
 import ../share/picture { Picture, sketch }
-import ../share/samples { corner }
+import ../share/samples { corner, stair }
 import ./authoring
 import ./helpers {
   acceptance, design, drafted, grid_on, joined, marked_on, redraw, sent, signed_in,
@@ -107,6 +107,22 @@ test "a drawing that isn't saved outlasts a reload, until it's discarded" with t
     tab.click("Discard it")
     tab.click("New puzzle")
     expect not tab.is_checked("Row 2, column 3")
+  })
+}
+
+test "changes to a waiting puzzle are discarded only once its author confirms that" with test_tabs {
+  play(() => {
+    ann = joined("ann")
+    id = sent(ann, "Stair", stair)
+    tab = ann.open_tab("/puzzles/{id}")
+    for button in ["Edit", "Mirror", "Discard changes", "Keep drawing"] { tab.click(button) }
+    expect grid_on(tab) == "..# .## ###"
+    wait(2s)
+    for button in ["Discard changes", "Discard it"] { tab.click(button) }
+    expect tab.address() == "/puzzles/{id}" and tab.is_visible("Waiting")
+    expect saved_picture(ann) == sketch(stair)
+    tab.click("My puzzles")
+    expect not tab.is_visible("Go to your unsaved drawing")
   })
 }
 

@@ -2,10 +2,11 @@ import calls { Seen }
 import test_tabs { css }
 import server/scenarios { becomes_true, kill, start, wait }
 import ../share/house_rules { scoring }
-import ../share/samples { carp, corner, hook, slope, tee, torii }
+import ../share/samples { carp, corner, hook, plus, slope, stair, tee, torii }
 import ./authoring
 import ./helpers {
-  acceptance, change_rules, drafted, grade_on, joined, redraw, sending_back, sent, signed_in,
+  acceptance, change_rules, drafted, flo_joined, grade_on, joined, redraw, sending_back, sent,
+  signed_in,
 }
 import ./main { play }
 import ./puzzles
@@ -88,6 +89,20 @@ test "a tray follows new puzzles, and can be sorted and searched" with test_tabs
     expect tab.texts(css(".entry")) == ["Corner", "Slope", "Tee"]
     tab.type("Search titles and authors", "BO cor")
     expect becomes_true(5s, () => tab.texts(css(".entry")) == ["Corner"])
+  })
+}
+
+test "sorting a tray by grade keeps equals in order, and a second press reverses it all"
+    with test_tabs {
+  play(() => {
+    (ann, flo) = (joined("ann"), flo_joined())
+    _ = (sent(ann, "Plus", plus), sent(ann, "Slope", slope))
+    _ = (sent(ann, "Stair", stair), sent(ann, "Tee", tee))
+    tab = flo.open_tab("/desk")
+    tab.click("Grade")
+    expect tab.texts(css(".entry")) == ["Plus", "Tee", "Stair", "Slope"]
+    tab.click("Grade")
+    expect tab.texts(css(".entry")) == ["Slope", "Stair", "Tee", "Plus"]
   })
 }
 

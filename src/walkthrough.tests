@@ -1,8 +1,9 @@
 // Scenes in which someone follows a solution.
 import test_tabs { css }
-import server/scenarios { wait }
+import server/scenarios { becomes_true, wait }
+import ../share/house_rules { scoring }
 import ../share/samples { hook }
-import ./helpers { drafted, grid_on, joined, marked_on }
+import ./helpers { change_rules, drafted, flo_joined, grade_on, grid_on, joined, marked_on }
 import ./main { play }
 
 with scenarios
@@ -55,5 +56,23 @@ test "Play starts from the empty grid, can be paused, and stops at the end" with
     tab.click("Play")
     wait(5s)
     expect tab.is_visible("Solved in 3 steps") and tab.is_visible("Play")
+  })
+}
+
+test "a walkthrough has a small gap, and its puzzle is regraded once that isn't allowed"
+    with test_tabs {
+  play(() => {
+    (ann, flo) = (joined("ann"), flo_joined())
+    tab = ann.open_tab("/puzzles/{drafted(ann, "Pier", "##.# ##..")}")
+    expect grade_on(tab) == :solved(9, 1) and tab.is_visible("Solved in 4 steps")
+    headings = ["Column 3: Finished line", "Row 2: Small gap", "Row 1: Overlap", "Row 2: Overlap"]
+    for at, heading in headings {
+      tab.type("Step to show", "{at + 1}")
+      expect tab.texts(css(".step h2")) == [heading]
+    }
+
+    change_rules(flo, scoring(1, none, 3))
+    expect becomes_true(15s, () => grade_on(tab) == :solved(8, 1))
+    expect tab.texts(css(".breakdown li"))[1] == "Small gap not allowed 0"
   })
 }
