@@ -11,7 +11,7 @@ import sys
 import time
 
 sys.path.append(str(pathlib.Path(__file__).resolve().parents[1] / "test"))
-from largest import call, decide, send, signed_in_as_editor
+from server import LONGEST_NOTE, LONGEST_TITLE, call, decide, send, signed_in_as_editor
 
 # This was bred for a high score. It gets 493, where the best of 300 random pictures gets 282.
 PICTURE = """
@@ -24,7 +24,7 @@ PICTURE = """
 
 with signed_in_as_editor():
     for _ in range(1000):
-        decide("accept", send(" ".join(PICTURE.split())))
+        decide("accept", send(" ".join(PICTURE.split()), LONGEST_TITLE), LONGEST_NOTE)
     started = time.monotonic()
     tray = call("trays/list", tray="accepted", query={"sort": "grade"})
     seconds = time.monotonic() - started

@@ -11,19 +11,13 @@ import sys
 import time
 
 sys.path.append(str(pathlib.Path(__file__).resolve().parents[1] / "test"))
-from largest import call, decide, send, signed_in_as_editor
+from server import LONGEST_NOTE, LONGEST_TITLE, accept_solved, call, random_picture, signed_in_as_editor
 
 
-def accept_puzzles(count):
-    generator, ids = random.Random(3), []
-    while len(ids) < count:
-        puzzle_id = send(" ".join("".join(generator.choices("###.", k=20)) for _ in range(20)))
-        if "solved" in call("trays/list", tray="waiting", query={})["rows"][0]["grade"]:
-            decide("accept", puzzle_id)
-            ids.append(puzzle_id)
-        else:
-            call("authoring/delete", id=puzzle_id, revision=1)
-    return ids
+def large_pictures():
+    generator = random.Random(3)
+    while True:
+        yield random_picture(generator, 20, 20, "###.")
 
 
 def timed(name, export, **arguments):
@@ -36,14 +30,14 @@ def timed(name, export, **arguments):
 
 
 with signed_in_as_editor():
-    ids = accept_puzzles(5000)
+    ids = accept_solved(large_pictures(), 5000, LONGEST_TITLE, LONGEST_NOTE)
     for number in range(1, 26):
         issue_id = call("issues/start", number=number)
         for _ in range(100 if number < 25 else 99):
             call("issues/add", id=issue_id, puzzle_id=ids.pop(0))
 
     timed("Adding a 100th puzzle", "issues/add", id=issue_id, puzzle_id=ids.pop(0))
-    for query in [{}, {"sort": "title", "search": "絵"}, {"sort": "-author", "page_size": 100}]:
+    for query in [{}, {"sort": "title", "search": LONGEST_TITLE[0]}, {"sort": "-author", "page_size": 100}]:
         tray = timed(f"Listing the unused with {query}", "trays/list", tray="accepted", query=query | {"filter": "unused:yes"})
         assert tray["total"] == 2500
     timed("Listing 100 that are used", "trays/list", tray="accepted", query={"page_size": 100})

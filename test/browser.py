@@ -9,7 +9,7 @@ import sys
 import tempfile
 import time
 
-from largest import URL, cookies, signed_in_as_editor
+from server import URL, cookies, signed_in_as_editor
 
 
 @contextlib.contextmanager

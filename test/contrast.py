@@ -8,7 +8,7 @@ import itertools
 import statistics
 
 from browser import editors_tab
-from largest import call, decide, send
+from server import LONGEST_NOTE, LONGEST_TITLE, call, decide, send
 
 STAIR = "#.. ##. ###"
 
@@ -78,7 +78,7 @@ def check_grid(tab, expected):
 
 @functools.cache
 def puzzle_of(picture):
-    return send(picture)
+    return send(picture, LONGEST_TITLE)
 
 
 def open_canvas(tab, picture):
@@ -146,8 +146,8 @@ def check_every_grid(tab, theme, issue_id, puzzle_id):
 if __name__ == "__main__":
     with editors_tab() as tab:
         tab.ask("Emulation.setDeviceMetricsOverride", width=1280, height=1200, deviceScaleFactor=1, mobile=False)
-        issue_id, puzzle_id = call("issues/start", number=12), send(STAIR)
-        decide("accept", puzzle_id)
+        issue_id, puzzle_id = call("issues/start", number=12), send(STAIR, LONGEST_TITLE)
+        decide("accept", puzzle_id, LONGEST_NOTE)
         call("issues/add", id=issue_id, puzzle_id=puzzle_id)
         for theme in ["light", "dark"]:
             set_colors(tab, theme, is_forced=True)

@@ -7,7 +7,7 @@ import itertools
 import os
 
 from browser import editors_tab
-from largest import call, send
+from server import EDITOR_EMAIL, LONGEST_TITLE, call, send
 
 OVERRIDE = "\u202e"  # What follows this is drawn from right to left.
 
@@ -54,12 +54,12 @@ def check_people(tab, people):
 
 
 def check_puzzle_screens(tab, names):
-    puzzle_id = send("#. ##")
+    puzzle_id = send("#. ##", LONGEST_TITLE)
     for name in names:
         call("account/change_name", name=name)
         for path in ["/desk", f"/puzzles/{puzzle_id}"]:
             tab.visit(path, showing=".address")
-            check_address(tab, "eri@example.com", name)
+            check_address(tab, EDITOR_EMAIL, name)
 
 
 if __name__ == "__main__":

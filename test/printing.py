@@ -10,7 +10,7 @@ import re
 import sys
 
 from browser import editors_tab
-from largest import call, decide, send
+from server import LONGEST_NOTE, LONGEST_TITLE, accept_solved, call, random_picture
 
 # A W is about as wide as a kanji, and needs no Japanese font.
 LONGEST_NAME = "W" * 100
@@ -36,26 +36,18 @@ MEASURE = """
 def hard_to_fit():
     """Yields the largest picture for each part of a page, with the longest clues, and then others."""
     for width, height in [(20, 20), (20, 15), (10, 10)]:
-        yield [["#" if x % 2 == 0 and y % 2 == 0 else "." for x in range(width)] for y in range(height)]
+        yield " ".join("".join("#" if x % 2 == 0 and y % 2 == 0 else "." for x in range(width)) for y in range(height))
     generator = random.Random(2)
     while True:
         width, height = generator.choice([(20, 20), (15, 15), (20, 10), (10, 10), (8, 10), (5, 5)])
-        yield [generator.choices("##.", k=width) for _ in range(height)]
+        yield random_picture(generator, width, height, "##.")
 
 
 def make_up_issue():
     issue_id = call("issues/start", number=9999)
-    count = 0
-    for rows in hard_to_fit():
-        puzzle_id = send(" ".join("".join(row) for row in rows))
-        if "solved" not in call("trays/list", tray="waiting", query={})["rows"][0]["grade"]:
-            call("authoring/withdraw", id=puzzle_id)
-            continue
-        decide("accept", puzzle_id)
+    for puzzle_id in accept_solved(hard_to_fit(), 100, LONGEST_TITLE, LONGEST_NOTE):
         call("issues/add", id=issue_id, puzzle_id=puzzle_id)
-        count += 1
-        if count == 100:
-            return issue_id
+    return issue_id
 
 
 def check_part(tab, issue_id, part, least_square):
