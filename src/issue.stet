@@ -1,5 +1,6 @@
 // An issue of the magazine as it's saved, and what can happen to it.
 import calls
+import server/store
 import ../share/grading { Grade }
 import ../share/house_rules { HouseRules }
 import ../share/shape { shape_of }
@@ -11,51 +12,30 @@ pub type IssueNumber = Int where 1 <= it <= 9_999, "Choose a number from 1 to 9,
 
 // A puzzle in an issue. An accepted puzzle never changes, so this copy of it can't go out of date.
 // Its shape is saved so that finding a picture in an issue needn't work out a hundred of them.
-pub data Feature {
-  puzzle_id: Text,
-  design: Design,
-  author: Text,  // This may be an old name until it goes to press, so show `issues.credits`.
-  shape: Text,
+pub data Feature { puzzle_id: Text, design: Design, shape: Text }
+
+pub fn Feature.new(puzzle_id: Text, design: Design) -> Feature {
+  Feature { puzzle_id, design, shape: shape_of(design.picture) }
 }
 
-pub fn Feature.new(puzzle_id: Text, design: Design, author: Text) -> Feature {
-  Feature { puzzle_id, design, author, shape: shape_of(design.picture) }
-}
+// What a puzzle was printed with. Saving the house rules instead of the grade wouldn't keep the
+// pages the same, since a later release may score differently by them.
+pub data Imprint { credit: Text, grade: Grade }
 
-pub fn Feature.differs_only_in_credit(self, other: Feature) -> Bool {
-  @puzzle_id == other.puzzle_id and @design == other.design and @shape == other.shape
-}
-
+// To show an issue's puzzles, get them from lineup.stet.
 pub data Issue {
   number: IssueNumber,
-  features: List<Feature> = [],  // A puzzle's number is its position here, counting from 1.
+  features: List<Feature> = [],     // A puzzle's number is its position here, counting from 1.
+  imprints: List<Imprint>? = none,  // Each feature gets one as the issue goes to press.
+} where features.size <= max_features and (imprints is none or imprints?.size == features.size)
 
-  // These are set as it goes to press. Saving the house rules instead wouldn't keep its pages the
-  // same, since a later release may score differently by them.
-  printed_grades: List<Grade>? = none,
-}
-  where features.size <= max_features
-    and (printed_grades is none or printed_grades?.size == features.size)
-
-pub fn Issue.is_printed(self) -> Bool { @printed_grades is not none }
+pub fn Issue.is_printed(self) -> Bool { @imprints is not none }
 
 // What an editor's decision about an issue depends on. Going to press depends on its credits too.
 pub data Makeup { number: IssueNumber, puzzle_ids: List<Text>, rules: HouseRules }
 
 pub fn Issue.makeup(self, rules: HouseRules) -> Makeup {
   Makeup { number: @number, puzzle_ids: @features.map(feature => feature.puzzle_id), rules }
-}
-
-// Readers compare an issue's stars, so it grades all of its puzzles by the same rules.
-pub fn Issue.grades(self, current: HouseRules) -> List<Grade> {
-  claim result.size == @features.size
-  claim if @printed_grades is some(printed) {
-    result == printed
-  } else {
-    every at, feature in @features { result[at] == grading.grade(feature.design.picture, current) }
-  }
-
-  @printed_grades else @features.map(feature => grading.grade(feature.design.picture, current))
 }
 
 pub fn Issue.add(edit self, feature: Feature) {
@@ -134,22 +114,65 @@ pub fn Issue.go_to_press(edit self, rules: HouseRules, credits: [Text]) {
 
   claim succeeds == old @is_fit_to_print(rules)
   claim if succeeds {
-    @is_printing_of(old self, rules) and @features.map(it => it.author) == credits
+    @is_printing_of(old self, rules) and @has_printed_credits(credits)
   }
 
   if @features.is_empty() { fail calls.invalid("An empty issue can't go to press.") }
-  grades = @grades(rules)
+  grades = @features.map(feature => grading.grade(feature.design.picture, rules))
   if grades.find_where(grade => grade is :stuck(_)) is some(at) {
     fail calls.invalid("No. {at + 1} gets stuck under the house rules, so this can't go to press.")
   }
 
-  @features = List.filled_by(credits.size, at => Feature { ..@features[at], author: credits[at] })
-  @printed_grades = grades
+  @imprints = List.filled_by(credits.size, at => Imprint { credit: credits[at], grade: grades[at] })
 }
 
 fn Issue.position_of(self, puzzle_id: Str) -> Size {
   @features.find_where(feature => feature.puzzle_id == puzzle_id)
     else fail calls.invalid("That puzzle isn't in this issue any more.")
+}
+
+// ## As earlier releases saved it
+
+// A feature had a name from the start, which only counted once the issue had gone to press.
+data FeatureV1 { puzzle_id: Text, design: Design, author: Text, shape: Text }
+
+data IssueV1 {
+  number: IssueNumber,
+  features: List<FeatureV1> = [],
+  printed_grades: List<Grade>? = none,
+}
+  where features.size <= max_features
+    and (printed_grades is none or printed_grades?.size == features.size)
+
+pub IssueV1 is store.Row
+
+pub Issue is store.Row {
+  version = 2
+
+  fn upgrade(take earlier: IssueV1) -> Issue {
+    claim result.number == earlier.number
+      and result.is_printed() == (earlier.printed_grades is not none)
+    claim result.features.map(it => (it.puzzle_id, it.design, it.shape))
+      == earlier.features.map(it => (it.puzzle_id, it.design, it.shape))
+    claim if result.imprints is some(imprints) {
+      imprints.map(it => it.credit) == earlier.features.map(it => it.author)
+        and earlier.printed_grades == imprints.map(it => it.grade)
+    }
+
+    features = earlier.features.map(it => Feature {
+      puzzle_id: it.puzzle_id,
+      design: it.design,
+      shape: it.shape,
+    })
+
+    grades = earlier.printed_grades else return Issue { number: earlier.number, features }
+    imprints = List.filled_by(grades.size, at => Imprint {
+      credit: earlier.features[at].author,
+      grade: grades[at],
+    })
+
+    Issue { number: earlier.number, features, imprints }
+  }
 }
 
 // ## What the proofs go by
@@ -161,7 +184,7 @@ spec fn without(features: [Feature], at: Int) -> [Feature] {
 }
 
 spec fn Issue.is_like(self, earlier: Issue) -> Bool {
-  @number == earlier.number and @printed_grades == earlier.printed_grades
+  @number == earlier.number and @imprints == earlier.imprints
 }
 
 pub spec fn Issue.is_fit_to_print(self, rules: HouseRules) -> Bool {
@@ -171,12 +194,14 @@ pub spec fn Issue.is_fit_to_print(self, rules: HouseRules) -> Bool {
 }
 
 pub spec fn Issue.is_printing_of(self, earlier: Issue, rules: HouseRules) -> Bool {
-  grades = @printed_grades else return false
-  (@number, @features.size) == (earlier.number, earlier.features.size)
-    and every at, feature in @features {
-      feature == Feature { ..earlier.features[at], author: feature.author }
-        and grades[at] == grading.grade(feature.design.picture, rules)
-    }
+  imprints = @imprints else return false
+  (@number, @features) == (earlier.number, earlier.features) and every at, feature in @features {
+    imprints[at].grade == grading.grade(feature.design.picture, rules)
+  }
+}
+
+pub spec fn Issue.has_printed_credits(self, credits: [Text]) -> Bool {
+  @imprints is some(imprints) and imprints.map(it => it.credit) == credits
 }
 
 pub spec fn Issue.has_shape(self, shape: Text) -> Bool {

@@ -3,9 +3,9 @@ import tasks
 import test_tabs { css }
 import server/scenarios { becomes_true }
 import ../share/house_rules { scoring }
-import ../share/samples { gate }
+import ../share/samples { gate, plus, stair }
 import ./helpers {
-  accepted, as_shown, change_rules, drafted, invited, joined, made_up, sending_back, sent,
+  accepted, as_shown, change_rules, design, drafted, invited, joined, made_up, sending_back, sent,
   signed_in, started, stocked, titles_in,
 }
 import ./issues
@@ -139,4 +139,23 @@ test "when two editors add the same picture at once, exactly one succeeds" {
       expect (titles_in(editor, first) + titles_in(editor, second)).size == 1
     })
   })
+}
+
+test "an issue from an earlier release keeps its names just if it had gone to press" {
+  (first, second) = (Feature("1", design("Plus", plus)), Feature("2", design("Stair", stair)))
+  features: List<FeatureV1> = [
+    FeatureV1 { puzzle_id: "1", design: first.design, author: "Bo", shape: first.shape },
+    FeatureV1 { puzzle_id: "2", design: second.design, author: "Zelda", shape: second.shape },
+  ]
+  open = Issue { number: 12, features: [first, second] }
+  expect Issue.upgrade(IssueV1 { number: 12, features }) == open
+
+  printed = IssueV1 { number: 12, features, printed_grades: [:solved(8, 1), :solved(11, 1)] }
+  expect Issue.upgrade(printed) == Issue {
+    ..open,
+    imprints: [
+      Imprint { credit: "Bo", grade: :solved(8, 1) },
+      Imprint { credit: "Zelda", grade: :solved(11, 1) },
+    ],
+  }
 }

@@ -7,8 +7,8 @@ import server/backend { After, Staff, User }
 import ../share/grading { Grade }
 import ../share/shape { shape_of }
 import ./access { saved_puzzle }
-import ./account { name_of }
 import ./issue { Feature, Issue, IssueNumber, Makeup }
+import ./lineup { grade_at, is_credit }
 import ./placings
 import ./puzzle { Design }
 import ./roles { Role }
@@ -40,31 +40,17 @@ export query one(_: Staff, db: State, id: Text) -> Contents {
       and result.items.size == stored.features.size
       and every at, feature in stored.features {
         result.items[at].id == feature.puzzle_id
-          and is_credit(db, stored, feature, result.items[at].author)
+          and is_credit(db, stored, at, result.items[at].author)
+          and result.items[at].grade == grade_at(db, stored, at)
       }
   }
 
   saved = saved_issue(db, id)
-  (grades, authors) = (saved.grades(db.house_rules), credits(db, saved))
-  items = List.filled_by(saved.features.size, at => {
-    feature = saved.features[at]
-    Item { id: feature.puzzle_id, design: feature.design, author: authors[at], grade: grades[at] }
+  items = lineup.of(db, saved).map(slot => {
+    Item { id: slot.puzzle_id, design: slot.design, author: slot.credit, grade: slot.grade() }
   })
 
   Contents { makeup: saved.makeup(db.house_rules), items, is_printed: saved.is_printed() }
-}
-
-// The name that goes with each of an issue's puzzles. A printed issue always reads the same, so it
-// keeps those that it went to press with.
-pub fn credits(db: State, saved: Issue) -> List<Text> {
-  claim result.size == saved.features.size
-  claim every at, feature in saved.features { is_credit(db, saved, feature, result[at]) }
-
-  if saved.is_printed() { return saved.features.map(feature => feature.author) }
-  saved.features.map(feature => {
-    stored = db.puzzles.get(feature.puzzle_id) else panic("an accepted puzzle is never deleted")
-    name_of(db, stored.owner)
-  })
 }
 
 // The id is random, since one from the store's counter would tell how much others have saved.
@@ -129,7 +115,7 @@ export mutation add(editor: Staff, edit db: State, id: Text, puzzle_id: Text) {
     fail calls.invalid("That picture is already in issue {place.issue}, no. {place.number}.")
   }
 
-  saved.add(Feature(puzzle_id, found.puzzle.design, name_of(db, found.author_id)))
+  saved.add(Feature(puzzle_id, found.puzzle.design))
   db.issues.put(id, saved)
 }
 
@@ -176,7 +162,7 @@ export mutation go_to_press(
   claim if succeeds {
     db.issues.row(id) is some(printed)
       and printed.features.map(it => it.puzzle_id) == shown.value.puzzle_ids
-      and printed.features.map(it => it.author) == shown_credits.value
+      and printed.has_printed_credits(shown_credits.value)
   }
 
   claim succeeds
@@ -187,17 +173,16 @@ export mutation go_to_press(
   claim if succeeds {
     ((old db).issues.row(id), db.issues.row(id)) is (some(was), some(printed))
       and printed.is_printing_of(was, (old db).house_rules)
-      and every at, feature in was.features {
-        is_credit(old db, was, feature, printed.features[at].author)
-      }
+      and printed.imprints is some(imprints)
+      and every at, imprint in imprints { is_credit(old db, was, at, imprint.credit) }
   }
 
   var saved = issue_as_shown(db, id, shown)
-  names = credits(db, saved)
+  credits = lineup.of(db, saved).map(slot => slot.credit)
   message =
     "This issue has changed: an author has a new name. Look at it again, and then try again."
-  shown_credits.check_unchanged(names, message: message)
-  saved.go_to_press(db.house_rules, names)
+  shown_credits.check_unchanged(credits, message: message)
+  saved.go_to_press(db.house_rules, credits)
   db.issues.put(id, saved)
 }
 
@@ -215,7 +200,7 @@ fn issue_as_shown(db: State, id: Str, shown: Seen<Makeup>) -> Issue {
 }
 
 fn open_issue(db: State, id: Str) -> Issue {
-  claim succeeds == (db.issues.row(id) is some(stored) and stored.printed_grades is none)
+  claim succeeds == (db.issues.row(id) is some(stored) and stored.imprints is none)
   claim if succeeds {
     db.issues.row(id) is some(stored) and identical(stored, result)
   }
@@ -239,21 +224,13 @@ pub fn saved_issue(db: State, id: Str) -> Issue {
 
 // ## What the proofs go by
 
-// An issue credits a puzzle to its author's current name until it goes to press, and then to the
-// name that it saved.
-pub spec fn is_credit(db: State, saved: Issue, feature: Feature, name: Text) -> Bool {
-  if saved.printed_grades is not none { return name == feature.author }
-  db.puzzles.row(feature.puzzle_id) is some(stored) and name == (db.names.row(stored.owner) else "")
-}
-
 spec fn are_credits(db: State, saved: Issue, names: [Text]) -> Bool {
-  names.size == saved.features.size
-    and every at, feature in saved.features { is_credit(db, saved, feature, names[at]) }
+  names.size == saved.features.size and every at, name in names { is_credit(db, saved, at, name) }
 }
 
 spec fn is_open_as_shown(db: State, id: Str, shown: Makeup) -> Bool {
   saved = db.issues.row(id) else return false
-  saved.printed_grades is none
+  saved.imprints is none
     and saved.number == shown.number
     and saved.features.map(feature => feature.puzzle_id) == shown.puzzle_ids
     and db.house_rules == shown.rules
@@ -261,7 +238,7 @@ spec fn is_open_as_shown(db: State, id: Str, shown: Makeup) -> Bool {
 
 spec fn can_be_added(db: State, id: Str, puzzle_id: Str) -> Bool {
   (some(saved), some(chosen)) = (db.issues.row(id), saved_puzzle(db, puzzle_id)) else return false
-  saved.printed_grades is none
+  saved.imprints is none
     and saved.features.size < 100
     and chosen.status is :accepted
     and not db.has_shape(shape_of(chosen.design.picture))

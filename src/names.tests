@@ -12,7 +12,6 @@ import ./helpers {
 import ./main { play }
 import ./people
 import ./puzzles
-import ./reset
 
 with scenarios
 

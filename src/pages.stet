@@ -4,7 +4,8 @@ import ../share/clues { Clues }
 import ../share/house_rules { Stars }
 import ../share/picture { Picture }
 import ./issue { Issue }
-import ./issues { credits, is_credit, saved_issue }
+import ./issues { saved_issue }
+import ./lineup { grade_at, is_credit }
 import ./state { State }
 
 pub data Heading { issue: Int, is_final: Bool }
@@ -21,15 +22,14 @@ export query puzzles(_: Staff, db: State, id: Text) -> PuzzlePages {
   // Once it has gone to press, nothing here comes from anywhere but the issue's own row.
   claim if succeeds {
     db.issues.row(id) is some(stored)
-      and result.heading
-        == Heading { issue: stored.number, is_final: stored.printed_grades is not none }
+      and result.heading == Heading { issue: stored.number, is_final: stored.imprints is not none }
       and result.teasers.size == stored.features.size
       and every at, feature in stored.features {
         teaser = result.teasers[at]
         teaser.number == at + 1
-          and is_credit(db, stored, feature, teaser.author)
+          and is_credit(db, stored, at, teaser.author)
           and teaser.clues == Clues.of(feature.design.picture)
-          and match stored.grades(db.house_rules)[at] {
+          and match grade_at(db, stored, at) {
             :solved(_, stars) => teaser.stars == stars
             :stuck(_) => teaser.stars is none
           }
@@ -37,12 +37,11 @@ export query puzzles(_: Staff, db: State, id: Text) -> PuzzlePages {
   }
 
   saved = saved_issue(db, id)
-  (grades, authors) = (saved.grades(db.house_rules), credits(db, saved))
-  teasers = List.filled_by(saved.features.size, at => Teaser {
-    number: at + 1,
-    author: authors[at],
-    stars: if grades[at] is :solved(_, stars) { stars } else { none },
-    clues: Clues.of(saved.features[at].design.picture),
+  teasers = lineup.of(db, saved).map(slot => Teaser {
+    number: slot.number,
+    author: slot.credit,
+    stars: if slot.grade() is :solved(_, stars) { stars } else { none },
+    clues: Clues.of(slot.design.picture),
   })
 
   PuzzlePages { heading: Heading.of(saved), teasers }
@@ -54,24 +53,22 @@ pub data AnswerPages { heading: Heading, answers: List<Answer> }
 export query answers(_: Staff, db: State, id: Text) -> AnswerPages {
   claim if succeeds {
     db.issues.row(id) is some(stored)
-      and result.heading
-        == Heading { issue: stored.number, is_final: stored.printed_grades is not none }
+      and result.heading == Heading { issue: stored.number, is_final: stored.imprints is not none }
       and result.answers.size == stored.features.size
       and every at, feature in stored.features {
         answer = result.answers[at]
         answer.number == at + 1
-          and is_credit(db, stored, feature, answer.author)
+          and is_credit(db, stored, at, answer.author)
           and (answer.title, answer.picture) == (feature.design.title, feature.design.picture)
       }
   }
 
   saved = saved_issue(db, id)
-  authors = credits(db, saved)
-  in_order = List.filled_by(saved.features.size, at => Answer {
-    number: at + 1,
-    title: saved.features[at].design.title,
-    author: authors[at],
-    picture: saved.features[at].design.picture,
+  in_order = lineup.of(db, saved).map(slot => Answer {
+    number: slot.number,
+    title: slot.design.title,
+    author: slot.credit,
+    picture: slot.design.picture,
   })
 
   AnswerPages { heading: Heading.of(saved), answers: in_order }

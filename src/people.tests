@@ -3,7 +3,6 @@ import server/scenarios { checkpoint }
 import ./helpers { accept_invitation, id_of, invited, mailed_code, signed_in }
 import ./main { play }
 import ./people
-import ./reset
 
 test "an admin invites someone as an editor, demotes them, and disables them"
     with scenarios, test_tabs {

@@ -58,5 +58,5 @@ spec fn is_in(holder: Issue, placing: Placing, shape: Text) -> Bool {
   feature = holder.features.get(placing.place.number - 1) else return false
   holder.number == placing.place.issue
     and (feature.puzzle_id, feature.shape) == (placing.puzzle_id, shape)
-    and placing.is_printed == (holder.printed_grades is not none)
+    and placing.is_printed == (holder.imprints is not none)
 }

@@ -194,7 +194,7 @@ pub State is saved_state.Stored {
     are_accepted = issues.all_changes(before.issues, (_, old_issue, new_issue) => {
       changed = new_issue else return true
       changed.features.all(feature => {
-        old_issue?.features.any(it => it.differs_only_in_credit(feature)) == true
+        old_issue?.features.has(feature) == true
           or changes.is_accepted_copy(feature, contents(puzzles.get(feature.puzzle_id)))
       })
     })

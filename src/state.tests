@@ -4,7 +4,7 @@ import system
 import ../share/house_rules { scoring }
 import ../share/samples { block, corner, slope }
 import ./helpers { design, holding }
-import ./issue { Feature }
+import ./issue { Feature, Imprint }
 import ./puzzle { Decision, Status }
 
 // Ann and Bo are contributors, and Eri is an editor.
@@ -170,20 +170,22 @@ test "only an accepted puzzle goes in an issue, and just as it was accepted" {
   (status, id, picture) = (each(Status.all), each("1", "2"), each(corner, slope))
   var before = State {}
   before.puzzles.put("1", Private("ann", decided(waiting(), status)))
-  added = Issue { number: 12, features: [Feature(id, design("Corner", picture), "Ann")] }
+  added = Issue { number: 12, features: [Feature(id, design("Corner", picture))] }
   expect is_allowed("eri", before, it => it.issues.put("a", added))
     == (status is :accepted and id == "1" and picture == corner)
 }
 
 test "an issue that has gone to press never changes" {
-  feature = Feature("1", design("Corner", corner), "Ann")
-  printed = Issue { number: 12, features: [feature], printed_grades: [:solved(7, 1)] }
+  feature = Feature("1", design("Corner", corner))
+  imprint = Imprint { credit: "Ann", grade: :solved(7, 1) }
+  printed = Issue { number: 12, features: [feature], imprints: [imprint] }
   var before = State {}
   before.issues.put("a", printed)
   changed = each(
     Issue { ..printed, number: 13 },
-    Issue { ..printed, printed_grades: none },
-    Issue { ..printed, printed_grades: [:solved(7, 2)] },
+    Issue { ..printed, imprints: none },
+    Issue { ..printed, imprints: [Imprint { ..imprint, grade: :solved(7, 2) }] },
+    Issue { ..printed, imprints: [Imprint { ..imprint, credit: "Bo" }] },
   )
   expect not is_allowed("eri", before, it => it.issues.put("a", changed))
   expect not is_allowed("eri", before, it => { it.issues.remove("a") })
