@@ -61,6 +61,7 @@ A rule marked † is proved of the function that does the work. That the server 
 
 **Changing a name.**
 - Saving a name replaces the caller's own, whatever it was. It changes nobody else's, and no puzzle, opening or saved issue, nor the house rules.
+- Only an editor can set someone else's name, and an invitation is saved as its sender's.
 
 **Seeing a puzzle.**
 - A puzzle can be read by its author, by an editor unless it's a draft, and by nobody else. This doesn't cover the copies that issues keep. That only editors can read those is only tested.
@@ -68,8 +69,7 @@ A rule marked † is proved of the function that does the work. That the server 
 - Asking for a hidden puzzle by its id, to read it or to do anything with it, gets the same refusal as if it didn't exist. That covers the thirteen calls that src/privacy.stet lists, and not how long they take.
 
 ## What's checked as it runs
-- That only an editor can set someone else's name, and only until that person has joined. The store refuses any other such change.
-- That an invitation is saved as its sender's.
+- That once someone has joined, only they can change their name. The store refuses any other such change.
 - The limits on a picture's size, a name, a title, a note, points and an issue's number, as each call is read.
 - That no two issues have the same number, and that a puzzle in an issue is saved with its picture's shape.
 - Most of the proved rules on who may change what are checked again at each change.

@@ -4,7 +4,7 @@ import system
 import ../share/house_rules { scoring }
 import ../share/samples { block, corner, slope }
 import ./helpers { design, holding }
-import ./issue { Feature, Imprint }
+import ./issue { Imprint }
 import ./puzzle { Decision, Status }
 
 // Ann and Bo are contributors, and Eri is an editor.
