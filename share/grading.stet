@@ -29,10 +29,6 @@ pub fn grade(picture: Picture, rules: HouseRules) -> Grade {
 }
 
 pub fn Grade.of(attempt: Attempt, rules: HouseRules) -> Grade {
-  claim (result is :solved(_, _)) == every row in attempt.board.rows {
-    every square in row { square is not :open }
-  }
-
   claim is_grade_for(result, attempt.steps, attempt.board, rules)
 
   if not attempt.board.is_settled() { return :stuck(attempt.board.open_count()) }

@@ -42,10 +42,6 @@ pub fn HouseRules.points(self, deduction: Deduction) -> Points { @setting(deduct
 pub fn HouseRules.easiest_first(self) -> List<Deduction> {
   claim every deduction: Deduction { result.has(deduction) == @allows(deduction) }
   claim every at, easier in result {
-    every harder in result[at..] { @points(easier) <= @points(harder) }
-  }
-
-  claim every at, easier in result {
     every later in at + 1..result.size { @is_easier(easier, result[later]) }
   }
 

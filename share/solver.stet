@@ -1,4 +1,8 @@
 // Solves a puzzle as a reader would, from its clues alone. The page and the server both run this.
+//
+// Each function's promise comes first, in the rulebook's terms. That only covers clues that have an
+// answer, as every picture's do, and boards with no conflict. The claims that follow it, by
+// `is_spent`, say less but cover any clues, which is why they stay.
 import ./board { Board, LineId, only_guesses_conflict, work_left }
 import ./clues { Clues, has_answer }
 import ./deductions { Deduction }
@@ -15,17 +19,19 @@ pub data Step { deduction: Deduction, line: LineId, positions: List<Size> }
 pub data Attempt { steps: List<Step>, board: Board }
 
 pub fn solve(clues: Clues, rules: HouseRules) -> Attempt {
-  claim result.board.clues == clues and result.board.has_no_guess()
-  claim terminates
-  claim every step in result.steps { rules.allows(step.deduction) }
-  claim every deduction: Deduction {
-    if rules.allows(deduction) { is_spent(deduction, result.board) }
-  }
-
+  // It takes just the steps that the rulebook asks for.
   claim if has_answer(clues) {
     any working: Working {
       working.is_by_the_book(clues, rules) and result.shows(working)
     }
+  }
+
+  // Whatever the clues, it ends, never guesses, and takes allowed steps until none is left.
+  claim terminates
+  claim result.board.clues == clues and result.board.has_no_guess()
+  claim every step in result.steps { rules.allows(step.deduction) }
+  claim every deduction: Deduction {
+    if rules.allows(deduction) { is_spent(deduction, result.board) }
   }
 
   var board = Board(clues), steps = List<Step>(), findings = Findings()
@@ -54,21 +60,22 @@ pub fn solve(clues: Clues, rules: HouseRules) -> Attempt {
 }
 
 fn easiest_step(board: Board, rules: HouseRules, edit findings: Findings) -> Step? {
-  claim if result is some(step) { rules.allows(step.deduction) and step.follows_from(board) }
-
-  // No allowed deduction that scores less, or none at all if it's stuck, could settle a square.
-  claim every other: Deduction {
-    if rules.allows(other) {
-      is_spent(other, board)
-        or (result is some(step) and rules.points(step.deduction) <= rules.points(other))
-    }
-  }
-
+  // It's the rulebook's next step, if there is one.
   claim if board.has_no_conflict() {
     if result is some(step) {
       is_allowed(step, board, rules) and is_easiest(step, board, rules)
     } else {
       has_no_step(board, rules)
+    }
+  }
+
+  // On any board, the step is allowed and isn't a guess. No allowed deduction that scores less, or
+  // none at all if it's stuck, could settle a square.
+  claim if result is some(step) { rules.allows(step.deduction) and step.follows_from(board) }
+  claim every other: Deduction {
+    if rules.allows(other) {
+      is_spent(other, board)
+        or (result is some(step) and rules.points(step.deduction) <= rules.points(other))
     }
   }
 
@@ -81,12 +88,7 @@ fn easiest_step(board: Board, rules: HouseRules, edit findings: Findings) -> Ste
 
 // Takes the line where the deduction settles the most squares, and the first of those that tie.
 fn best_step(board: Board, deduction: Deduction, edit findings: Findings) -> Step? {
-  claim if result is some(step) {
-    step.deduction == deduction and step.follows_from(board)
-  } else {
-    is_spent(deduction, board)
-  }
-
+  // The step settles all that the rulebook finds in its line, and no line is better.
   claim if board.has_no_conflict() and result is some(step) {
     finds_any(deduction, step.line, board)
       and deduction.finds_just(board.runs(step.line), board.squares(step.line), step.positions)
@@ -96,6 +98,13 @@ fn best_step(board: Board, deduction: Deduction, edit findings: Findings) -> Ste
     if board.has_no_conflict() and finds_any(deduction, line, board) {
       result is some(step) and not is_better_line(deduction, line, step.line, board)
     }
+  }
+
+  // On any board, the step isn't a guess, and there's one unless the deduction is spent.
+  claim if result is some(step) {
+    step.deduction == deduction and step.follows_from(board)
+  } else {
+    is_spent(deduction, board)
   }
 
   var best: Step? = none
@@ -151,7 +160,8 @@ spec fn Step.follows_from(self, board: Board) -> Bool {
   @positions.size > 0 and board.forces(@line, @positions, @deduction.mark)
 }
 
-// Whether the deduction would settle nothing in any line.
+// Whether the deduction would settle nothing in any line. This goes by the code of `settles`, where
+// the rulebook goes by `finds`. The two are only proved to agree on a board with no conflict.
 spec fn is_spent(deduction: Deduction, board: Board) -> Bool {
   every line: LineId {
     if board.has(line) {

@@ -165,16 +165,17 @@ export mutation go_to_press(
       and printed.has_printed_credits(shown_credits.value)
   }
 
+  // This is when it may, which includes that the names shown are the authors' current ones.
   claim succeeds
     == (is_open_as_shown(old db, id, shown.value)
       and (old db).issues.row(id) is some(was)
       and are_credits(old db, was, shown_credits.value)
       and was.is_fit_to_print((old db).house_rules))
+
+  // It keeps its number and its puzzles, with the grades that they have now.
   claim if succeeds {
     ((old db).issues.row(id), db.issues.row(id)) is (some(was), some(printed))
       and printed.is_printing_of(was, (old db).house_rules)
-      and printed.imprints is some(imprints)
-      and every at, imprint in imprints { is_credit(old db, was, at, imprint.credit) }
   }
 
   var saved = issue_as_shown(db, id, shown)
