@@ -130,6 +130,11 @@ pub fn redraw(author: TestClient, id: Str, picture: Str) {
   _ = author.send(Server.authoring.revise(id, Edit.of(was, design(was.title, picture))))
 }
 
+// The one that was edited last comes first.
+pub fn saved_designs(author: TestClient) -> List<Design> {
+  author.send(Server.puzzles.mine(1)).puzzles.map(it => it.design)
+}
+
 // These two open the puzzle now, and return a call that can be sent later.
 pub fn acceptance(editor: TestClient, id: Str, note: Note = "") -> ExportCall<()> {
   Server.desk.accept(id, Seen.of(editor.send(Server.puzzles.one(id)).version), note)

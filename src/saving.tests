@@ -2,9 +2,7 @@
 import test_tabs { BrowserTab, css }
 import server/scenarios { TestClient, becomes_true, wait }
 import ../share/samples { corner }
-import ./helpers {
-  acceptance, design, draft_many, drafted, grid_on, joined, sent, signed_in, too_many_saved,
-}
+import ./helpers { acceptance, design, draft_many, drafted, grid_on, joined, saved_designs, sent, signed_in, too_many_saved }
 import ./main { play }
 import ./puzzle { Design, Title }
 import ./puzzles
@@ -21,10 +19,6 @@ fn draw_dot(author: TestClient, address: Str = "/new") -> BrowserTab {
 
 fn design_on(tab: BrowserTab) -> Design {
   design(Title.of(tab.value("Title")) else "No title", grid_on(tab))
-}
-
-fn saved_designs(author: TestClient) -> List<Design> {
-  author.send(Server.puzzles.mine(1)).puzzles.map(it => it.design)
 }
 
 // Unlike `click`, this goes ahead whether or not the square takes it.
