@@ -2,7 +2,10 @@
 import test_tabs { BrowserTab, css }
 import server/scenarios { TestClient, becomes_true, wait }
 import ../share/samples { corner }
-import ./helpers { acceptance, design, draft_many, drafted, grid_on, joined, saved_designs, sent, signed_in, too_many_saved }
+import ./helpers {
+  acceptance, design, draft_many, drafted, grid_on, joined, saved_designs, sent, signed_in,
+  too_many_saved,
+}
 import ./main { play }
 import ./puzzle { Design, Title }
 import ./puzzles

@@ -1,8 +1,10 @@
 // Where a contributor draws a new puzzle or changes one, and sees its grade as they go.
+//
+// All that the two screens do alike is in Studio. Each keeps its own form tag, since one for both
+// would need a draft of another type, and the unsaved drawings on people's devices wouldn't fit it.
 import drafts
 import editing { Draft }
 import router
-import widgets/dialog
 import ../../share/picture { Picture }
 import ../../src/authoring
 import ../../src/house
@@ -31,19 +33,9 @@ view NewPuzzleScreen() at "/new" in Shell {
       design={edit @draft}
       rules={@rules}
       is_saving={not Server.authoring.create.pending.is_empty()}
-    >
-      <button
-        type="button"
-        on.click={
-          if await confirm_discard() {
-            form.reset()
-            router.return_to("/")
-          }
-        }
-      >
-        "Discard drawing"
-      </button>
-    </Studio>
+      discard_label="Discard drawing"
+      after_discard="/"
+    />
     <drafts.Autosave name="new puzzle"/>
   </form>
 }
@@ -68,28 +60,9 @@ view EditPuzzleScreen(id: Text) at "/puzzles/{id}/edit" in Shell {
       design={edit @draft}
       rules={@rules}
       is_saving={not Server.authoring.revise.pending.is_empty()}
-    >
-      <button
-        type="button"
-        on.click={
-          if await confirm_discard() {
-            form.reset()
-            router.return_to("/puzzles/{id}")
-          }
-        }
-      >
-        "Discard changes"
-      </button>
-    </Studio>
+      discard_label="Discard changes"
+      after_discard="/puzzles/{id}"
+    />
     <drafts.Autosave name="puzzle {id}"/>
   </form>
-}
-
-fn confirm_discard() -> Bool {
-  await dialog.confirm(
-    "Discard what you haven't saved?",
-    accept: "Discard it",
-    decline: "Keep drawing",
-    is_destructive: true,
-  )
 }

@@ -1,8 +1,9 @@
-// The inside of the form in which a puzzle is drawn: its tools, its canvas and its grade.
+// The inside of the form in which a puzzle is drawn: its tools, canvas, buttons and grade.
 import editing { Draft }
 import icons { Icon }
 import router
 import extra/undo
+import widgets/dialog
 import widgets/shortcuts { Command }
 import ../../share/clues { Clues }
 import ../../share/house_rules { HouseRules }
@@ -14,6 +15,7 @@ import ./grade_card { GradeCard }
 import ./layout { Field }
 import ./toolbar { Tool, Toolbar }
 import ./fixes { Fixes }
+import ./unsaved_drawings { picture_label, title_label }
 
 type Direction = back | forward
 
@@ -22,8 +24,13 @@ const commands: List<Command<Direction>> = [
   Command { id: Direction.forward, label: "Redo", keys: "mod+shift+z" },
 ]
 
-// The children go beside the Save button.
-pub view Studio(edit design: Draft<Design>, rules: HouseRules, is_saving: Bool, children: view()) {
+pub view Studio(
+  edit design: Draft<Design>,
+  rules: HouseRules,
+  is_saving: Bool,
+  discard_label: Str,
+  after_discard: Href,
+) {
   var history = undo.History<Picture>.new()
   var listener = shortcuts.Listener()
   live picture = @design.picture.value() else panic("the draft is only given whole pictures")
@@ -69,13 +76,13 @@ pub view Studio(edit design: Draft<Design>, rules: HouseRules, is_saving: Bool, 
       <Canvas key={@is_locked} picture={@picture} board={@attempt.board} on.draw={draw(value)}/>
 
       // An unsaved drawing is kept as this element's text, which unsaved_drawings.stet reads back.
-      <div role="img" aria-label="Drawing" tabindex="-1" form-part={edit @design.picture}>
+      <div role="img" aria-label={picture_label} tabindex="-1" form-part={edit @design.picture}>
         for y, row in @picture.text().words().list() key y { <div class="sr-only">{row}</div> }
       </div>
     </div>
     <aside class="stack">
       <Field
-        label="Title"
+        label={title_label}
         value={edit @design.title}
         readonly={@is_locked}
         required
@@ -83,7 +90,17 @@ pub view Studio(edit design: Draft<Design>, rules: HouseRules, is_saving: Bool, 
       />
       <div class="row">
         <button class="primary" disabled={@is_leaving}>"Save"</button>
-        children()
+        <button
+          type="button"
+          on.click={
+            if await confirm_discard() {
+              form.reset()
+              router.return_to(after_discard)
+            }
+          }
+        >
+          {discard_label}
+        </button>
       </div>
       if @picture.is_blank() {
         <p class="card muted">
@@ -106,4 +123,13 @@ pub view Studio(edit design: Draft<Design>, rules: HouseRules, is_saving: Bool, 
       }
     </aside>
   </div>
+}
+
+fn confirm_discard() -> Bool {
+  await dialog.confirm(
+    "Discard what you haven't saved?",
+    accept: "Discard it",
+    decline: "Keep drawing",
+    is_destructive: true,
+  )
 }

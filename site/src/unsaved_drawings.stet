@@ -6,6 +6,11 @@ import ../../src/authoring
 import ../../src/puzzle { Design, Title }
 import ./badges { Thumbnail }
 
+// A kept field is known only by its label, so Studio gets its labels from here. If you reword one,
+// have `design_in` also look for the old one, which the drawings that are already kept will have.
+pub const picture_label = "Drawing"
+pub const title_label = "Title"
+
 // Leads to each one, since nothing else links to the form of a puzzle that's accepted or deleted.
 pub view UnsavedDrawingLinks() {
   for draft in drafts.on_other_screens() key draft.id {
@@ -41,8 +46,8 @@ pub view StrandedDrawings() {
 
 // A draft has only the fields that were changed.
 fn design_in(draft: drafts.Summary) -> Design? {
-  picture = try Picture.read(try entry(draft, "Drawing"))
-  Design { title: Title.of(entry(draft, "Title") else "") else "Untitled", picture }
+  picture = try Picture.read(try entry(draft, picture_label))
+  Design { title: Title.of(entry(draft, title_label) else "") else "Untitled", picture }
 }
 
 fn entry(draft: drafts.Summary, label: Str) -> Text? {
