@@ -52,11 +52,13 @@ table level(stars: Stars) -> Str {
 }
 
 pub view Rating(stars: Stars) {
-  <span class="rating">
-    <span class="stars" role="img" aria-label="{stars} of {max_stars} stars">
-      {"★".repeat(stars)}<span class="unearned">{"☆".repeat(max_stars - stars)}</span>
-    </span>
-    " {level(stars)}"
+  <span class="rating"><StarRow stars={stars}/>" {level(stars)}"</span>
+}
+
+// These take the color of the text around them, unless they're in a Rating.
+pub view StarRow(stars: Stars) {
+  <span class="stars" role="img" aria-label="{stars} of {max_stars} stars">
+    {"★".repeat(stars)}<span class="unearned">{"☆".repeat(max_stars - stars)}</span>
   </span>
 }
 

@@ -17,8 +17,9 @@ table tray_words(tray: Tray) -> (Str, Str) {
   :accepted => ("Accepted", "No puzzle has been accepted yet.")
 }
 
-fn filter_for(tray: Tray, unused: Bool) -> Text {
-  if tray is :accepted and unused { "unused:yes" } else { "" }
+fn query_for(tray: Tray, unused: Bool, search: Str, sort: Str, page: Int, page_size: Int) -> Query {
+  filter: Text = if tray is :accepted and unused { "unused:yes" } else { "" }
+  Query { search, filter, sort, page, page_size }
 }
 
 view DeskScreen(
@@ -30,21 +31,9 @@ view DeskScreen(
   edit unused: Bool = false,
   edit issue: Text = "",  // The id of the one that puzzles are added to.
 ) at "/desk" in Shell {
-  live query = Query {
-    search: @search,
-    filter: filter_for(@tray, @unused),
-    sort: @sort,
-    page: @page,
-    page_size: @page_size,
-  }
-
-  live found = await Server.trays.list(@tray, Query {
-    search: @search,
-    filter: filter_for(@tray, @unused),
-    sort: @sort,
-    page: @page,
-    page_size: @page_size,
-  })
+  // An awaited call can use only the screen's parameters, so `found` can't be given `@query`.
+  live query = query_for(@tray, @unused, @search, @sort, @page, @page_size)
+  live found = await Server.trays.list(@tray, query_for(@tray, @unused, @search, @sort, @page, @page_size))
 
   live listings = Server.issues.list()
   live open_issues = @listings?.filter(listing => not listing.is_printed) else []

@@ -33,7 +33,7 @@ figcaption { display: flex; align-items: center; gap: 0.7em; margin: 0; padding-
 /* In full-size type, the longest names would leave too little room for an answer. */
 .long-name { display: block; font-size: 0.8em }
 .facts { white-space: nowrap }
-.stars { margin-inline-start: 0.3em; font-size: 1.25em }
+.facts :global(.stars) { margin-inline-start: 0.3em; font-size: 1.25em }
 
 @media screen {
   .printout { display: grid; gap: 1.5rem; container-type: inline-size }

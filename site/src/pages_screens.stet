@@ -1,7 +1,7 @@
 // An issue's puzzle pages and answer pages, ready to print on A4.
 import icons { Icon }
-import ../../share/house_rules { max_stars }
 import ../../src/pages { Answer, Heading, Teaser }
+import ./badges { StarRow }
 import ./layout { Shell }
 import ./page_plan { Space, page_sizes }
 import ./print_grid { AnswerGrid, EmptyGrid }
@@ -28,9 +28,7 @@ view TeaserFigure(teaser: Teaser) {
       <span class="facts">
         "{@clues.columns.size} × {@clues.rows.size} "
         if teaser.stars is some(stars) {
-          <span class="stars" role="img" aria-label="{stars} of {max_stars} stars">
-            "{"★".repeat(stars)}{"☆".repeat(max_stars - stars)}"
-          </span>
+          <StarRow stars={stars}/>
         } else {
           <b>"Stuck"</b>
         }
