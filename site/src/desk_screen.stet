@@ -33,7 +33,8 @@ view DeskScreen(
 ) at "/desk" in Shell {
   // An awaited call can use only the screen's parameters, so `found` can't be given `@query`.
   live query = query_for(@tray, @unused, @search, @sort, @page, @page_size)
-  live found = await Server.trays.list(@tray, query_for(@tray, @unused, @search, @sort, @page, @page_size))
+  live found =
+    await Server.trays.list(@tray, query_for(@tray, @unused, @search, @sort, @page, @page_size))
 
   live listings = Server.issues.list()
   live open_issues = @listings?.filter(listing => not listing.is_printed) else []
