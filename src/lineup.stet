@@ -10,8 +10,8 @@ import ./state { State }
 // Only this file can make one, so its credit and its grade are always the issue's.
 pub type Slot {
   pub readonly number: Int,
-  pub readonly puzzle_id: Text,
-  pub readonly design: Design,
+  pub readonly puzzle_id: Str,
+  pub readonly design: read Design,
   pub readonly credit: Text,
   source: GradeSource,
 }
@@ -20,6 +20,8 @@ pub type Slot {
 type GradeSource = printed(Grade) | current(HouseRules)
 
 pub fn of(db: State, saved: Issue) -> List<Slot> {
+  from saved
+
   claim result.size == saved.features.size
   claim every at, feature in saved.features {
     slot = result[at]
